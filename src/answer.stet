@@ -1,0 +1,35 @@
+// Logic with three values, for questions that a missing fact can leave open.
+
+pub type Answer = yes | no | unknown
+
+pub fn Answer.of(is_true: Bool) -> Answer {
+  if is_true { :yes } else { :no }
+}
+
+// One "no" settles it, however the open questions turn out.
+pub table both(a: Answer, b: Answer) -> Answer {
+  :no  | _    => :no
+  _    | :no  => :no
+  :yes | :yes => :yes
+  _    | _    => :unknown
+}
+
+// One "yes" settles it, however the open questions turn out.
+pub table either(a: Answer, b: Answer) -> Answer {
+  :yes | _    => :yes
+  _    | :yes => :yes
+  :no  | :no  => :no
+  _    | _    => :unknown
+}
+
+test "an answer is open only if the other one doesn't settle it" {
+  expect both(:unknown, :no) == :no
+  expect both(:unknown, :yes) == :unknown
+  expect either(:unknown, :yes) == :yes
+  expect either(:unknown, :no) == :unknown
+}
+
+test "known answers follow ordinary logic" (a: Bool, b: Bool) {
+  expect both(Answer.of(a), Answer.of(b)) == Answer.of(a and b)
+  expect either(Answer.of(a), Answer.of(b)) == Answer.of(a or b)
+}

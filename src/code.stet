@@ -1,0 +1,39 @@
+// Customs classification codes, such as 8714.92.
+import ./answer { Answer }
+
+// The leading digits that are known. The full code may go on past them, so a missing code is just
+// one with no digits.
+pub data Code { digits: List<u8> }
+
+pub fn Code.missing() -> Code { Code { digits: [] } }
+
+pub fn Code.is_missing(self) -> Bool { @digits.is_empty() }
+
+// Reads groups of digits with a dot or a space between them.
+pub fn Code.read(text: Str) -> Code? {
+  groups = text.replace(" ", ".").split('.').map(group => copy group.bytes)
+  if groups.any(group => group.is_empty() or not group.all(byte => byte.is_digit())) { return none }
+
+  // A spreadsheet turns 0901.21 into 901.21, which would put coffee in chapter 90.
+  if groups[0].size % 2 == 1 { return none }
+
+  Code { digits: groups.flat_map(group => group) }
+}
+
+// Whether two codes differ somewhere in their first `length` digits.
+pub fn Code.differs_from(self, other: Code, length: Size) -> Answer {
+  known = min(length, min(@digits.size, other.digits.size))
+  if @digits[..known] != other.digits[..known] { return :yes }
+  if known == length { :no } else { :unknown }
+}
+
+// Writes the digits as tariff schedules do, as in 8714.92.10.
+pub fn Code.text(self) -> Text {
+  var text = ""
+  for at, digit in @digits {
+    if at >= 4 and at % 2 == 0 { text.push('.') }
+    text.push_char(Char(digit))
+  }
+
+  text
+}
