@@ -22,6 +22,19 @@ pub table either(a: Answer, b: Answer) -> Answer {
   _    | _    => :unknown
 }
 
+pub fn all_of(answers: [Answer]) -> Answer {
+  if answers.has(:no) { :no } else if answers.has(:unknown) { :unknown } else { :yes }
+}
+
+pub fn any_of(answers: [Answer]) -> Answer {
+  if answers.has(:yes) { :yes } else if answers.has(:unknown) { :unknown } else { :no }
+}
+
+test "a list of answers combines as a pair does" (a: Answer, b: Answer, c: Answer) {
+  expect all_of([a, b, c]) == both(a, both(b, c))
+  expect any_of([a, b, c]) == either(a, either(b, c))
+}
+
 test "an answer is open only if the other one doesn't settle it" {
   expect both(:unknown, :no) == :no
   expect both(:unknown, :yes) == :unknown

@@ -1,0 +1,49 @@
+// Origin rules, and whether a good meets one.
+import ./answer { Answer, all_of, any_of, either }
+import ./code { Code }
+import ./money { Money, Percent, allowance }
+
+pub type Rule =
+  | shift(length: Size)  // Non-originating parts' codes differ from the good's in these digits.
+  | cap(Percent)         // Non-originating parts are at most this share of the good's price.
+  | all_of(List<Rule>)
+  | any_of(List<Rule>)
+
+// A direct part of a good, as a rule sees it. What's inside a subassembly is left out on purpose,
+// so that no rule can count it a second time.
+pub data Material { code: Code, cost: Money, originates: Answer }
+
+pub data Good { code: Code, price: Money, materials: List<Material> }
+
+pub fn Material.passes_shift(self, good_code: Code, length: Size) -> Answer {
+  either(@originates, @code.differs_from(good_code, length))
+}
+
+// The cost of the materials that are known to be non-originating.
+pub fn Good.least_foreign_cost(self) -> Money {
+  @materials.sum(material => if material.originates == :no { material.cost } else { 0 })
+}
+
+// The same, if every material that's in doubt turns out to be non-originating too.
+pub fn Good.most_foreign_cost(self) -> Money {
+  @materials.sum(material => if material.originates == :yes { 0 } else { material.cost })
+}
+
+pub fn Good.meets(self, rule: Rule) -> Answer {
+  match rule {
+    :shift(length) => @meets_shift(length)
+    :cap(percent) => @meets_cap(percent)
+    :all_of(rules) => all_of(rules.map(inner => @meets(inner)))
+    :any_of(rules) => any_of(rules.map(inner => @meets(inner)))
+  }
+}
+
+fn Good.meets_shift(self, length: Size) -> Answer {
+  all_of(@materials.map(material => material.passes_shift(@code, length)))
+}
+
+fn Good.meets_cap(self, percent: Percent) -> Answer {
+  allowed = allowance(@price, percent)
+  if @least_foreign_cost() > allowed { return :no }
+  if @most_foreign_cost() <= allowed { :yes } else { :unknown }
+}

@@ -1,0 +1,41 @@
+import ./samples { code_of }
+
+fn material(code: Str, cost: Money, originates: Answer) -> Material {
+  Material { code: code_of(code), cost, originates }
+}
+
+fn bicycle(take materials: List<Material>) -> Good {
+  Good { code: code_of("8712.00"), price: 100, materials }
+}
+
+test "a shift rule looks only at non-originating parts" {
+  expect bicycle([material("8712.00", 10, :yes)]).meets(:shift(4)) == :yes
+  expect bicycle([material("8714.92", 10, :no)]).meets(:shift(4)) == :yes
+  expect bicycle([material("8714.92", 10, :no)]).meets(:shift(2)) == :no
+}
+
+test "a shift rule is open only if a missing fact could break it" {
+  expect bicycle([material("", 10, :yes)]).meets(:shift(4)) == :yes
+  expect bicycle([material("4011.50", 10, :unknown)]).meets(:shift(4)) == :yes
+  expect bicycle([material("", 10, :no)]).meets(:shift(4)) == :unknown
+  expect bicycle([material("8712.00", 10, :unknown)]).meets(:shift(4)) == :unknown
+  expect bicycle([material("", 10, :no), material("8712.00", 0, :no)]).meets(:shift(4)) == :no
+}
+
+test "a value rule allows exactly its cap" {
+  expect bicycle([material("", 40, :no), material("", 50, :yes)]).meets(:cap(40)) == :yes
+  expect bicycle([material("", 40, :no), material("", 0.0001, :no)]).meets(:cap(40)) == :no
+}
+
+test "a value rule is open only if the parts in doubt could cross the cap" {
+  expect bicycle([material("", 30, :no), material("", 10, :unknown)]).meets(:cap(40)) == :yes
+  expect bicycle([material("", 30, :no), material("", 11, :unknown)]).meets(:cap(40)) == :unknown
+  expect bicycle([material("", 41, :no), material("", 11, :unknown)]).meets(:cap(40)) == :no
+}
+
+test "rules are combined, or offered as alternatives" {
+  good = bicycle([material("8714.92", 50, :no)])
+  expect good.meets(:all_of([:shift(4), :cap(40)])) == :no
+  expect good.meets(:any_of([:shift(4), :cap(40)])) == :yes
+  expect good.meets(:any_of([:shift(2), :all_of([:shift(4), :cap(50)])])) == :yes
+}
