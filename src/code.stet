@@ -20,6 +20,12 @@ pub fn Code.read(text: Str) -> Code? {
   Code { digits: groups.flat_map(group => group) }
 }
 
+pub fn Code.starts_with(self, prefix: Code) -> Bool { @digits.starts_with(prefix.digits) }
+
+pub fn Code.is_narrower_than(self, other: Code) -> Bool {
+  @digits.size > other.digits.size and @starts_with(other)
+}
+
 // Whether two codes differ somewhere in their first `length` digits.
 pub fn Code.differs_from(self, other: Code, length: Size) -> Answer {
   known = min(length, min(@digits.size, other.digits.size))

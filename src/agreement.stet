@@ -1,0 +1,37 @@
+// A trade agreement: its member countries, and the rule for each kind of good.
+import ./answer { Answer }
+import ./code { Code }
+import ./rule { Rule }
+
+// Only two-letter codes are allowed, since "Germany" or "n/a" would pass for a non-member.
+pub type Country = Text where it.size == 2
+
+pub fn read_country(text: Str) -> Country? {
+  if text.bytes.all(byte => byte.is_letter()) { Country.of(text.upper_ascii()) } else { none }
+}
+
+// The rule for goods whose codes begin with `prefix`, and its line in the rules file.
+pub data Provision { prefix: Code, rule: Rule, line: Int }
+
+pub data Agreement { members: List<Country>, provisions: List<Provision> }
+
+pub type Lookup =
+  | found(Provision)
+  | needs_code  // The code is missing, or too short to choose between rules.
+  | needs_rule
+
+pub fn Agreement.is_member(self, origin: Country?) -> Answer {
+  country = origin else return :unknown
+  Answer.of(@members.has(country))
+}
+
+// Finds the provision with the longest prefix of `code`.
+pub fn Agreement.look_up(self, code: Code) -> Lookup {
+  if code.is_missing() or @provisions.any(provision => provision.prefix.is_narrower_than(code)) {
+    return :needs_code
+  }
+
+  covering = @provisions.filter(provision => code.starts_with(provision.prefix))
+  narrowest = covering.max_by(provision => provision.prefix.digits.size) else return :needs_rule
+  :found(narrowest)
+}
