@@ -1,5 +1,9 @@
 // Short ways for tests to write values.
+import ./agreement { Agreement, Provision, read_country }
+import ./bill { Entry, Item }
 import ./code { Code }
+import ./money { Money }
+import ./rule { Rule }
 
 // "" is a missing code.
 pub fn code_of(text: Str) -> Code {
@@ -8,4 +12,18 @@ pub fn code_of(text: Str) -> Code {
   } else {
     Code.read(text) else panic("a test's code is valid")
   }
+}
+
+// "" is a missing code or origin.
+pub fn item(name: Str, code: Str, origin: Str, cost: Money, take parts: List<Item> = []) -> Item {
+  Item {
+    entry: Entry { line: 1, name, code: code_of(code), origin: read_country(origin), cost },
+    parts,
+  }
+}
+
+// An agreement whose only member is Germany.
+pub fn agreement_of(rules: [(Str, Rule)]) -> Agreement {
+  provisions = rules.map(((prefix, rule)) => Provision { prefix: code_of(prefix), rule, line: 1 })
+  Agreement { members: ["DE"], provisions }
 }
