@@ -1,0 +1,61 @@
+import ./bill { Item }
+import ./judgment { judge }
+import ./samples { agreement_of, item }
+
+// What's needed to judge a bicycle at 100 with these parts.
+fn needs(take parts: List<Item>, rules: [(Str, Rule)], code: Str = "8712.00") -> Text {
+  judgment = judge(item("Bicycle", code, "DE", 100, parts), agreement_of(rules))
+  needs_of(judgment).map(need => "{need.fact.name} of {need.entry.name}").join(", ")
+}
+
+test "a settled verdict needs nothing" {
+  expect needs([item("Bell", "", "", 5)], [("87", :cap(40))]) == ""
+  expect needs([item("Bell", "", "", 5), item("Frame", "", "CN", 41)], [("87", :cap(40))]) == ""
+}
+
+test "a shift rule asks only about parts that could break it" {
+  parts: List<Item> = [
+    item("Tire", "4011.50", "", 5),
+    item("Bell", "", "DE", 5),
+    item("Frame", "", "CN", 5),
+    item("Kit", "8712.00", "", 5),
+    item("Seat", "87", "", 5),
+  ]
+  expect needs(parts, [("87", :shift(4))])
+    == "code of Frame, origin of Kit, code of Seat, origin of Seat"
+}
+
+test "a shift rule may need more of the product's own code" {
+  parts: List<Item> = [item("Kit", "8712.00", "CN", 5)]
+  expect needs(parts, [("87", :shift(6))], code: "8712") == "code of Bicycle"
+}
+
+test "a value rule doesn't ask for codes, or about parts too cheap to matter" {
+  screw = item("Screw", "", "", 1)
+  expect needs([item("Frame", "", "", 41), screw], [("87", :cap(40))]) == "origin of Frame"
+  expect needs([item("Frame", "", "", 40), screw, item("Tag", "", "", 0)], [("87", :cap(40))])
+    == "origin of Frame, origin of Screw"
+}
+
+test "an alternative that has already failed asks for nothing" {
+  parts: List<Item> = [item("Kit", "8712.00", "CN", 5), item("Frame", "", "", 50)]
+  expect needs(parts, [("87", :any_of([:shift(4), :cap(40)]))]) == "origin of Frame"
+}
+
+test "a need is followed into a subassembly, and named once" {
+  rim = item("Rim", "8714.92", "CN", 30)
+  expect needs([item("Wheel", "8714.99", "DE", 50, [rim])], [("8712", :cap(40))]) == "rule of Wheel"
+  expect needs([item("Wheel", "", "", 50, [rim])], [("8712", :shift(4))])
+    == "code of Wheel, origin of Wheel"
+}
+
+test "nothing is asked about a subassembly that's settled" {
+  wheel = item("Wheel", "8714.99", "DE", 50, [item("Spoke", "", "", 1)])
+  expect needs([wheel, item("Frame", "", "", 41)], [("87", :cap(40))]) == "origin of Frame"
+}
+
+test "with no rule, it asks for all that a rule could use" {
+  parts: List<Item> = [item("Bell", "", "DE", 5), item("Frame", "", "", 5)]
+  expect needs(parts, []) == "rule of Bicycle, code of Frame, origin of Frame"
+  expect needs(parts, [], code: "") == "code of Bicycle, code of Frame, origin of Frame"
+}
