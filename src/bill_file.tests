@@ -1,0 +1,73 @@
+const header = "level,name,code,origin,cost\n"
+
+fn outline(item: Item) -> Text {
+  if item.parts.is_empty() { return item.entry.name }
+
+  "{item.entry.name}({item.parts.map(part => outline(part)).join(" ")})"
+}
+
+fn mistake(text: Str) -> Text {
+  _ = read_bill(text) catch e { return "{e.line else 0}: {e.message}" }
+  "none"
+}
+
+test "rows nest by their levels" {
+  rows = "0,A,,,9\n1,B,,,3\n2,C,,,2\n3,D,,,1\n1,E,,,2\n2,F,,,1\n2,G,,,1\n"
+  expect outline(read_bill(header + rows)) == "A(B(C(D)) E(F G))"
+}
+
+test "a spreadsheet's export is read" {
+  product = read_bill(
+    "\u{feff}Name, Level,Cost,Origin,Code\r\nA,0,9,?,?\r\n,,,,\r\n\"  B, big\",1, 0.125,de,0901.21\r\n"
+  )
+  expect product.entry.code.is_missing() and product.entry.origin is none
+  expect product.parts.map(part => part.entry) == [
+    Entry {
+      line: 4,
+      name: "B, big",
+      code: Code { digits: "090121".bytes },
+      origin: "DE",
+      cost: 0.125,
+    },
+  ]
+}
+
+test "a header with a column too few or too many is refused" {
+  expect mistake(each("", "level,name,code,cost\n", "level,name,code,origin,cost,quantity\n"))
+    == "1: the columns must be level, name, code, origin, cost"
+}
+
+test "a bad cell is pointed out" {
+  start = header + "0,A,,,9\n"
+  expect mistake(start + "1,B,901.21,,1")
+    == `3: the code is "901.21", but must be digits such as 0901.21, with any leading zero`
+  expect mistake(start + "1,B,,Germany,1")
+    == `3: the origin is "Germany", but must be two letters such as DE`
+  expect mistake(start + "1,B,,,{each("", "-1", "0.00001", "$5", "1e15")}")
+    .starts_with("3: the cost is")
+  expect mistake(start + "{each("", "-1", "1.5", "1001")},B,,,1").starts_with("3: the level is")
+  expect mistake(start + "1, ,,,1") == "3: the row has no name"
+  expect mistake(start + "1,\"B,,,1") == "3: a quote isn't closed"
+  expect mistake(start + "1,B,,,1,500.00").starts_with("3: ")
+}
+
+test "a bill is one product with parts" {
+  expect mistake(header) == "0: the bill has no product"
+  expect mistake(header + "0,A,,,9") == "2: A has no parts"
+  expect mistake(header + "1,A,,,9") == "2: the first row must be the product, at level 0"
+  expect mistake(header + "0,A,,,9\n2,B,,,1") == "3: level 2 can't come right after level 0"
+  expect mistake(header + "0,A,,,9\n1,B,,,1\n0,C,,,1")
+    == "4: a bill has only one product, so only one row at level 0"
+}
+
+test "only the product may cost less than its parts" {
+  expect mistake(header + "0,A,,,1\n1,B,,,2\n2,C,,,2") == "none"
+  expect mistake(header + "0,A,,,9\n1,B,,,2\n2,C,,,2.01")
+    == "3: B costs less than its parts, which add up to 2.01"
+}
+
+test "an assembly's price and its parts' total have to be usable" {
+  expect mistake(header + "0,A,,,0\n1,B,,,0") == "2: A has parts, so it must cost more than 0"
+  expect mistake(header + "0,A,,,1\n1,B,,,9e14\n1,C,,,9e14")
+    == "2: A has parts that add up to more than 922 trillion"
+}
