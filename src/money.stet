@@ -4,12 +4,15 @@
 pub type Amount = Decimal(4)
 pub type Money = Amount where it >= 0
 
-pub type Percent = Decimal(2) where 0 <= it <= 100
+pub type Hundredths = Decimal(2)
+pub type Percent = Hundredths where 0 <= it <= 100
 
 // A Percent's units are hundredths of a percent, and the whole has this many.
 const whole_in_units = 10_000
 
 pub fn read_money(text: Str) -> Money? { Money.of(try Amount.read(text)) }
+
+pub fn read_percent(text: Str) -> Percent? { Percent.of(try Hundredths.read(text)) }
 
 // The largest amount that's within `cap` of `price`. Every amount is a whole number of units, so
 // rounding down here loses nothing.

@@ -9,6 +9,20 @@ pub type Rule =
   | all_of(List<Rule>)
   | any_of(List<Rule>)
 
+// Writes a rule as the rules file does.
+pub fn Rule.text(self) -> Text {
+  match self {
+    :shift(length) => "shift {length}"
+    :cap(percent) => "foreign <= {percent.text().without_trailing_zeros()}%"
+    :all_of(rules) => rules.map(rule => rule.operand_text()).join(" and ")
+    :any_of(rules) => rules.map(rule => rule.operand_text()).join(" or ")
+  }
+}
+
+fn Rule.operand_text(self) -> Text {
+  if self is :all_of(_) | :any_of(_) { "({@text()})" } else { @text() }
+}
+
 // A direct part of a good, as a rule sees it. What's inside a subassembly is left out on purpose,
 // so that no rule can count it a second time.
 pub data Material { code: Code, cost: Money, originates: Answer }

@@ -1,0 +1,138 @@
+// Reads a rules file, whose lines look like these:
+//
+//     members: DE, FR, CA
+//     8712: shift 4 and (shift 2 or foreign <= 45%)  # bicycles
+import scan
+import ./agreement { Agreement, Country, Provision, read_country }
+import ./code { Code }
+import ./mistake { Mistake }
+import ./money { Percent, read_percent }
+import ./rule { Rule }
+
+const letters = ascii_set("abcdefghijklmnopqrstuvwxyz")
+const number_chars = ascii_set("0123456789.")
+
+pub fn read_agreement(text: Str) -> Agreement {
+  var members = List<Country>(), provisions = Map<Code, Provision>()
+  for index, whole_line in text.trim_prefix("\u{feff}").lines() {
+    line = index + 1
+    content = whole_line.cut('#').0.lower_ascii()
+    if content.is_blank() { continue }
+
+    (label, some(body)) = content.cut(':')
+      else fail Mistake { line, message: `expected "members: COUNTRIES" or "CODE: RULE"` }
+    if label.trim() == "members" {
+      members += read_members(body, line)
+      continue
+    }
+
+    provision = read_provision(label.trim(), body, line)
+    if provisions.get(provision.prefix) is some(earlier) {
+      fail Mistake {
+        line,
+        message: "{earlier.prefix.text()} already has a rule, on line {earlier.line}",
+      }
+    }
+
+    provisions[provision.prefix] = provision
+  }
+
+  if members.is_empty() {
+    fail Mistake { line: none, message: `no members are listed, as in "members: DE, FR"` }
+  }
+
+  Agreement { members, provisions: provisions.values() }
+}
+
+fn read_members(text: Str, line: Int) -> List<Country> {
+  var members = List<Country>()
+  for word in text.replace(",", " ").words() {
+    country = read_country(word)
+      else fail Mistake { line, message: "a member must be two letters such as DE, not \"{word}\"" }
+    members.push(country)
+  }
+
+  members
+}
+
+fn read_provision(label: Str, body: Str, line: Int) -> Provision {
+  prefix = Code.read(label) else fail Mistake {
+    line,
+    message: "expected \"members\" or a code such as 0901.21, not \"{label}\"",
+  }
+
+  rule = read_rule(body) catch failure {
+    fail match failure {
+      scan.ParseError(e) => Mistake { line, message: e.message }
+      TooDeep(_) => Mistake { line, message: "the parentheses are nested too deeply" }
+    }
+  }
+
+  Provision { prefix, rule, line }
+}
+
+fn read_rule(text: Str) -> Rule {
+  var input = scan.new(text)
+  rule = read_combination(edit input)
+  if input.skip_to_token() is not none {
+    fail input.error(`expected "and", "or" or the end of the line`)
+  }
+
+  rule
+}
+
+// Neither "and" nor "or" binds tighter, since a wrong guess about that would change verdicts.
+fn read_combination(edit input: scan.Scanner) -> Rule {
+  max_depth 100
+
+  var rules: List<Rule> = [read_operand(edit input)], has_and = false, has_or = false
+  loop {
+    if input.eat_keyword("and", letters) {
+      has_and = true
+    } else if input.eat_keyword("or", letters) {
+      has_or = true
+    } else {
+      break
+    }
+
+    rules.push(read_operand(edit input))
+  }
+
+  if has_and and has_or { fail input.error(`use parentheses to mix "and" with "or"`) }
+  if has_and { :all_of(rules) } else if has_or { :any_of(rules) } else { rules[0] }
+}
+
+fn read_operand(edit input: scan.Scanner) -> Rule {
+  if input.eat_keyword("shift", letters) { return :shift(read_length(edit input)) }
+  if input.eat_keyword("foreign", letters) { return :cap(read_cap(edit input)) }
+  if not input.eat_token("(") {
+    fail input.error(`expected a rule such as "shift 4" or "foreign <= 40%"`)
+  }
+
+  rule = read_combination(edit input)
+  if not input.eat_token(")") { fail input.error(`expected "and", "or" or ")"`) }
+
+  rule
+}
+
+fn read_length(edit input: scan.Scanner) -> Size {
+  if input.eat_word(number_chars).to_int() is some(number)
+      and Size.of(number) is some(length)
+      and length > 0 {
+    return length
+  }
+
+  fail input.error(`expected how many digits to compare, as in "shift 4"`)
+}
+
+fn read_cap(edit input: scan.Scanner) -> Percent {
+  if input.eat_token("<=")
+      and read_percent(input.eat_word(number_chars)) is some(percent)
+      and input.eat_token("%") {
+    return percent
+  }
+
+  fail input.error(
+    `expected a cap from 0% to 100% with at most 2 decimal places, as in "foreign <= 40%"`
+  )
+}

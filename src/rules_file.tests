@@ -1,0 +1,51 @@
+fn mistake(text: Str) -> Text {
+  _ = read_agreement(text) catch e { return "{e.line else 0}: {e.message}" }
+  "none"
+}
+
+fn rule_mistake(rule: Str) -> Text { mistake("members: DE\n87: {rule}") }
+
+test "a file has members, rules, comments and blank lines" {
+  agreement = read_agreement(
+    "\u{feff}# A deal\r\nMembers: de, FR\r\n\r\n8712.00 : Shift 4  # bicycles\r\nmembers: CA MX\r\n"
+  )
+  expect agreement.members == ["DE", "FR", "CA", "MX"]
+  expect agreement.provisions
+    == [Provision { prefix: Code { digits: "871200".bytes }, rule: :shift(4), line: 4 }]
+}
+
+test "rules are joined by and, or and parentheses" {
+  expect read_rule("shift 2 or shift 4 or foreign<=42.5 %")
+    == :any_of([:shift(2), :shift(4), :cap(42.5)])
+  expect read_rule("((shift 4)) and (shift 2 or foreign <= 0%)")
+    == :all_of([:shift(4), :any_of([:shift(2), :cap(0)])])
+}
+
+test "a rule is written as it's read" {
+  text = each("foreign <= 100%", "shift 2 or (shift 4 and foreign <= 42.5%)")
+  expect read_rule(text).text() == text
+}
+
+test "a malformed rule is pointed out" {
+  expect rule_mistake("shift 2 or shift 4 and foreign <= 40%")
+    == `2: use parentheses to mix "and" with "or"`
+  expect rule_mistake(each("", "CTH", "shift 4 or", "()"))
+    == `2: expected a rule such as "shift 4" or "foreign <= 40%"`
+  expect rule_mistake(
+    each("shift", "shift 0", "shift -1", "shift 4.5", "shift 99999999999999999999")
+  ) == `2: expected how many digits to compare, as in "shift 4"`
+  expect rule_mistake("foreign {each("40%", ">= 40%", "<= 0.4", "<= 100.01%", "<= 1.234%")}")
+    .starts_with("2: expected a cap from 0% to 100%")
+  expect rule_mistake(each("shift 4 except 8714", "shift 4)"))
+    == `2: expected "and", "or" or the end of the line`
+  expect rule_mistake("(shift 4") == `2: expected "and", "or" or ")"`
+  expect rule_mistake("(".repeat(200)) == "2: the parentheses are nested too deeply"
+}
+
+test "a malformed file is pointed out" {
+  expect mistake("87: shift 4") == `0: no members are listed, as in "members: DE, FR"`
+  expect mistake("members: Germany") == `1: a member must be two letters such as DE, not "germany"`
+  expect mistake("87 shift 4") == `1: expected "members: COUNTRIES" or "CODE: RULE"`
+  expect mistake("901: shift 4") == `1: expected "members" or a code such as 0901.21, not "901"`
+  expect mistake("8712.00: shift 4\n871200: shift 2") == "2: 8712.00 already has a rule, on line 1"
+}
