@@ -1,0 +1,166 @@
+// Writes the reasoning for each assembly, innermost first, and then the verdict.
+import printf
+import unicode
+import ./answer { Answer }
+import ./bill { Entry }
+import ./judgment { Judgment }
+import ./money { amount_text, share_text }
+import ./needs { Need, needs_of }
+import ./rule { Rule }
+
+pub fn report(product: Judgment) -> Text {
+  var out = ""
+  add_subassemblies(edit out, product)
+  add_reasoning(edit out, product)
+  out.add("\nVerdict: {name_of(product.entry)} {verdict_text(product.originates())}\n")
+  for need in needs_of(product) { add_line(edit out, 1, "Needed: {need_text(need)}") }
+  out
+}
+
+table verdict_text(originates: Answer) -> Str {
+  :yes     => "qualifies for the lower tariff."
+  :no      => "does not qualify for the lower tariff."
+  :unknown => "is undetermined."
+}
+
+fn need_text(need: Need) -> Text {
+  entry = need.entry
+  match need.fact {
+    :origin => "the origin of {label(entry)}"
+    :rule => "a rule that covers {entry.code.text()}, for {label(entry)}"
+    :code if entry.code.is_missing() => "the code of {label(entry)}"
+    :code => "more digits than {entry.code.text()} in the code of {label(entry)}"
+  }
+}
+
+fn add_subassemblies(edit out: Text, assembly: Judgment) {
+  for part in assembly.parts {
+    if part.parts.is_empty() { continue }
+
+    add_subassemblies(edit out, part)
+    add_reasoning(edit out, part)
+    add_line(edit out, 1, "{name_of(part.entry)} {consequence(part)}\n")
+  }
+}
+
+fn consequence(subassembly: Judgment) -> Text {
+  cost = amount_text(subassembly.entry.cost)
+  match subassembly.originates() {
+    :yes => "qualifies and is absorbed: all {cost} is originating."
+    :no => "does not qualify: all {cost} is non-originating."
+    :unknown => "is undetermined: all {cost} is in doubt."
+  }
+}
+
+fn add_reasoning(edit out: Text, assembly: Judgment) {
+  entry = assembly.entry
+  out.add("{label(entry)}: code {code_text(entry)}, price {amount_text(entry.cost)}\n")
+  for row in parts_table(assembly.parts).lines() { add_line(edit out, 1, row) }
+  add_line(edit out, 1, place_text(assembly))
+
+  match assembly.lookup {
+    none => add_line(edit out, 1, "All its parts are originating, so it would meet any rule.")
+    some(:needs_code) => add_line(edit out, 1, "Its code is missing or too short to choose a rule.")
+    some(:needs_rule) => add_line(edit out, 1, "No rule covers {entry.code.text()}.")
+    some(:found(provision)) => {
+      add_line(edit out, 1, "Rule for {provision.prefix.text()} (rules line {provision.line}):")
+      add_rule(edit out, 2, assembly, provision.rule)
+    }
+  }
+}
+
+fn parts_table(parts: [Judgment]) -> Text {
+  var rows: List<List<Text>> = [["Line", "Part", "Code", "Origin", "Cost", "Status"]]
+  for part in parts {
+    entry = part.entry
+    cost = amount_text(entry.cost)
+    rows.push([
+      "{entry.line}",
+      entry.name,
+      code_text(entry),
+      entry.origin else "?",
+      cost,
+      status_text(part),
+    ])
+  }
+
+  unicode.format_table(rows, [:right, :left, :left, :left, :right])
+}
+
+fn status_text(part: Judgment) -> Text {
+  is_subassembly = not part.parts.is_empty()
+  match part.originates() {
+    :yes => if is_subassembly { "originating (absorbed)" } else { "originating" }
+    :no => "non-originating"
+    :unknown => "in doubt"
+  }
+}
+
+fn place_text(assembly: Judgment) -> Text {
+  country = assembly.entry.origin else return "The bill doesn't say where it's made."
+  if assembly.is_from_member == :yes { return "Made in {country}, a member." }
+
+  "Made in {country}, which isn't a member, so it can't qualify."
+}
+
+table outcome_text(is_met: Answer) -> Str {
+  :yes     => "[met]"
+  :no      => "[not met]"
+  :unknown => "[open]"
+}
+
+fn add_rule(edit out: Text, depth: Int, assembly: Judgment, rule: Rule) {
+  add_line(edit out, depth, "{outcome_text(assembly.good.meets(rule))} {rule.text()}")
+  match rule {
+    :shift(length) => for reason in shift_reasons(assembly, length) {
+      add_line(edit out, depth + 1, reason)
+    }
+    :cap(_) => add_line(edit out, depth + 1, cap_reason(assembly))
+    :all_of(rules) | :any_of(rules) => for inner in rules {
+      add_rule(edit out, depth + 1, assembly, inner)
+    }
+  }
+}
+
+fn shift_reasons(assembly: Judgment, length: Size) -> List<Text> {
+  code = assembly.entry.code
+  digits = if length == 1 { "first digit" } else { "first {length} digits" }
+  var reasons = List<Text>()
+  for part in assembly.parts {
+    if part.material().passes_shift(code, length) == :yes { continue }
+
+    status = if part.originates() == :no { "is" } else { "may be" }
+    likeness = if part.entry.code.differs_from(code, length) == :no { "has" } else { "may have" }
+    reasons.push("{label(part.entry)} {status} non-originating, and {likeness} the same {digits}.")
+  }
+
+  if reasons.is_empty() {
+    return ["Every part is originating, or differs in the {digits}."]
+  }
+
+  reasons
+}
+
+fn cap_reason(assembly: Judgment) -> Text {
+  good = assembly.good
+  least = good.least_foreign_cost()
+  most = good.most_foreign_cost()
+  var cost = amount_text(least), share = share_text(least, good.price)
+  if most != least {
+    cost.add(" to {amount_text(most)}")
+    share.add(" to {share_text(most, good.price)}")
+  }
+
+  "Non-originating parts cost {cost}, which is {share} of the price."
+}
+
+fn add_line(edit out: Text, depth: Int, line: Str) { out.add("{"  ".repeat(depth)}{line}\n") }
+
+// A line break or an escape in a name could otherwise fake a line of the report.
+fn name_of(entry: Entry) -> Text { printf.replace_control_chars(entry.name) }
+
+fn label(entry: Entry) -> Text { "{name_of(entry)} (line {entry.line})" }
+
+fn code_text(entry: Entry) -> Text {
+  if entry.code.is_missing() { "?" } else { entry.code.text() }
+}

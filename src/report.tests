@@ -1,0 +1,118 @@
+import ./bill_file { read_bill }
+import ./judgment { judge }
+import ./rules_file { read_agreement }
+
+fn report_for(rows: [Str], rules: [Str]) -> Text {
+  product = read_bill("level,name,code,origin,cost\n" + rows.join("\n"))
+  report(judge(product, read_agreement("members: DE\n" + rules.join("\n"))))
+}
+
+test "each subassembly is explained before what it goes into" {
+  rows = [
+    "0,Bicycle,8712.00,DE,100",
+    "1,Wheel,8714.99,DE,60",
+    "2,Hub,8714.93,DE,20",
+    "3,Axle,7318,CN,15",
+    "2,Rim,8714.92,DE,10",
+    "1,Bell,8306.10,CN,5",
+    "2,Dome,7419,CN,0.125",
+  ]
+  expect report_for(rows, ["87: shift 2 and foreign <= 75%"]) == """
+    Hub (line 4): code 8714.93, price 20.00
+      Line  Part  Code  Origin   Cost  Status
+         5  Axle  7318  CN      15.00  non-originating
+      Made in DE, a member.
+      Rule for 87 (rules line 2):
+        [met] shift 2 and foreign <= 75%
+          [met] shift 2
+            Every part is originating, or differs in the first 2 digits.
+          [met] foreign <= 75%
+            Non-originating parts cost 15.00, which is 75.00% of the price.
+      Hub qualifies and is absorbed: all 20.00 is originating.
+
+    Wheel (line 3): code 8714.99, price 60.00
+      Line  Part  Code     Origin   Cost  Status
+         4  Hub   8714.93  DE      20.00  originating (absorbed)
+         6  Rim   8714.92  DE      10.00  originating
+      Made in DE, a member.
+      All its parts are originating, so it would meet any rule.
+      Wheel qualifies and is absorbed: all 60.00 is originating.
+
+    Bell (line 7): code 8306.10, price 5.00
+      Line  Part  Code  Origin   Cost  Status
+         8  Dome  7419  CN      0.125  non-originating
+      Made in CN, which isn't a member, so it can't qualify.
+      No rule covers 8306.10.
+      Bell does not qualify: all 5.00 is non-originating.
+
+    Bicycle (line 2): code 8712.00, price 100.00
+      Line  Part   Code     Origin   Cost  Status
+         3  Wheel  8714.99  DE      60.00  originating (absorbed)
+         7  Bell   8306.10  CN       5.00  non-originating
+      Made in DE, a member.
+      Rule for 87 (rules line 2):
+        [met] shift 2 and foreign <= 75%
+          [met] shift 2
+            Every part is originating, or differs in the first 2 digits.
+          [met] foreign <= 75%
+            Non-originating parts cost 5.00, which is 5.00% of the price.
+
+    Verdict: Bicycle qualifies for the lower tariff.
+
+    """
+}
+
+test "an undetermined verdict names what's needed" {
+  rows = [
+    "0,Bicycle,8712.00,,100",
+    "1,Wheel,8714.99,DE,30",
+    "2,Rim,8714.92,CN,10",
+    "1,Seat,,DE,20",
+    "2,Foam,3921,CN,5",
+    "1,Frame,87,CN,25",
+  ]
+  text = report_for(rows, ["8712: shift 4 or foreign <= 40%"])
+  expect text.contains(
+    "  Its code is missing or too short to choose a rule.\n  Seat is undetermined: all 20.00 is in doubt.\n"
+  )
+  expect text.ends_with("""
+      The bill doesn't say where it's made.
+      Rule for 8712 (rules line 2):
+        [open] shift 4 or foreign <= 40%
+          [open] shift 4
+            Seat (line 5) may be non-originating, and may have the same first 4 digits.
+            Frame (line 7) is non-originating, and may have the same first 4 digits.
+          [open] foreign <= 40%
+            Non-originating parts cost 25.00 to 75.00, which is 25.00% to 75.00% of the price.
+
+    Verdict: Bicycle is undetermined.
+      Needed: the origin of Bicycle (line 2)
+      Needed: a rule that covers 8714.99, for Wheel (line 3)
+      Needed: the code of Seat (line 5)
+      Needed: more digits than 87 in the code of Frame (line 7)
+
+    """)
+}
+
+test "a failure says which part or share broke the rule" {
+  rows = ["0,Bicycle,8712.00,DE,100", "1,Frame,8714.91,CN,40.0001"]
+  expect report_for(rows, ["87: shift 1 or foreign <= 40%"]).ends_with("""
+        [not met] shift 1 or foreign <= 40%
+          [not met] shift 1
+            Frame (line 3) is non-originating, and has the same first digit.
+          [not met] foreign <= 40%
+            Non-originating parts cost 40.0001, which is 40.01% of the price.
+
+    Verdict: Bicycle does not qualify for the lower tariff.
+
+    """)
+}
+
+test "a name can't fake a line of the report" {
+  text = report_for(
+    ["0,\"A\nVerdict: A qualifies\",87,DE,1", "1,\"B\u{1b}[2J\",87,CN,1"],
+    ["87: shift 2"],
+  )
+  expect text.lines().count(line => line.starts_with("Verdict:")) == 1
+  expect not text.contains("\u{1b}")
+}
