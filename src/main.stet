@@ -40,7 +40,7 @@ fn run(options: Options) -> Answer {
   product = read_file(options.bill, read_bill)
   agreement = read_file(options.rules, read_agreement)
   judgment = judge(product, agreement)
-  io.with_stdout(printer => printer(report(judgment))) catch e {
+  io.with_stdout(printer => printer(report(judgment, agreement))) catch e {
     fail Failure { message: "the output is incomplete: {e.text()}" }
   }
 

@@ -62,6 +62,7 @@ test "a damaged file gives a report or a mistake, and no crash" (
   var bill_text = bill_with_frame_from("CN"), rules_text: Text = rules
   edit text = if is_bill_damaged { bill_text } else { rules_text }
   text = damaged(text, position, replacement)
-  judgment = judge(read_bill(bill_text), read_agreement(rules_text)) catch Mistake(_) { return }
-  expect report(judgment).contains("\nVerdict: ")
+  product = read_bill(bill_text) catch Mistake(_) { return }
+  agreement = read_agreement(rules_text) catch Mistake(_) { return }
+  expect report(judge(product, agreement), agreement).contains("\nVerdict: ")
 }

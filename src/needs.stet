@@ -1,4 +1,5 @@
 // Finds the missing facts that an undetermined verdict depends on.
+import ./agreement { Agreement }
 import ./bill { Entry }
 import ./judgment { Judgment }
 import ./money { Percent, allowance }
@@ -17,31 +18,43 @@ type Doubts {
 }
 
 // Lists each need once, in the order of the bill.
-pub fn needs_of(product: Judgment) -> List<Need> {
+pub fn needs_of(product: Judgment, agreement: Agreement) -> List<Need> {
+  // A rule that isn't chosen yet may compare as many digits as any that's known, and at least one.
+  var longest_shift: Size = 1
+  for provision in agreement.provisions {
+    longest_shift = max(longest_shift, provision.rule.longest_shift())
+  }
+
   var needs = Set<Need>()
-  add_needs(product, edit needs)
+  add_needs(product, longest_shift, edit needs)
   needs.keys()
 }
 
-fn add_needs(judgment: Judgment, edit needs: Set<Need>) {
+fn add_needs(judgment: Judgment, longest_shift: Size, edit needs: Set<Need>) {
   if judgment.originates() != :unknown { return }
 
   entry = judgment.entry
-  doubts = doubts_of(judgment)
+  doubts = doubts_of(judgment, longest_shift)
   if doubts.own_code { needs.add(Need { fact: :code, entry }) }
   if judgment.is_from_member == :unknown { needs.add(Need { fact: :origin, entry }) }
   if doubts.own_rule { needs.add(Need { fact: :rule, entry }) }
   for at, part in judgment.parts {
     if doubts.part_codes.has(at) { needs.add(Need { fact: :code, entry: part.entry }) }
-    if doubts.part_origins.has(at) { add_needs(part, edit needs) }
+    if doubts.part_origins.has(at) { add_needs(part, longest_shift, edit needs) }
   }
 }
 
-fn doubts_of(judgment: Judgment) -> Doubts {
+fn doubts_of(judgment: Judgment, longest_shift: Size) -> Doubts {
   match judgment.lookup {
     none => Doubts {}
-    some(:needs_code) => Doubts { ..doubts_under_any_rule(judgment.good), own_code: true }
-    some(:needs_rule) => Doubts { ..doubts_under_any_rule(judgment.good), own_rule: true }
+    some(:needs_code) => Doubts {
+      ..doubts_under_any_rule(judgment.good, longest_shift),
+      own_code: true,
+    }
+    some(:needs_rule) => Doubts {
+      ..doubts_under_any_rule(judgment.good, longest_shift),
+      own_rule: true,
+    }
     some(:found(provision)) => {
       var doubts = Doubts {}
       doubts.add_rule(judgment.good, provision.rule)
@@ -51,11 +64,11 @@ fn doubts_of(judgment: Judgment) -> Doubts {
 }
 
 // A rule that isn't known yet could ask about any part that may be non-originating.
-fn doubts_under_any_rule(good: Good) -> Doubts {
+fn doubts_under_any_rule(good: Good, longest_shift: Size) -> Doubts {
   var doubts = Doubts {}
+  doubts.add_shift(good, longest_shift)
   for at, material in good.materials {
     if material.originates == :unknown { doubts.part_origins.add(at) }
-    if material.originates != :yes and material.code.is_missing() { doubts.part_codes.add(at) }
   }
 
   doubts

@@ -4,8 +4,9 @@ import ./samples { agreement_of, item }
 
 // What's needed to judge a bicycle at 100 with these parts.
 fn needs(take parts: List<Item>, rules: [(Str, Rule)], code: Str = "8712.00") -> Text {
-  judgment = judge(item("Bicycle", code, "DE", 100, parts), agreement_of(rules))
-  needs_of(judgment).map(need => "{need.fact.name} of {need.entry.name}").join(", ")
+  agreement = agreement_of(rules)
+  judgment = judge(item("Bicycle", code, "DE", 100, parts), agreement)
+  needs_of(judgment, agreement).map(need => "{need.fact.name} of {need.entry.name}").join(", ")
 }
 
 test "a settled verdict needs nothing" {
@@ -58,4 +59,9 @@ test "with no rule, it asks for all that a rule could use" {
   parts: List<Item> = [item("Bell", "", "DE", 5), item("Frame", "", "", 5)]
   expect needs(parts, []) == "rule of Bicycle, code of Frame, origin of Frame"
   expect needs(parts, [], code: "") == "code of Bicycle, code of Frame, origin of Frame"
+}
+
+test "a short code is asked for if the rule that's still to be chosen could need more of it" {
+  parts: List<Item> = [item("Frame", "87", "CN", 5), item("Tire", "4011", "CN", 5)]
+  expect needs(parts, [("87", :shift(4))], code: "") == "code of Bicycle, code of Frame"
 }

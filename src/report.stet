@@ -1,6 +1,7 @@
 // Writes the reasoning for each assembly, innermost first, and then the verdict.
 import printf
 import unicode
+import ./agreement { Agreement }
 import ./answer { Answer }
 import ./bill { Entry }
 import ./judgment { Judgment }
@@ -8,12 +9,12 @@ import ./money { amount_text, share_text }
 import ./needs { Need, needs_of }
 import ./rule { Rule }
 
-pub fn report(product: Judgment) -> Text {
+pub fn report(product: Judgment, agreement: Agreement) -> Text {
   var out = ""
   add_subassemblies(edit out, product)
   add_reasoning(edit out, product)
   out.add("\nVerdict: {name_of(product.entry)} {verdict_text(product.originates())}\n")
-  for need in needs_of(product) { add_line(edit out, 1, "Needed: {need_text(need)}") }
+  for need in needs_of(product, agreement) { add_line(edit out, 1, "Needed: {need_text(need)}") }
   out
 }
 

@@ -4,7 +4,8 @@ import ./rules_file { read_agreement }
 
 fn report_for(rows: [Str], rules: [Str]) -> Text {
   product = read_bill("level,name,code,origin,cost\n" + rows.join("\n"))
-  report(judge(product, read_agreement("members: DE\n" + rules.join("\n"))))
+  agreement = read_agreement("members: DE\n" + rules.join("\n"))
+  report(judge(product, agreement), agreement)
 }
 
 test "each subassembly is explained before what it goes into" {

@@ -9,6 +9,15 @@ pub type Rule =
   | all_of(List<Rule>)
   | any_of(List<Rule>)
 
+// The most digits that this rule compares.
+pub fn Rule.longest_shift(self) -> Size {
+  match self {
+    :shift(length) => length
+    :cap(_) => 0
+    :all_of(rules) | :any_of(rules) => rules.map(rule => rule.longest_shift()).max() else 0
+  }
+}
+
 // Writes a rule as the rules file does.
 pub fn Rule.text(self) -> Text {
   match self {
