@@ -1,6 +1,7 @@
 // A trade agreement: its member countries, and the rule for each kind of good.
 import ./answer { Answer }
 import ./code { Code }
+import ./meaning { governs }
 import ./rule { Rule }
 
 // Only two-letter codes are allowed, since "Germany" or "n/a" would pass for a non-member.
@@ -27,6 +28,13 @@ pub fn Agreement.is_member(self, origin: Country?) -> Answer {
 
 // Finds the provision with the longest prefix of `code`.
 pub fn Agreement.look_up(self, code: Code) -> Lookup {
+  // No further digits could lead to another provision.
+  claim if result is :found(provision) {
+    @provisions.has(provision) and every full: List<u8> {
+      if code.digits.is_prefix_of(full) { governs(provision, full, self) }
+    }
+  }
+
   if code.is_missing() or @provisions.any(provision => provision.prefix.is_narrower_than(code)) {
     return :needs_code
   }

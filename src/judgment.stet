@@ -2,6 +2,9 @@
 import ./agreement { Agreement, Lookup }
 import ./answer { Answer, both }
 import ./bill { Entry, Item }
+import ./meaning {
+  Complete, Facts, Part, allows, fills_in, is_met, originating_parts_meet_any_rule, qualifies,
+}
 import ./rule { Good, Material }
 
 // Whether an item originates, and the facts that led to that answer.
@@ -22,9 +25,25 @@ pub fn Judgment.material(self) -> Material {
   Material { code: @entry.code, cost: @entry.cost, originates: @originates() }
 }
 
+// Whether a definite verdict is the right one, however the gaps are filled.
+pub spec fn is_sound(judgment: Judgment, item: Item, agreement: Agreement) -> Bool {
+  judgment.entry == item.entry and every full: Complete {
+    if fills_in(full, item, agreement) { allows(judgment.originates(), qualifies(full)) }
+  }
+}
+
 pub fn judge(item: Item, agreement: Agreement) -> Judgment {
+  claim is_sound(result, item, agreement)
+
+  var parts = List<Judgment>()
+  for done, part in item.parts {
+    invariant parts.size == done
+    invariant every at in 0..done { is_sound(parts[at], item.parts[at], agreement) }
+
+    parts.push(judge(part, agreement))
+  }
+
   entry = item.entry
-  parts = item.parts.map(part => judge(part, agreement))
   good = Good { code: entry.code, price: entry.cost, materials: parts.map(part => part.material()) }
   is_rule_needed = good.materials.any(material => material.originates != :yes)
   lookup: Lookup? = if is_rule_needed { agreement.look_up(entry.code) } else { none }
@@ -35,5 +54,25 @@ pub fn judge(item: Item, agreement: Agreement) -> Judgment {
   }
 
   is_from_member = agreement.is_member(entry.origin)
+  prove every full: Complete {
+    if fills_in(full, item, agreement) { allows(both(is_from_member, meets_rule), qualifies(full)) }
+  } by {
+    spec known = full.parts.map(part => Part {
+      code: part.code,
+      cost: part.cost,
+      is_originating: qualifies(part),
+    })
+
+    prove every at in 0..parts.size { fills_in(full.parts[at], item.parts[at], agreement) }
+    prove every at in 0..parts.size { allows(parts[at].originates(), qualifies(full.parts[at])) }
+    spec facts = Facts { code: full.code, price: full.cost, parts: known }
+    prove good.could_be(facts)
+    prove if lookup is some(:found(provision)) { full.rule == provision.rule }
+    prove if lookup is some(:found(_)) { allows(meets_rule, is_met(full.rule, facts)) }
+    prove if not is_rule_needed { is_met(full.rule, facts) } by {
+      originating_parts_meet_any_rule(full.rule, facts)
+    }
+  }
+
   Judgment { entry, parts, good, lookup, is_from_member, meets_rule }
 }

@@ -1,20 +1,24 @@
 // Origin rules, and whether a good meets one.
 import ./answer { Answer, all_of, any_of, either }
 import ./code { Code }
+import ./meaning { Facts, allows, is_met }
 import ./money { Money, Percent, allowance }
 
 pub type Rule =
   | shift(length: Size)  // Non-originating parts' codes differ from the good's in these digits.
   | cap(Percent)         // Non-originating parts are at most this share of the good's price.
-  | all_of(List<Rule>)
-  | any_of(List<Rule>)
+  | all_of(Rules)
+  | any_of(Rules)
+
+pub type Rules = List<Rule> where it.size > 0
 
 // The most digits that this rule compares.
 pub fn Rule.longest_shift(self) -> Size {
   match self {
     :shift(length) => length
     :cap(_) => 0
-    :all_of(rules) | :any_of(rules) => rules.map(rule => rule.longest_shift()).max() else 0
+    :all_of(rules) | :any_of(rules) =>
+      rules.map(rule => rule.longest_shift()).max() else panic("there is a rule")
   }
 }
 
@@ -38,6 +42,18 @@ pub data Material { code: Code, cost: Money, originates: Answer }
 
 pub data Good { code: Code, price: Money, materials: List<Material> }
 
+// Whether these are the facts that the good could turn out to have.
+pub spec fn Good.could_be(self, facts: Facts) -> Bool {
+  @code.digits.is_prefix_of(facts.code)
+    and facts.price == @price.units
+    and facts.parts.size == @materials.size
+    and every at, part in facts.parts {
+      @materials[at].code.digits.is_prefix_of(part.code)
+        and part.cost == @materials[at].cost.units
+        and allows(@materials[at].originates, part.is_originating)
+    }
+}
+
 pub fn Material.passes_shift(self, good_code: Code, length: Size) -> Answer {
   either(@originates, @code.differs_from(good_code, length))
 }
@@ -53,6 +69,10 @@ pub fn Good.most_foreign_cost(self) -> Money {
 }
 
 pub fn Good.meets(self, rule: Rule) -> Answer {
+  claim every facts: Facts {
+    if @could_be(facts) { allows(result, is_met(rule, facts)) }
+  }
+
   match rule {
     :shift(length) => @meets_shift(length)
     :cap(percent) => @meets_cap(percent)

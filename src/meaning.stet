@@ -1,0 +1,92 @@
+// What it means to qualify when nothing is missing. The proofs hold the program to this, so it's
+// written from the spec, and mustn't call the code that it checks.
+import ./agreement { Agreement, Provision }
+import ./answer { Answer }
+import ./bill { Item }
+import ./rule { Rule }
+
+// An item with every fact known. Its cost is in Money's units.
+pub spec data Complete {
+  code: List<u8>,
+  cost: Int,
+  is_from_member: Bool,
+  rule: Rule,
+  parts: List<Complete>,
+}
+
+pub spec data Part { code: List<u8>, cost: Int, is_originating: Bool }
+
+// All that a rule may look at.
+pub spec data Facts { code: List<u8>, price: Int, parts: List<Part> }
+
+pub spec fn qualifies(item: Complete) -> Bool {
+  parts = item.parts.map(part => Part {
+    code: part.code,
+    cost: part.cost,
+    is_originating: qualifies(part),
+  })
+
+  item.is_from_member and is_met(item.rule, Facts { code: item.code, price: item.cost, parts })
+}
+
+pub spec fn is_met(rule: Rule, facts: Facts) -> Bool {
+  match rule {
+    :shift(length) => every part in facts.parts {
+      part.is_originating or differ(part.code, facts.code, length)
+    }
+    :cap(percent) => foreign_cost(facts.parts) * 10_000 <= facts.price * percent.units
+    :all_of(rules) => every inner in rules { is_met(inner, facts) }
+    :any_of(rules) => any inner in rules { is_met(inner, facts) }
+  }
+}
+
+// This is why a bought part, or an assembly of originating parts, needs no rule.
+pub proof fn originating_parts_meet_any_rule(rule: Rule, facts: Facts) {
+  require facts.price >= 0, every part in facts.parts { part.is_originating }
+  claim is_met(rule, facts)
+
+  if rule is :all_of(rules) | :any_of(rules) {
+    prove every inner in rules { is_met(inner, facts) } by {
+      originating_parts_meet_any_rule(inner, facts)
+    }
+
+    prove is_met(rules[0], facts)
+  }
+}
+
+pub spec fn differ(a: [u8], b: [u8], length: Int) -> Bool {
+  any at in 0..length { at < a.size and at < b.size and a[at] != b[at] }
+}
+
+pub spec fn foreign_cost(parts: [Part]) -> Int {
+  parts.sum(part => if part.is_originating { 0 } else { part.cost })
+}
+
+// Whether this is the narrowest provision that covers the code.
+pub spec fn governs(provision: Provision, code: [u8], agreement: Agreement) -> Bool {
+  provision.prefix.digits.is_prefix_of(code) and every other in agreement.provisions {
+    if other.prefix.digits.is_prefix_of(code) {
+      other.prefix.digits.size <= provision.prefix.digits.size
+    }
+  }
+}
+
+// Whether `full` agrees with all that the bill and the agreement say. It may have any further
+// digits in a code, any origin where that's missing, and any rule where none covers its code.
+pub spec fn fills_in(full: Complete, item: Item, agreement: Agreement) -> Bool {
+  item.entry.code.digits.is_prefix_of(full.code)
+    and full.cost == item.entry.cost.units
+    and (if item.entry.origin is some(country) {
+      full.is_from_member == agreement.members.has(country)
+    })
+    and (every provision in agreement.provisions {
+      if governs(provision, full.code, agreement) { full.rule == provision.rule }
+    })
+    and full.parts.size == item.parts.size
+    and (every at in 0..item.parts.size { fills_in(full.parts[at], item.parts[at], agreement) })
+}
+
+// Whether an answer is right, or else doesn't commit itself.
+pub spec fn allows(answer: Answer, truth: Bool) -> Bool {
+  if truth { answer != :no } else { answer != :yes }
+}
