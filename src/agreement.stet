@@ -28,6 +28,15 @@ pub fn Agreement.is_member(self, origin: Country?) -> Answer {
 
 // Finds the provision with the longest prefix of `code`.
 pub fn Agreement.look_up(self, code: Code) -> Lookup {
+  claim (result == :needs_code)
+    == (code.digits.size == 0 or any provision in @provisions {
+      code.digits.is_prefix_of(provision.prefix.digits) and code != provision.prefix
+    })
+
+  claim if result == :needs_rule {
+    every provision in @provisions { not provision.prefix.digits.is_prefix_of(code.digits) }
+  }
+
   // No further digits could lead to another provision.
   claim if result is :found(provision) {
     @provisions.has(provision) and every full: List<u8> {

@@ -3,7 +3,8 @@ import ./agreement { Agreement, Lookup }
 import ./answer { Answer, both }
 import ./bill { Entry, Item }
 import ./meaning {
-  Complete, Facts, Part, allows, fills_in, is_met, originating_parts_meet_any_rule, qualifies,
+  Complete, Facts, Part, allows, fills_in, has_no_gaps, is_met, originating_parts_meet_any_rule,
+  qualifies,
 }
 import ./rule { Good, Material }
 
@@ -32,13 +33,22 @@ pub spec fn is_sound(judgment: Judgment, item: Item, agreement: Agreement) -> Bo
   }
 }
 
+// Whether there's a definite verdict if nothing is missing.
+pub spec fn is_decisive(judgment: Judgment, item: Item, agreement: Agreement) -> Bool {
+  every length: Int {
+    if has_no_gaps(item, agreement, length) { judgment.originates() != :unknown }
+  }
+}
+
 pub fn judge(item: Item, agreement: Agreement) -> Judgment {
   claim is_sound(result, item, agreement)
+  claim is_decisive(result, item, agreement)
 
   var parts = List<Judgment>()
   for done, part in item.parts {
     invariant parts.size == done
     invariant every at in 0..done { is_sound(parts[at], item.parts[at], agreement) }
+    invariant every at in 0..done { is_decisive(parts[at], item.parts[at], agreement) }
 
     parts.push(judge(part, agreement))
   }
@@ -72,6 +82,15 @@ pub fn judge(item: Item, agreement: Agreement) -> Judgment {
     prove if not is_rule_needed { is_met(full.rule, facts) } by {
       originating_parts_meet_any_rule(full.rule, facts)
     }
+  }
+
+  prove every length: Int {
+    if has_no_gaps(item, agreement, length) { meets_rule != :unknown }
+  } by {
+    prove every at in 0..parts.size { has_no_gaps(item.parts[at], agreement, length) }
+    prove good.is_known_to(length)
+    prove lookup != :needs_code
+    prove lookup != :needs_rule
   }
 
   Judgment { entry, parts, good, lookup, is_from_member, meets_rule }

@@ -86,6 +86,27 @@ pub spec fn fills_in(full: Complete, item: Item, agreement: Agreement) -> Bool {
     and (every at in 0..item.parts.size { fills_in(full.parts[at], item.parts[at], agreement) })
 }
 
+// Whether nothing is missing, where a full code has `length` digits.
+pub spec fn has_no_gaps(item: Item, agreement: Agreement, length: Int) -> Bool {
+  code = item.entry.code.digits
+  item.entry.origin is not none
+    and code.size >= length > 0
+    and (every provision in agreement.provisions {
+      provision.prefix.digits.size <= length and compares_at_most(provision.rule, length)
+    })
+    and (item.parts.size == 0
+      or any provision in agreement.provisions { provision.prefix.digits.is_prefix_of(code) })
+    and (every part in item.parts { has_no_gaps(part, agreement, length) })
+}
+
+pub spec fn compares_at_most(rule: Rule, length: Int) -> Bool {
+  match rule {
+    :shift(compared) => compared <= length
+    :cap(_) => true
+    :all_of(rules) | :any_of(rules) => every inner in rules { compares_at_most(inner, length) }
+  }
+}
+
 // Whether an answer is right, or else doesn't commit itself.
 pub spec fn allows(answer: Answer, truth: Bool) -> Bool {
   if truth { answer != :no } else { answer != :yes }

@@ -1,7 +1,7 @@
 // Origin rules, and whether a good meets one.
 import ./answer { Answer, all_of, any_of, either }
 import ./code { Code }
-import ./meaning { Facts, allows, is_met }
+import ./meaning { Facts, allows, compares_at_most, is_met }
 import ./money { Money, Percent, allowance }
 
 pub type Rule =
@@ -54,6 +54,12 @@ pub spec fn Good.could_be(self, facts: Facts) -> Bool {
     }
 }
 
+pub spec fn Good.is_known_to(self, length: Int) -> Bool {
+  @code.digits.size >= length and every material in @materials {
+    material.originates != :unknown and material.code.digits.size >= length
+  }
+}
+
 pub fn Material.passes_shift(self, good_code: Code, length: Size) -> Answer {
   either(@originates, @code.differs_from(good_code, length))
 }
@@ -71,6 +77,10 @@ pub fn Good.most_foreign_cost(self) -> Money {
 pub fn Good.meets(self, rule: Rule) -> Answer {
   claim every facts: Facts {
     if @could_be(facts) { allows(result, is_met(rule, facts)) }
+  }
+
+  claim every length: Int {
+    if @is_known_to(length) and compares_at_most(rule, length) { result != :unknown }
   }
 
   match rule {
