@@ -6,7 +6,7 @@ import ./meaning {
   Complete, Facts, Part, allows, fills_in, has_no_gaps, is_met, originating_parts_meet_any_rule,
   qualifies,
 }
-import ./rule { Good, Material }
+import ./rule { Good, Material, doubted_cost }
 
 // Whether an item originates, and the facts that led to that answer.
 pub data Judgment {
@@ -40,9 +40,32 @@ pub spec fn is_decisive(judgment: Judgment, item: Item, agreement: Agreement) ->
   }
 }
 
+pub spec fn originating_cost(parts: [Judgment]) -> Int {
+  parts.sum(part => if part.originates() == :yes { part.entry.cost.units } else { 0 })
+}
+
+proof fn costs_add_up(materials: [Material], parts: [Judgment], items: [Item]) {
+  require materials.size == parts.size == items.size
+  require every at, part in parts {
+    materials[at] == part.material() and part.entry == items[at].entry
+  }
+
+  claim doubted_cost(materials) + originating_cost(parts)
+    == items.sum(item => item.entry.cost.units)
+
+  last = items.size - 1
+  if last >= 0 {
+    costs_add_up(materials[..last], parts[..last], items[..last])
+  }
+}
+
 pub fn judge(item: Item, agreement: Agreement) -> Judgment {
   claim is_sound(result, item, agreement)
   claim is_decisive(result, item, agreement)
+
+  // No cost is counted twice: each direct part is either absorbed or may count against the item.
+  claim doubted_cost(result.good.materials) + originating_cost(result.parts)
+    == item.parts.sum(part => part.entry.cost.units)
 
   var parts = List<Judgment>()
   for done, part in item.parts {
@@ -93,5 +116,6 @@ pub fn judge(item: Item, agreement: Agreement) -> Judgment {
     prove lookup != :needs_rule
   }
 
+  proof costs_add_up(good.materials, parts, item.parts)
   Judgment { entry, parts, good, lookup, is_from_member, meets_rule }
 }

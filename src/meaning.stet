@@ -111,3 +111,41 @@ pub spec fn compares_at_most(rule: Rule, length: Int) -> Bool {
 pub spec fn allows(answer: Answer, truth: Bool) -> Bool {
   if truth { answer != :no } else { answer != :yes }
 }
+
+// Nothing inside a subassembly that qualifies counts against its parent: any other part that
+// qualifies could take its place.
+pub proof fn absorbed_contents_never_count(item: Complete, at: Int, other: Complete) {
+  require 0 <= at < item.parts.size, qualifies(item.parts[at]), qualifies(other)
+  claim qualifies(Complete { ..item, parts: item.parts.with_item_at(at, other) }) == qualifies(item)
+
+  before = facts_of(item)
+  after = facts_of(Complete { ..item, parts: item.parts.with_item_at(at, other) })
+  only_foreign_parts_count(item.rule, before, after)
+}
+
+spec fn facts_of(item: Complete) -> Facts {
+  parts = item.parts.map(part => Part {
+    code: part.code,
+    cost: part.cost,
+    is_originating: qualifies(part),
+  })
+
+  Facts { code: item.code, price: item.cost, parts }
+}
+
+proof fn only_foreign_parts_count(rule: Rule, a: Facts, b: Facts) {
+  require a.code == b.code, a.price == b.price, a.parts.size == b.parts.size
+  require every at, part in a.parts {
+    part == b.parts[at] or (part.is_originating and b.parts[at].is_originating)
+  }
+
+  claim is_met(rule, a) == is_met(rule, b)
+
+  prove foreign_cost(a.parts) == foreign_cost(b.parts)
+
+  if rule is :all_of(rules) | :any_of(rules) {
+    prove every inner in rules { is_met(inner, a) == is_met(inner, b) } by {
+      only_foreign_parts_count(inner, a, b)
+    }
+  }
+}

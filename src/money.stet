@@ -17,15 +17,22 @@ pub fn read_percent(text: Str) -> Percent? { Percent.of(try Hundredths.read(text
 // The largest amount that's within `cap` of `price`. Every amount is a whole number of units, so
 // rounding down here loses nothing.
 pub fn allowance(price: Money, cap: Percent) -> Money {
+  claim result.units * 10_000 <= price.units * cap.units < (result.units + 1) * 10_000
+
   price.mul_div(cap.units, whole_in_units, :down) else panic("a share is no more than the whole")
 }
 
-// Writes `part` as a percentage of `whole`. It's rounded up, so that a share that's just over a cap
-// isn't shown as equal to it.
-pub fn share_text(part: Money, whole: Money) -> Text {
+// `part` as a share of `whole`, in a Percent's units. It's rounded up, so that a share that's just
+// over a cap isn't shown as equal to it.
+fn share_units(part: Money, whole: Money) -> i128 {
   require whole > 0
+  claim every cap: Percent { (result <= cap.units) == (part <= allowance(whole, cap)) }
 
-  units = (i128(part.units) * whole_in_units + whole.units - 1) / whole.units
+  (i128(part.units) * whole_in_units + whole.units - 1) / whole.units
+}
+
+pub fn share_text(part: Money, whole: Money) -> Text {
+  units = share_units(part, whole)
   "{units / 100}.{Int(units % 100).zero_pad(2)}%"
 }
 

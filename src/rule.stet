@@ -71,7 +71,13 @@ pub fn Good.least_foreign_cost(self) -> Money {
 
 // The same, if every material that's in doubt turns out to be non-originating too.
 pub fn Good.most_foreign_cost(self) -> Money {
+  claim result.units == doubted_cost(@materials)
+
   @materials.sum(material => if material.originates == :yes { 0 } else { material.cost })
+}
+
+pub spec fn doubted_cost(materials: [Material]) -> Int {
+  materials.sum(material => if material.originates == :yes { 0 } else { material.cost.units })
 }
 
 pub fn Good.meets(self, rule: Rule) -> Answer {
