@@ -44,21 +44,6 @@ pub spec fn originating_cost(parts: [Judgment]) -> Int {
   parts.sum(part => if part.originates() == :yes { part.entry.cost.units } else { 0 })
 }
 
-proof fn costs_add_up(materials: [Material], parts: [Judgment], items: [Item]) {
-  require materials.size == parts.size == items.size
-  require every at, part in parts {
-    materials[at] == part.material() and part.entry == items[at].entry
-  }
-
-  claim doubted_cost(materials) + originating_cost(parts)
-    == items.sum(item => item.entry.cost.units)
-
-  last = items.size - 1
-  if last >= 0 {
-    costs_add_up(materials[..last], parts[..last], items[..last])
-  }
-}
-
 pub fn judge(item: Item, agreement: Agreement) -> Judgment {
   claim is_sound(result, item, agreement)
   claim is_decisive(result, item, agreement)
@@ -70,6 +55,8 @@ pub fn judge(item: Item, agreement: Agreement) -> Judgment {
   var parts = List<Judgment>()
   for done, part in item.parts {
     invariant parts.size == done
+
+    // The proof is an induction: both claims already hold of each part that's been judged.
     invariant every at in 0..done { is_sound(parts[at], item.parts[at], agreement) }
     invariant every at in 0..done { is_decisive(parts[at], item.parts[at], agreement) }
 
@@ -96,12 +83,8 @@ pub fn judge(item: Item, agreement: Agreement) -> Judgment {
       is_originating: qualifies(part),
     })
 
-    prove every at in 0..parts.size { fills_in(full.parts[at], item.parts[at], agreement) }
-    prove every at in 0..parts.size { allows(parts[at].originates(), qualifies(full.parts[at])) }
     spec facts = Facts { code: full.code, price: full.cost, parts: known }
     prove good.could_be(facts)
-    prove if lookup is some(:found(provision)) { full.rule == provision.rule }
-    prove if lookup is some(:found(_)) { allows(meets_rule, is_met(full.rule, facts)) }
     prove if not is_rule_needed { is_met(full.rule, facts) } by {
       originating_parts_meet_any_rule(full.rule, facts)
     }
@@ -109,13 +92,23 @@ pub fn judge(item: Item, agreement: Agreement) -> Judgment {
 
   prove every length: Int {
     if has_no_gaps(item, agreement, length) { meets_rule != :unknown }
-  } by {
-    prove every at in 0..parts.size { has_no_gaps(item.parts[at], agreement, length) }
-    prove good.is_known_to(length)
-    prove lookup != :needs_code
-    prove lookup != :needs_rule
   }
 
   proof costs_add_up(good.materials, parts, item.parts)
   Judgment { entry, parts, good, lookup, is_from_member, meets_rule }
+}
+
+proof fn costs_add_up(materials: [Material], parts: [Judgment], items: [Item]) {
+  require materials.size == parts.size == items.size
+  require every at, part in parts {
+    materials[at] == part.material() and part.entry == items[at].entry
+  }
+
+  claim doubted_cost(materials) + originating_cost(parts)
+    == items.sum(item => item.entry.cost.units)
+
+  last = items.size - 1
+  if last >= 0 {
+    costs_add_up(materials[..last], parts[..last], items[..last])
+  }
 }

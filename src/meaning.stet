@@ -49,8 +49,6 @@ pub proof fn originating_parts_meet_any_rule(rule: Rule, facts: Facts) {
     prove every inner in rules { is_met(inner, facts) } by {
       originating_parts_meet_any_rule(inner, facts)
     }
-
-    prove is_met(rules[0], facts)
   }
 }
 
@@ -140,8 +138,6 @@ proof fn only_foreign_parts_count(rule: Rule, a: Facts, b: Facts) {
   }
 
   claim is_met(rule, a) == is_met(rule, b)
-
-  prove foreign_cost(a.parts) == foreign_cost(b.parts)
 
   if rule is :all_of(rules) | :any_of(rules) {
     prove every inner in rules { is_met(inner, a) == is_met(inner, b) } by {
