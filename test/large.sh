@@ -1,0 +1,37 @@
+#!/bin/sh
+# Runs the built program, $PROGRAM, on a very wide bill and on the deepest one that's allowed.
+set -eu
+
+# Checks the exit code for a bill, and how many lines of its report contain a text.
+expect_report() {
+  code=0
+  "$PROGRAM" "$1" rules.txt > out || code=$?
+  count=$(grep -cF -- "$3" out || true)
+  if [ "$code" != "$2" ] || [ "$count" != "$4" ]; then
+    echo "$1: expected exit code $2 and '$3' $4 times, but got $code and $count"
+    exit 1
+  fi
+}
+
+# About as many rules as the Harmonized System has subheadings.
+awk 'BEGIN {
+  print "members: DE"
+  for (n = 0; n < 6000; n++) print 840000 + n ": shift 4 or foreign <= 40%"
+}' > rules.txt
+
+# 10,000 subassemblies of 10 parts each, and every one of them hangs on a missing origin.
+awk 'BEGIN {
+  print "level,name,code,origin,cost\n0,Plant,840000,DE,1000000"
+  for (n = 0; n < 10000; n++) {
+    print "1,Unit," 840000 + n % 6000 ",DE,100\n2,Core," 840000 + n % 6000 ",,50"
+    for (part = 0; part < 9; part++) print "2,Screw,731815,CN,1"
+  }
+}' > wide.csv
+expect_report wide.csv 3 'Needed: the origin of Core' 10000
+
+awk 'BEGIN {
+  print "level,name,code,origin,cost"
+  for (level = 0; level < 1000; level++) print level ",Shell,840000,DE,10"
+  print "1000,Core,840000,,10"
+}' > deep.csv
+expect_report deep.csv 3 'Needed: the origin of Core' 1
