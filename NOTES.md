@@ -16,3 +16,20 @@
 5. An undetermined verdict names what to find out, and names only things that are missing.
 6. Rounding never changes a verdict, and the share that's printed never contradicts it.
 7. A mistake in a file is pointed out with its line, and never guessed at.
+
+## Other rules
+- A code gives only leading digits. If a comparison or the choice of a rule depends on digits past
+  its end, they count as missing.
+- An assembly whose code is missing, or too short to choose a rule, is judged as if any rule might
+  apply. So its code is sometimes asked for although every possible code would give one verdict.
+- The list of needs may have more than turns out to be necessary, since one answer can make another
+  moot. It can also include a cheap part that no combination of origins would make decisive.
+- Supplying a code can show that its rule is missing, and a new rule can need more digits.
+- A code whose first group has an odd number of digits is refused, since it has probably lost a
+  leading zero in a spreadsheet. Write a nine-digit code as 8712.00.010.
+- Any two letters are taken as a country, in either case. `members:` may be on several lines.
+- A code can have only one rule. Write alternatives with `or`.
+- A missing cost is a mistake in the bill, and not a reason for an undetermined verdict.
+- The product may cost less than its parts, but a subassembly may not. Neither may cost 0.
+- An amount, or the total of an item's parts, can be up to about 922 trillion. A bill can go down to
+  level 1,000, and parentheses can nest 99 deep.
