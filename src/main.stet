@@ -8,6 +8,7 @@ import ./judgment { Judgment, judge }
 import ./mistake { Mistake }
 import ./report { report }
 import ./rules_file { read_agreement }
+import ./text_file { decode }
 
 // Explains whether a product qualifies for a lower tariff. Exits with 0 if it does, 1 if it
 // doesn't, 3 if that's undetermined, and 2 for an error.
@@ -29,8 +30,8 @@ table exit_code(originates: Answer) -> u8 {
 }
 
 fn read_file<T: Owned>(file: cli.File, parse: fn(Str) -> T fails Mistake) -> T {
-  text = io.read_text(file.path()) catch e { fail Failure { message: "{e.unquoted()}" } }
-  parse(text) catch mistake {
+  contents = io.read(file.path()) catch e { fail Failure { message: "{e.unquoted()}" } }
+  parse(decode(contents)) catch mistake {
     place = if mistake.line is some(line) { "{file.text()}:{line}" } else { "{file.text()}" }
     fail Failure { message: "{place}: {mistake.message}" }
   }

@@ -40,6 +40,18 @@ test "a mistake is reported with its file and line, and no verdict" with scenari
   })
 }
 
+test "a byte that isn't UTF-8 is reported with its line, in either file" with scenarios {
+  latin1_e_acute: List<u8> = [0xe9]
+  with_tool(bill_with_frame_from("CN"), () => {
+    write_file("rules.txt", concat(["members: DE\r\n# caf", latin1_e_acute]))
+    expect run_command("bill.csv rules.txt") == refusal("rules.txt:2: this line isn't UTF-8 text")
+
+    start = "level,name,code,origin,cost\n0,Vélo,8712,DE,9\n1,P"
+    write_file("bill.csv", concat([start, latin1_e_acute, "dale,8714,FR,1\n"]))
+    expect run_command("bill.csv rules.txt") == refusal("bill.csv:3: this line isn't UTF-8 text")
+  })
+}
+
 test "a wrong command line is an error, and not a verdict" with scenarios {
   with_tool(bill_with_frame_from("FR"), () => {
     expect run_command("bill.csv absent") == refusal("absent: no such file or folder")
