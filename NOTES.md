@@ -29,6 +29,8 @@
   leading zero in a spreadsheet. Write a nine-digit code as 8712.00.010.
 - Any two letters are taken as a country, in either case. `members:` may be on several lines.
 - A code can have only one rule. Write alternatives with `or`.
+- Lines end with LF or CR LF, and a lone CR inside a line of the rules is refused. Only the first
+  mistake that's found is reported. A bill with no rows, or rules with no members, has no line to name.
 - A missing cost is a mistake in the bill, and not a reason for an undetermined verdict.
 - The product may cost less than its parts, but a subassembly may not. Neither may cost 0.
 - An amount, or the total of an item's parts, can be up to about 922 trillion. A bill can go down to

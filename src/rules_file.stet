@@ -16,6 +16,12 @@ pub fn read_agreement(text: Str) -> Agreement {
   var members = List<Country>(), provisions = Map<Code, Provision>()
   for index, whole_line in text.trim_prefix("\u{feff}").lines() {
     line = index + 1
+
+    // Editors show a lone CR as a line break, so a comment would silently swallow the next rule.
+    if whole_line.trim().has('\r') {
+      fail Mistake { line, message: "a CR isn't followed by an LF" }
+    }
+
     content = whole_line.cut('#').0.lower_ascii()
     if content.is_blank() { continue }
 

@@ -49,3 +49,9 @@ test "a malformed file is pointed out" {
   expect mistake("901: shift 4") == `1: expected "members" or a code such as 0901.21, not "901"`
   expect mistake("8712.00: shift 4\n871200: shift 2") == "2: 8712.00 already has a rule, on line 1"
 }
+
+test "a comment can't hide a rule that an editor shows on the next line" {
+  expect mistake("members: DE\n87: foreign <= 50%  # vehicles\r8712: shift 4\n")
+    == "2: a CR isn't followed by an LF"
+  expect mistake("members: DE\r\r\n87: shift 4  # vehicles\r") == "none"
+}
