@@ -14,7 +14,19 @@ pub fn read_country(text: Str) -> Country? {
 // The rule for goods whose codes begin with `prefix`, and its line in the rules file.
 pub data Provision { prefix: Code, rule: Rule, line: Int }
 
-pub data Agreement { members: List<Country>, provisions: List<Provision> }
+pub type Agreement { pub readonly members: List<Country>, pub readonly provisions: List<Provision> }
+  // A code has only one rule.
+  claim every a in @provisions {
+    every b in @provisions {
+      if a.prefix == b.prefix { a == b }
+    }
+  }
+
+pub fn Agreement.new(take members: List<Country>, by_prefix: Map<Code, Provision>) -> Agreement {
+  proved require every prefix, provision in by_prefix { provision.prefix == prefix }
+
+  Agreement { members, provisions: by_prefix.values() }
+}
 
 pub type Lookup =
   | found(Provision)

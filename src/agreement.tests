@@ -2,7 +2,7 @@ import ./samples { code_of }
 
 fn agreement_with(prefixes: [Str]) -> Agreement {
   provisions = prefixes.map(text => Provision { prefix: code_of(text), rule: :shift(4), line: 1 })
-  Agreement { members: ["DE", "FR"], provisions }
+  Agreement(["DE", "FR"], Map.of(provisions, provision => (provision.prefix, provision)))
 }
 
 fn chosen_prefix(prefixes: [Str], code: Str) -> Text? {

@@ -84,6 +84,39 @@ pub spec fn fills_in(full: Complete, item: Item, agreement: Agreement) -> Bool {
     and (every at in 0..item.parts.size { fills_in(full.parts[at], item.parts[at], agreement) })
 }
 
+// Every bill can be filled in, so a claim about all the ways of doing that is never empty.
+pub proof fn can_be_filled_in(item: Item, agreement: Agreement) {
+  claim fills_in(one_filling(item, agreement), item, agreement)
+
+  a_rule_fits_any_code(item.entry.code.digits, agreement)
+  prove every part in item.parts { fills_in(one_filling(part, agreement), part, agreement) } by {
+    can_be_filled_in(part, agreement)
+  }
+}
+
+spec fn one_filling(item: Item, agreement: Agreement) -> Complete {
+  Complete {
+    code: item.entry.code.digits,
+    cost: item.entry.cost.units,
+    is_from_member: item.entry.origin is some(country) and agreement.members.has(country),
+    rule: one_rule_for(item.entry.code.digits, agreement),
+    parts: item.parts.map(part => one_filling(part, agreement)),
+  }
+}
+
+// Nor is any way of finishing a code left out because two rules would govern it.
+pub proof fn a_rule_fits_any_code(code: [u8], agreement: Agreement) {
+  claim every provision in agreement.provisions {
+    if governs(provision, code, agreement) { one_rule_for(code, agreement) == provision.rule }
+  }
+}
+
+spec fn one_rule_for(code: [u8], agreement: Agreement) -> Rule {
+  at = agreement.provisions.find_where(provision => governs(provision, code, agreement))
+    else return :shift(1)
+  agreement.provisions[at].rule
+}
+
 // Whether nothing is missing, where a full code has `length` digits.
 pub spec fn has_no_gaps(item: Item, agreement: Agreement, length: Int) -> Bool {
   code = item.entry.code.digits

@@ -47,7 +47,7 @@ pub fn read_agreement(text: Str) -> Agreement {
     fail Mistake { line: none, message: `no members are listed, as in "members: DE, FR"` }
   }
 
-  Agreement { members, provisions: provisions.values() }
+  Agreement(members, provisions)
 }
 
 fn read_members(text: Str, line: Int) -> List<Country> {

@@ -25,5 +25,5 @@ pub fn item(name: Str, code: Str, origin: Str, cost: Money, take parts: List<Ite
 // An agreement whose only member is Germany.
 pub fn agreement_of(rules: [(Str, Rule)]) -> Agreement {
   provisions = rules.map(((prefix, rule)) => Provision { prefix: code_of(prefix), rule, line: 1 })
-  Agreement { members: ["DE"], provisions }
+  Agreement(["DE"], Map.of(provisions, provision => (provision.prefix, provision)))
 }
