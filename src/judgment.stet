@@ -35,9 +35,7 @@ pub spec fn is_sound(judgment: Judgment, item: Item, agreement: Agreement) -> Bo
 
 // Whether there's a definite verdict if nothing is missing.
 pub spec fn is_decisive(judgment: Judgment, item: Item, agreement: Agreement) -> Bool {
-  every length: Int {
-    if has_no_gaps(item, agreement, length) { judgment.originates() != :unknown }
-  }
+  if has_no_gaps(item, agreement) { judgment.originates() != :unknown }
 }
 
 pub spec fn originating_cost(parts: [Judgment]) -> Int {
@@ -90,9 +88,7 @@ pub fn judge(item: Item, agreement: Agreement) -> Judgment {
     }
   }
 
-  prove every length: Int {
-    if has_no_gaps(item, agreement, length) { meets_rule != :unknown }
-  }
+  prove if has_no_gaps(item, agreement) { meets_rule != :unknown }
 
   proof costs_add_up(good.materials, parts, item.parts)
   Judgment { entry, parts, good, lookup, is_from_member, meets_rule }

@@ -49,3 +49,10 @@ test "an assembly of originating parts needs no code and no rule" {
   expect verdict(bicycle(31), [("8714", :cap(50))]) == :unknown
   expect verdict(item("Bell", "", "DE", 2, [item("Dome", "", "DE", 1)]), []) == :yes
 }
+
+test "an eight-digit rule for other goods doesn't leave a six-digit bill undetermined" {
+  expect verdict(bicycle(31), [("87", :shift(6)), ("0901.21.10", :shift(8))]) == :yes
+  product = bicycle(31, rim_code: "8714.99")
+  expect verdict(product, [("8714", :shift(6)), ("8712", :shift(2)), ("0901.21.10", :shift(8))])
+    == :no
+}

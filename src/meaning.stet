@@ -117,17 +117,31 @@ spec fn one_rule_for(code: [u8], agreement: Agreement) -> Rule {
   agreement.provisions[at].rule
 }
 
-// Whether nothing is missing, where a full code has `length` digits.
-pub spec fn has_no_gaps(item: Item, agreement: Agreement, length: Int) -> Bool {
-  code = item.entry.code.digits
+// Whether nothing is missing. A code only has to be as long as the rule that looks at it needs, so
+// the rules for other goods play no part in this.
+pub spec fn has_no_gaps(item: Item, agreement: Agreement) -> Bool {
   item.entry.origin is not none
-    and code.size >= length > 0
-    and (every provision in agreement.provisions {
-      provision.prefix.digits.size <= length and compares_at_most(provision.rule, length)
-    })
-    and (item.parts.size == 0
-      or any provision in agreement.provisions { provision.prefix.digits.is_prefix_of(code) })
-    and (every part in item.parts { has_no_gaps(part, agreement, length) })
+    and (item.parts.size == 0 or has_usable_rule(item, agreement))
+    and (every part in item.parts { has_no_gaps(part, agreement) })
+}
+
+// Whether an assembly's code chooses a rule, and the bill has every digit that this compares.
+pub spec fn has_usable_rule(assembly: Item, agreement: Agreement) -> Bool {
+  code = assembly.entry.code.digits
+  not is_too_short_to_choose(code, agreement) and any provision in agreement.provisions {
+    governs(provision, code, agreement)
+      and compares_at_most(provision.rule, code.size)
+      and every part in assembly.parts {
+        compares_at_most(provision.rule, part.entry.code.digits.size)
+      }
+  }
+}
+
+// Whether a code is missing, or further digits could lead to another rule.
+pub spec fn is_too_short_to_choose(code: [u8], agreement: Agreement) -> Bool {
+  code.size == 0 or any provision in agreement.provisions {
+    code.is_prefix_of(provision.prefix.digits) and code != provision.prefix.digits
+  }
 }
 
 pub spec fn compares_at_most(rule: Rule, length: Int) -> Bool {

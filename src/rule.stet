@@ -54,9 +54,10 @@ pub spec fn Good.could_be(self, facts: Facts) -> Bool {
     }
 }
 
-pub spec fn Good.is_known_to(self, length: Int) -> Bool {
-  @code.digits.size >= length and every material in @materials {
-    material.originates != :unknown and material.code.digits.size >= length
+// Whether every origin is known, and every digit that this rule compares.
+pub spec fn Good.is_known_for(self, rule: Rule) -> Bool {
+  compares_at_most(rule, @code.digits.size) and every material in @materials {
+    material.originates != :unknown and compares_at_most(rule, material.code.digits.size)
   }
 }
 
@@ -85,9 +86,7 @@ pub fn Good.meets(self, rule: Rule) -> Answer {
     if @could_be(facts) { allows(result, is_met(rule, facts)) }
   }
 
-  claim every length: Int {
-    if @is_known_to(length) and compares_at_most(rule, length) { result != :unknown }
-  }
+  claim if @is_known_for(rule) { result != :unknown }
 
   match rule {
     :shift(length) => @meets_shift(length)
