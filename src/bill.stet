@@ -8,4 +8,18 @@ import ./money { Money }
 pub data Entry { line: Int, name: Text, code: Code, origin: Country?, cost: Money }
 
 // The product, a subassembly, or with no parts of its own, a bought part.
-pub data Item { entry: Entry, parts: List<Item> }
+pub type Item { pub readonly entry: Entry, pub readonly parts: List<Item> }
+  // Only the product may cost less than its parts.
+  claim every part in @parts { total_cost(part.parts) <= part.entry.cost.units }
+
+  // A value rule takes a share of an assembly's price.
+  claim @parts.size == 0 or @entry.cost > 0
+
+pub spec fn total_cost(items: [Item]) -> Int { items.sum(item => item.entry.cost.units) }
+
+pub fn Item.new(take entry: Entry, take parts: List<Item>) -> Item {
+  proved require every part in parts { total_cost(part.parts) <= part.entry.cost.units }
+  proved require parts.size == 0 or entry.cost > 0
+
+  Item { entry, parts }
+}

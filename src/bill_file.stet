@@ -3,7 +3,7 @@
 import csv
 import unicode
 import ./agreement { Country, read_country }
-import ./bill { Entry, Item }
+import ./bill { Entry, Item, total_cost }
 import ./code { Code }
 import ./mistake { Mistake }
 import ./money { Money, amount_text, read_money }
@@ -14,6 +14,10 @@ const columns: List<Text> = ["level", "name", "code", "origin", "cost"]
 const max_level = 1000
 
 type Row { level: Int, entry: Entry }
+
+// An item whose parts are still being read.
+type OpenItem { entry: Entry, parts: List<Item> = [] }
+  claim every part in @parts { total_cost(part.parts) <= part.entry.cost.units }
 
 pub fn read_bill(text: Str) -> Item {
   rows = read_rows(text) catch csv.ParseError(e) {
@@ -94,12 +98,11 @@ fn nest(rows: [Row]) -> Item {
     fail Mistake { line: none, message: "the bill has no product" }
   }
 
-  // The item at each level whose parts are still being read.
-  var open = List<Item>()
+  var open = List<OpenItem>()  // There is one for each level.
   for row in rows {
     check_level(row, open.size)
     while open.size > row.level { close_subassembly(edit open) }
-    open.push(Item { entry: row.entry, parts: [] })
+    open.push(OpenItem { entry: row.entry })
   }
 
   while open.size > 1 { close_subassembly(edit open) }
@@ -107,7 +110,7 @@ fn nest(rows: [Row]) -> Item {
   if product.parts.is_empty() { fail mistake_in(product, "has no parts") }
 
   _ = checked_parts_cost(product)
-  product
+  Item(take product.entry, take product.parts)
 }
 
 fn check_level(row: Row, open_count: Size) {
@@ -129,7 +132,7 @@ fn check_level(row: Row, open_count: Size) {
 }
 
 // Moves the deepest open item into its parent.
-fn close_subassembly(edit open: List<Item>) {
+fn close_subassembly(edit open: List<OpenItem>) {
   require open.size >= 2
 
   item = open.pop() else panic("two items are open")
@@ -141,11 +144,13 @@ fn close_subassembly(edit open: List<Item>) {
     fail mistake_in(item, "costs less than its parts, which add up to {amount_text(parts_cost)}")
   }
 
-  open[open.size - 1].parts.push(item)
+  open[open.size - 1].parts.push(Item(take item.entry, take item.parts))
 }
 
 // Adds up an item's parts, and checks that a value rule can take their share of its price.
-fn checked_parts_cost(item: Item) -> Money {
+fn checked_parts_cost(item: OpenItem) -> Money {
+  claim if succeeds { result.units == total_cost(item.parts) }
+
   if item.entry.cost == 0 and not item.parts.is_empty() {
     fail mistake_in(item, "has parts, so it must cost more than 0")
   }
@@ -159,6 +164,6 @@ fn checked_parts_cost(item: Item) -> Money {
   total
 }
 
-fn mistake_in(item: Item, problem: Str) -> Mistake {
+fn mistake_in(item: OpenItem, problem: Str) -> Mistake {
   Mistake { line: item.entry.line, message: "{item.entry.name} {problem}" }
 }

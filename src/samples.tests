@@ -16,10 +16,7 @@ pub fn code_of(text: Str) -> Code {
 
 // "" is a missing code or origin.
 pub fn item(name: Str, code: Str, origin: Str, cost: Money, take parts: List<Item> = []) -> Item {
-  Item {
-    entry: Entry { line: 1, name, code: code_of(code), origin: read_country(origin), cost },
-    parts,
-  }
+  Item(Entry { line: 1, name, code: code_of(code), origin: read_country(origin), cost }, parts)
 }
 
 // An agreement whose only member is Germany.
