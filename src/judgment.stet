@@ -38,6 +38,45 @@ pub spec fn is_decisive(judgment: Judgment, item: Item, agreement: Agreement) ->
   if has_no_gaps(item, agreement) { judgment.originates() != :unknown }
 }
 
+// Whether this is the judgment of `item` all the way down. The report shows every level of it.
+pub spec fn is_judgment_of(judgment: Judgment, item: Item, agreement: Agreement) -> Bool {
+  is_sound(judgment, item, agreement)
+    and is_decisive(judgment, item, agreement)
+    and judgment.sees_only_direct_parts()
+    and judgment.follows(agreement)
+    and judgment.parts.size == item.parts.size
+    and every at in 0..item.parts.size {
+      is_judgment_of(judgment.parts[at], item.parts[at], agreement)
+    }
+}
+
+// Whether the good that the rule looks at has each direct part once, and nothing else.
+pub spec fn Judgment.sees_only_direct_parts(self) -> Bool {
+  @good.code == @entry.code
+    and @good.price == @entry.cost
+    and @good.materials.size == @parts.size
+    and every at, part in @parts {
+      @good.materials[at].code == part.entry.code
+        and @good.materials[at].cost == part.entry.cost
+        and @good.materials[at].originates == part.originates()
+    }
+}
+
+// Whether the answers come from the agreement, the item's own row and its good, and nothing else.
+pub spec fn Judgment.follows(self, agreement: Agreement) -> Bool {
+  @is_from_member == agreement.is_member(@entry.origin)
+    and (@lookup is none) == (every material in @good.materials { material.originates == :yes })
+    and (if @lookup is some(lookup) {
+      agreement.look_up(@entry.code) returns _ and agreement.look_up(@entry.code) == lookup
+    })
+    and match @lookup {
+      none => @meets_rule == :yes
+      some(:found(provision)) =>
+        @good.meets(provision.rule) returns _ and @good.meets(provision.rule) == @meets_rule
+      some(:needs_code | :needs_rule) => @meets_rule == :unknown
+    }
+}
+
 pub spec fn originating_cost(parts: [Judgment]) -> Int {
   parts.sum(part => if part.originates() == :yes { part.entry.cost.units } else { 0 })
 }
@@ -45,6 +84,7 @@ pub spec fn originating_cost(parts: [Judgment]) -> Int {
 pub fn judge(item: Item, agreement: Agreement) -> Judgment {
   claim is_sound(result, item, agreement)
   claim is_decisive(result, item, agreement)
+  claim is_judgment_of(result, item, agreement)
 
   // No cost is counted twice: each direct part is either absorbed or may count against the item.
   claim doubted_cost(result.good.materials) + originating_cost(result.parts)
@@ -54,9 +94,8 @@ pub fn judge(item: Item, agreement: Agreement) -> Judgment {
   for done, part in item.parts {
     invariant parts.size == done
 
-    // The proof is an induction: both claims already hold of each part that's been judged.
-    invariant every at in 0..done { is_sound(parts[at], item.parts[at], agreement) }
-    invariant every at in 0..done { is_decisive(parts[at], item.parts[at], agreement) }
+    // The proof is an induction: the claims already hold of each part that's been judged.
+    invariant every at in 0..done { is_judgment_of(parts[at], item.parts[at], agreement) }
 
     parts.push(judge(part, agreement))
   }
