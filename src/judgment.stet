@@ -42,12 +42,17 @@ pub spec fn is_decisive(judgment: Judgment, item: Item, agreement: Agreement) ->
 pub spec fn is_judgment_of(judgment: Judgment, item: Item, agreement: Agreement) -> Bool {
   is_sound(judgment, item, agreement)
     and is_decisive(judgment, item, agreement)
-    and judgment.sees_only_direct_parts()
-    and judgment.follows(agreement)
     and judgment.parts.size == item.parts.size
     and every at in 0..item.parts.size {
       is_judgment_of(judgment.parts[at], item.parts[at], agreement)
     }
+}
+
+// Whether each level's answers follow from the level below.
+pub spec fn Judgment.is_made_under(self, agreement: Agreement) -> Bool {
+  @sees_only_direct_parts()
+    and @follows(agreement)
+    and every part in @parts { part.is_made_under(agreement) }
 }
 
 // Whether the good that the rule looks at has each direct part once, and nothing else.
@@ -85,6 +90,7 @@ pub fn judge(item: Item, agreement: Agreement) -> Judgment {
   claim is_sound(result, item, agreement)
   claim is_decisive(result, item, agreement)
   claim is_judgment_of(result, item, agreement)
+  claim result.is_made_under(agreement)
 
   // No cost is counted twice: each direct part is either absorbed or may count against the item.
   claim doubted_cost(result.good.materials) + originating_cost(result.parts)

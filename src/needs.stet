@@ -2,8 +2,8 @@
 import ./agreement { Agreement }
 import ./bill { Entry }
 import ./judgment { Judgment }
-import ./money { Percent, allowance }
-import ./rule { Good, Rule }
+import ./money { Money, Percent, allowance }
+import ./rule { Good, Material, Rule, doubted_cost, failed_cost }
 
 pub type Fact = code | origin | rule
 
@@ -17,8 +17,18 @@ type Doubts {
   part_origins: Set<Int> = Set(),
 }
 
+// Whether these doubts lead to no question at all.
+spec fn Doubts.asks_nothing(self, good: Good) -> Bool {
+  not @own_code and not @own_rule and every at, material in good.materials {
+    not @part_codes.has(at) and not (@part_origins.has(at) and material.originates == :unknown)
+  }
+}
+
 // Lists each need once, in the order of the bill.
 pub fn needs_of(product: Judgment, agreement: Agreement) -> List<Need> {
+  proved require product.is_made_under(agreement)
+  claim result.is_empty() == (product.originates() != :unknown)
+
   // A rule that isn't chosen yet may compare as many digits as any that's known, and at least one.
   var longest_shift: Size = 1
   for provision in agreement.provisions {
@@ -26,11 +36,19 @@ pub fn needs_of(product: Judgment, agreement: Agreement) -> List<Need> {
   }
 
   var needs = Set<Need>()
-  add_needs(product, longest_shift, edit needs)
+  add_needs(product, proof_only(agreement), longest_shift, edit needs)
   needs.keys()
 }
 
-fn add_needs(judgment: Judgment, longest_shift: Size, edit needs: Set<Need>) {
+fn add_needs(
+  judgment: Judgment,
+  agreement: ProofOnly<Agreement>,
+  longest_shift: Size,
+  edit needs: Set<Need>,
+) {
+  proved require judgment.is_made_under(agreement)
+  claim needs.is_empty() == ((old needs).is_empty() and judgment.originates() != :unknown)
+
   if judgment.originates() != :unknown { return }
 
   entry = judgment.entry
@@ -38,13 +56,27 @@ fn add_needs(judgment: Judgment, longest_shift: Size, edit needs: Set<Need>) {
   if doubts.own_code { needs.add(Need { fact: :code, entry }) }
   if judgment.is_from_member == :unknown { needs.add(Need { fact: :origin, entry }) }
   if doubts.own_rule { needs.add(Need { fact: :rule, entry }) }
+  spec was_empty = needs.is_empty()
   for at, part in judgment.parts {
+    invariant if needs.is_empty() {
+      was_empty and every done in 0..at {
+        not doubts.part_codes.has(done)
+          and not (doubts.part_origins.has(done) and judgment.parts[done].originates() == :unknown)
+      }
+    }
+
     if doubts.part_codes.has(at) { needs.add(Need { fact: :code, entry: part.entry }) }
-    if doubts.part_origins.has(at) { add_needs(part, longest_shift, edit needs) }
+    if doubts.part_origins.has(at) { add_needs(part, agreement, longest_shift, edit needs) }
   }
 }
 
 fn doubts_of(judgment: Judgment, longest_shift: Size) -> Doubts {
+  claim every agreement: Agreement {
+    if judgment.follows(agreement) and judgment.meets_rule == :unknown {
+      not result.asks_nothing(judgment.good)
+    }
+  }
+
   match judgment.lookup {
     none => Doubts {}
     some(:needs_code) => Doubts {
@@ -75,6 +107,10 @@ fn doubts_under_any_rule(good: Good, longest_shift: Size) -> Doubts {
 }
 
 fn Doubts.add_rule(edit self, good: Good, rule: Rule) {
+  claim if @asks_nothing(good) {
+    (old self).asks_nothing(good) and good.meets(rule) != :unknown
+  }
+
   if good.meets(rule) != :unknown { return }
 
   match rule {
@@ -85,6 +121,11 @@ fn Doubts.add_rule(edit self, good: Good, rule: Rule) {
 }
 
 fn Doubts.add_shift(edit self, good: Good, length: Size) {
+  claim if @asks_nothing(good) {
+    (old self).asks_nothing(good)
+      and every material in good.materials { material.passes_shift(good.code, length) != :unknown }
+  }
+
   for at, material in good.materials {
     if material.passes_shift(good.code, length) != :unknown { continue }
     if material.originates == :unknown { @part_origins.add(at) }
@@ -96,11 +137,38 @@ fn Doubts.add_shift(edit self, good: Good, length: Size) {
 // If the cheap parts in doubt fit under the cap all together, only a part that would break the cap
 // alone can matter. Ruling out every part that can't matter would be a subset-sum problem.
 fn Doubts.add_cap(edit self, good: Good, percent: Percent) {
+  proved require good.meets(:cap(percent)) == :unknown
+  claim not @asks_nothing(good)
+
   room = allowance(good.price, percent) - good.least_foreign_cost()
   cheap =
     good.materials.filter(material => material.originates == :unknown and material.cost <= room)
   harmless_cost = if cheap.sum(material => material.cost) <= room { room } else { 0 }
+  prove any material in good.materials {
+    material.originates == :unknown and material.cost > harmless_cost
+  } by {
+    doubt_is_cheap_or_dear(good.materials, room)
+    prove room.units < doubted_cost(good.materials) - failed_cost(good.materials)
+    prove cheap.sum(material => material.cost).units == cheap.sum(material => material.cost.units)
+  }
+
   for at, material in good.materials {
+    invariant every done in 0..at {
+      if good.materials[done].originates == :unknown and good.materials[done].cost > harmless_cost {
+        @part_origins.has(done)
+      }
+    }
+
     if material.originates == :unknown and material.cost > harmless_cost { @part_origins.add(at) }
   }
+}
+
+proof fn doubt_is_cheap_or_dear(materials: [Material], room: Money) {
+  claim (any material in materials { material.originates == :unknown and material.cost > room })
+    or doubted_cost(materials) - failed_cost(materials)
+      == materials
+        .filter(material => material.originates == :unknown and material.cost <= room)
+        .sum(material => material.cost.units)
+  claim (any material in materials { material.originates == :unknown and material.cost > 0 })
+    or doubted_cost(materials) == failed_cost(materials)
 }

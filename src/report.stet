@@ -10,6 +10,8 @@ import ./needs { Need, needs_of }
 import ./rule { Rule }
 
 pub fn report(product: Judgment, agreement: Agreement) -> Text {
+  proved require product.is_made_under(agreement)
+
   var out = ""
   add_subassemblies(edit out, product)
   add_reasoning(edit out, product)

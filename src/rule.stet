@@ -67,6 +67,8 @@ pub fn Material.passes_shift(self, good_code: Code, length: Size) -> Answer {
 
 // The cost of the materials that are known to be non-originating.
 pub fn Good.least_foreign_cost(self) -> Money {
+  claim result.units == failed_cost(@materials)
+
   @materials.sum(material => if material.originates == :no { material.cost } else { 0 })
 }
 
@@ -75,6 +77,10 @@ pub fn Good.most_foreign_cost(self) -> Money {
   claim result.units == doubted_cost(@materials)
 
   @materials.sum(material => if material.originates == :yes { 0 } else { material.cost })
+}
+
+pub spec fn failed_cost(materials: [Material]) -> Int {
+  materials.sum(material => if material.originates == :no { material.cost.units } else { 0 })
 }
 
 pub spec fn doubted_cost(materials: [Material]) -> Int {
