@@ -1,7 +1,9 @@
 // Finds the missing facts that an undetermined verdict depends on.
 import ./agreement { Agreement }
 import ./bill { Entry }
+import ./gaps { has_no_rule, is_open_gap, is_too_short_to_compare }
 import ./judgment { Judgment }
+import ./meaning { compares_at_most, is_too_short_to_choose }
 import ./money { Money, Percent, allowance }
 import ./rule { Good, Material, Rule, doubted_cost, failed_cost }
 
@@ -24,14 +26,36 @@ spec fn Doubts.asks_nothing(self, good: Good) -> Bool {
   }
 }
 
+// Whether all that's been added since `before` is origins, and codes that are too short for `rule`.
+spec fn Doubts.adds_only_gaps(self, before: Doubts, good: Good, rule: Rule) -> Bool {
+  @own_rule == before.own_rule
+    and (if @own_code {
+      before.own_code or not compares_at_most(rule, good.code.digits.size)
+    })
+    and every at, material in good.materials {
+      if @part_codes.has(at) and not before.part_codes.has(at) {
+        material.originates != :yes and not compares_at_most(rule, material.code.digits.size)
+      }
+    }
+}
+
+spec fn is_compared_somewhere(length: Int, agreement: Agreement) -> Bool {
+  length == 1 or any provision in agreement.provisions {
+    every size in 0..length { not compares_at_most(provision.rule, size) }
+  }
+}
+
 // Lists each need once, in the order of the bill.
 pub fn needs_of(product: Judgment, agreement: Agreement) -> List<Need> {
   proved require product.is_made_under(agreement)
   claim result.is_empty() == (product.originates() != :unknown)
+  claim every need in result { is_open_gap(need, product, agreement) }
 
   // A rule that isn't chosen yet may compare as many digits as any that's known, and at least one.
   var longest_shift: Size = 1
   for provision in agreement.provisions {
+    invariant is_compared_somewhere(longest_shift, agreement)
+
     longest_shift = max(longest_shift, provision.rule.longest_shift())
   }
 
@@ -46,18 +70,25 @@ fn add_needs(
   longest_shift: Size,
   edit needs: Set<Need>,
 ) {
-  proved require judgment.is_made_under(agreement)
+  proved require judgment.is_made_under(agreement), is_compared_somewhere(longest_shift, agreement)
   claim needs.is_empty() == ((old needs).is_empty() and judgment.originates() != :unknown)
+  claim every need in needs {
+    (old needs).has(need) or is_open_gap(need, judgment, agreement)
+  }
 
   if judgment.originates() != :unknown { return }
 
   entry = judgment.entry
-  doubts = doubts_of(judgment, longest_shift)
+  doubts = doubts_of(judgment, agreement, longest_shift)
   if doubts.own_code { needs.add(Need { fact: :code, entry }) }
   if judgment.is_from_member == :unknown { needs.add(Need { fact: :origin, entry }) }
   if doubts.own_rule { needs.add(Need { fact: :rule, entry }) }
   spec was_empty = needs.is_empty()
   for at, part in judgment.parts {
+    invariant every need in needs {
+      (old needs).has(need) or is_open_gap(need, judgment, agreement)
+    }
+
     invariant if needs.is_empty() {
       was_empty and every done in 0..at {
         not doubts.part_codes.has(done)
@@ -70,10 +101,20 @@ fn add_needs(
   }
 }
 
-fn doubts_of(judgment: Judgment, longest_shift: Size) -> Doubts {
-  claim every agreement: Agreement {
-    if judgment.follows(agreement) and judgment.meets_rule == :unknown {
-      not result.asks_nothing(judgment.good)
+fn doubts_of(judgment: Judgment, agreement: ProofOnly<Agreement>, longest_shift: Size) -> Doubts {
+  proved require judgment.is_made_under(agreement), is_compared_somewhere(longest_shift, agreement)
+  spec code = judgment.entry.code.digits
+  claim if judgment.meets_rule == :unknown { not result.asks_nothing(judgment.good) }
+  claim if result.own_code or result.own_rule { judgment.parts.size > 0 }
+  claim if result.own_rule { has_no_rule(code, agreement) }
+  claim if result.own_code {
+    is_too_short_to_choose(code, agreement) or is_too_short_to_compare(code.size, code, agreement)
+  }
+
+  claim every at, material in judgment.good.materials {
+    if result.part_codes.has(at) {
+      material.originates != :yes
+        and is_too_short_to_compare(material.code.digits.size, code, agreement)
     }
   }
 
@@ -107,6 +148,7 @@ fn doubts_under_any_rule(good: Good, longest_shift: Size) -> Doubts {
 }
 
 fn Doubts.add_rule(edit self, good: Good, rule: Rule) {
+  claim @adds_only_gaps(old self, good, rule)
   claim if @asks_nothing(good) {
     (old self).asks_nothing(good) and good.meets(rule) != :unknown
   }
@@ -121,6 +163,7 @@ fn Doubts.add_rule(edit self, good: Good, rule: Rule) {
 }
 
 fn Doubts.add_shift(edit self, good: Good, length: Size) {
+  claim @adds_only_gaps(old self, good, :shift(length))
   claim if @asks_nothing(good) {
     (old self).asks_nothing(good)
       and every material in good.materials { material.passes_shift(good.code, length) != :unknown }

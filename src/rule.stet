@@ -14,11 +14,25 @@ pub type Rules = List<Rule> where it.size > 0
 
 // The most digits that this rule compares.
 pub fn Rule.longest_shift(self) -> Size {
+  claim every size: Size {
+    if size >= result { compares_at_most(self, size) }
+  }
+
+  claim every size in 0..result { not compares_at_most(self, size) }
+
   match self {
     :shift(length) => length
     :cap(_) => 0
-    :all_of(rules) | :any_of(rules) =>
-      rules.map(rule => rule.longest_shift()).max() else panic("there is a rule")
+    :all_of(rules) | :any_of(rules) => {
+      lengths = rules.map(rule => rule.longest_shift())
+      longest = lengths.max() else panic("there is a rule")
+      prove any at in 0..rules.size {
+        lengths[at] == longest
+          and every size in 0..longest { not compares_at_most(rules[at], size) }
+      }
+
+      longest
+    }
   }
 }
 
