@@ -26,6 +26,7 @@ pub fn allowance(price: Money, cap: Percent) -> Money {
 // over a cap isn't shown as equal to it.
 fn share_units(part: Money, whole: Money) -> i128 {
   require whole > 0
+  claim (result - 1) * whole.units < part.units * 10_000 <= result * whole.units
   claim every cap: Percent { (result <= cap.units) == (part <= allowance(whole, cap)) }
 
   (i128(part.units) * whole_in_units + whole.units - 1) / whole.units

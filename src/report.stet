@@ -4,8 +4,9 @@ import unicode
 import ./agreement { Agreement }
 import ./answer { Answer }
 import ./bill { Entry }
+import ./costs { cost_with, rule_sees_listed_costs }
 import ./judgment { Judgment }
-import ./money { amount_text, share_text }
+import ./money { Money, amount_text, share_text }
 import ./needs { Need, needs_of }
 import ./rule { Rule }
 
@@ -37,6 +38,8 @@ fn need_text(need: Need) -> Text {
 }
 
 fn add_subassemblies(edit out: Text, assembly: Judgment) {
+  proved require any agreement: Agreement { assembly.is_made_under(agreement) }
+
   for part in assembly.parts {
     if part.parts.is_empty() { continue }
 
@@ -56,6 +59,8 @@ fn consequence(subassembly: Judgment) -> Text {
 }
 
 fn add_reasoning(edit out: Text, assembly: Judgment) {
+  proved require assembly.sees_only_direct_parts()
+
   entry = assembly.entry
   out.add("{label(entry)}: code {code_text(entry)}, price {amount_text(entry.cost)}\n")
   for row in parts_table(assembly.parts).lines() { add_line(edit out, 1, row) }
@@ -113,6 +118,8 @@ table outcome_text(is_met: Answer) -> Str {
 }
 
 fn add_rule(edit out: Text, depth: Int, assembly: Judgment, rule: Rule) {
+  proved require assembly.sees_only_direct_parts()
+
   add_line(edit out, depth, "{outcome_text(assembly.good.meets(rule))} {rule.text()}")
   match rule {
     :shift(length) => for reason in shift_reasons(assembly, length) {
@@ -145,13 +152,26 @@ fn shift_reasons(assembly: Judgment, length: Size) -> List<Text> {
 }
 
 fn cap_reason(assembly: Judgment) -> Text {
+  proved require assembly.sees_only_direct_parts()
+
+  // The amounts are the totals of the parts that are listed, and the shares are of this item's
+  // price.
+  claim any least: Money, most: Money {
+    least.units == cost_with(:no, assembly.parts)
+      and most.units == least.units + cost_with(:unknown, assembly.parts)
+      and result == foreign_cost_text(least, most, assembly.entry.cost)
+  }
+
   good = assembly.good
-  least = good.least_foreign_cost()
-  most = good.most_foreign_cost()
-  var cost = amount_text(least), share = share_text(least, good.price)
+  proof rule_sees_listed_costs(good.materials, assembly.parts)
+  foreign_cost_text(good.least_foreign_cost(), good.most_foreign_cost(), good.price)
+}
+
+fn foreign_cost_text(least: Money, most: Money, price: Money) -> Text {
+  var cost = amount_text(least), share = share_text(least, price)
   if most != least {
     cost.add(" to {amount_text(most)}")
-    share.add(" to {share_text(most, good.price)}")
+    share.add(" to {share_text(most, price)}")
   }
 
   "Non-originating parts cost {cost}, which is {share} of the price."
