@@ -1,23 +1,25 @@
 // Compares the program with a slow model that's written from the spec and shares no code with it.
 // The model knows nothing of doubt. It tries every way of filling the gaps in a small bill.
 import random
+import ./agreement { Agreement }
 import ./answer { Answer }
+import ./bill { Item }
 import ./bill_file { read_bill }
 import ./judgment { judge }
 import ./needs { Need, needs_of }
 import ./rules_file { read_agreement }
 
-type Term = shift(Int) | cap(Int) | both(Term, Term) | either(Term, Term)
+pub type Term = shift(Int) | cap(Int) | both(Term, Term) | either(Term, Term)
 
 // A full code has four digits here. The last field stands for a rule that's missing.
-type Row { level: Int, code: Text, origin: Text, cost: Int, meets_missing_rule: Bool = false }
+pub data Row { level: Int, code: Text, origin: Text, cost: Int, meets_missing_rule: Bool = false }
 
-type Case { rows: List<Row>, rules: Map<Text, Term> }
+pub data Case { rows: List<Row>, rules: Map<Text, Term> }
 
 // The bills use the first three. The others let a gap be filled with a code that's like no other.
 const full_codes: List<Text> = ["1010", "1020", "2010", "1030", "2020", "3010"]
 
-fn parts_of(rows: [Row], parent: Int) -> List<Int> {
+pub fn parts_of(rows: [Row], parent: Int) -> List<Int> {
   var parts = List<Int>()
   for at in parent + 1..rows.size {
     if rows[at].level <= rows[parent].level { break }
@@ -27,7 +29,7 @@ fn parts_of(rows: [Row], parent: Int) -> List<Int> {
   parts
 }
 
-fn is_met(term: Term, good: Row, foreign: [Row]) -> Bool {
+pub fn is_met(term: Term, good: Row, foreign: [Row]) -> Bool {
   match term {
     :shift(length) => foreign.all(part => part.code[..length] != good.code[..length])
     :cap(percent) => foreign.sum(part => part.cost) * 100 <= percent * good.cost
@@ -36,19 +38,22 @@ fn is_met(term: Term, good: Row, foreign: [Row]) -> Bool {
   }
 }
 
-fn qualifies(rows: [Row], at: Int, rules: Map<Text, Term>) -> Bool {
+pub fn foreign_parts(rows: [Row], at: Int, rules: Map<Text, Term>) -> List<Row> {
+  parts_of(rows, at).filter(part => not qualifies(rows, part, rules)).map(part => rows[part])
+}
+
+pub fn qualifies(rows: [Row], at: Int, rules: Map<Text, Term>) -> Bool {
   row = rows[at]
   if row.origin != "DE" { return false }
 
-  foreign =
-    parts_of(rows, at).filter(part => not qualifies(rows, part, rules)).map(part => rows[part])
+  foreign = foreign_parts(rows, at, rules)
   if foreign.is_empty() { return true }
 
   term = (rules.get(row.code) else rules.get(row.code[..2])) else return row.meets_missing_rule
   is_met(term, row, foreign)
 }
 
-fn fillings_of(rows: [Row]) -> List<List<Row>> {
+pub fn fillings_of(rows: [Row]) -> List<List<Row>> {
   var fillings: List<List<Row>> = [[]]
   for at, row in rows {
     var longer = List<List<Row>>()
@@ -78,7 +83,7 @@ fn random_term(edit rng: random.Rng, depth: Int) -> Term {
   }
 }
 
-fn random_case(seed: Int) -> Case {
+pub fn random_case(seed: Int) -> Case {
   var rng = random.new(u64(seed)), rows = List<Row>(), rules = Map<Text, Term>()
   for at in 0..2 + rng.below(6) {
     level = if at == 0 { 0 } else { 1 + rng.below(rows[at - 1].level + 1) }
@@ -105,6 +110,11 @@ fn random_case(seed: Int) -> Case {
     if rng.below(3) > 0 { rules[prefix] = random_term(edit rng, 2) }
   }
 
+  // Scaling every cost alike keeps the shares that fall exactly on a cap.
+  scales = [1, 1250, 10_000, 12_345_678_901_234]
+  scale = scales[rng.below(scales.size)]
+  for edit row in rows { row.cost *= scale }
+
   Case { rows, rules }
 }
 
@@ -117,17 +127,32 @@ fn term_text(term: Term) -> Text {
   }
 }
 
+// The model counts in ten-thousandths. An amount has two places unless it needs more.
+pub fn written_cost(cost: Int) -> Text {
+  whole = cost / 10_000
+  fraction = cost % 10_000
+  if fraction % 100 == 0 { return "{whole}.{(fraction / 100).zero_pad(2)}" }
+  if fraction % 10 == 0 { return "{whole}.{(fraction / 10).zero_pad(3)}" }
+
+  "{whole}.{fraction.zero_pad(4)}"
+}
+
 // Row n is on line n + 2 of the bill.
-fn program_answer(case: Case) -> (Answer, List<Need>) {
-  rows = case.rows.map(row => "{row.level},part,{row.code},{row.origin},{row.cost}\n")
+pub fn read_case(case: Case) -> (Item, Agreement) {
+  rows = case.rows.map(row => "{row.level},part,{row.code},{row.origin},{written_cost(row.cost)}\n")
   rules = case.rules.map((prefix, term) => "{prefix}: {term_text(term)}\n")
   product = read_bill("level,name,code,origin,cost\n" + rows.join(""))
   agreement = read_agreement("members: DE\n" + rules.join(""))
+  (product, agreement)
+}
+
+fn program_answer(case: Case) -> (Answer, List<Need>) {
+  (product, agreement) = read_case(case)
   judgment = judge(product, agreement)
   (judgment.originates(), needs_of(judgment, agreement))
 }
 
-fn has_full_assembly_codes(rows: [Row]) -> Bool {
+pub fn has_full_assembly_codes(rows: [Row]) -> Bool {
   for at, row in rows {
     if row.code.size < 4 and not parts_of(rows, at).is_empty() { return false }
   }
