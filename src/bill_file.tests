@@ -71,3 +71,23 @@ test "an assembly's price and its parts' total have to be usable" {
   expect mistake(header + "0,A,,,1\n1,B,,,9e14\n1,C,,,9e14")
     == "2: A has parts that add up to more than 922 trillion"
 }
+
+test "a mistake's line counts blank lines and the breaks inside a name" (paddings: List<u8>) {
+  fillers = ["\n", "\r\n", ",,,,\n", "1,B,,,0\r\n", "1,\"B\nbig\r\nred\",,,0\n"]
+  start =
+    header + "0,A,,,9\n" + paddings.map(pick => "{fillers[Int(pick) % fillers.size]}").join("")
+  bad_rows = each(
+    "x,C,,,1",
+    "3,C,,,1",
+    "0,C,,,1",
+    "1,,,,1",
+    "1,C,9,,1",
+    "1,C,,D,1",
+    "1,\"C\nD\",,,x",
+    "1,C,,1",
+    "1,C\",,,1",
+    "1,C,,,1\n2,D,,,2",
+    "1,C,,,0\n2,D,,,0",
+  )
+  expect mistake("{start}{bad_rows}\n1,E,,,1\n").starts_with("{start.count("\n") + 1}: ")
+}

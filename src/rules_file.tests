@@ -55,3 +55,16 @@ test "a comment can't hide a rule that an editor shows on the next line" {
     == "2: a CR isn't followed by an LF"
   expect mistake("members: DE\r\r\n87: shift 4  # vehicles\r") == "none"
 }
+
+test "a mistake's line counts blank lines and comments" (paddings: List<u8>) {
+  fillers = ["\n", " \r\n", "# 87: no rule\n", "members: FR\r\n"]
+  start = "87: shift 2\n" + paddings.map(pick => "{fillers[Int(pick) % fillers.size]}").join("")
+  bad_line = each("shift 4", "members: D", "9: shift 4", "90: shift", "87: shift 4")
+  expect mistake("{start}{bad_line}\nmembers: DE\n").starts_with("{start.count("\n") + 1}: ")
+}
+
+test "parentheses nest 99 deep, and no deeper" {
+  expect rule_mistake("{"(".repeat(99)}shift 4{")".repeat(99)}") == "none"
+  expect rule_mistake("{"(".repeat(100)}shift 4{")".repeat(100)}")
+    == "2: the parentheses are nested too deeply"
+}
