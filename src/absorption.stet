@@ -65,8 +65,6 @@ proof fn alike_judgments_agree(a: Judgment, b: Judgment, agreement: Agreement) {
     prove every at in 0..a.parts.size { a.good.materials[at] == b.good.materials[at] } by {
       alike_judgments_agree(a.parts[at], b.parts[at], agreement)
     }
-
-    prove a.good == b.good
   }
 }
 

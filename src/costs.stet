@@ -32,8 +32,6 @@ pub proof fn no_cost_is_doubled(judgment: Judgment, item: Item, agreement: Agree
       + cost_with(:no, judgment.parts)
       + cost_with(:unknown, judgment.parts)
     == total_cost(item.parts)
-
-  statuses_add_up(judgment.parts, item.parts)
 }
 
 // What may count against an assembly covers every bought part, at any depth, that may be foreign
@@ -56,13 +54,4 @@ spec fn unabsorbed_cost(item: Judgment) -> Int {
   } else {
     item.parts.sum(part => unabsorbed_cost(part))
   }
-}
-
-proof fn statuses_add_up(parts: [Judgment], items: [Item]) {
-  require parts.size == items.size, every at, part in parts { part.entry == items[at].entry }
-  claim cost_with(:yes, parts) + cost_with(:no, parts) + cost_with(:unknown, parts)
-    == total_cost(items)
-
-  last = items.size - 1
-  if last >= 0 { statuses_add_up(parts[..last], items[..last]) }
 }

@@ -88,6 +88,7 @@ pub spec fn fills_in(full: Complete, item: Item, agreement: Agreement) -> Bool {
 pub proof fn can_be_filled_in(item: Item, agreement: Agreement) {
   claim fills_in(one_filling(item, agreement), item, agreement)
 
+  // This is where it matters that a code has only one rule.
   a_rule_fits_any_code(item.entry.code.digits, agreement)
   prove every part in item.parts { fills_in(one_filling(part, agreement), part, agreement) } by {
     can_be_filled_in(part, agreement)

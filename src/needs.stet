@@ -4,8 +4,8 @@ import ./bill { Entry }
 import ./gaps { has_no_rule, is_open_gap, is_too_short_to_compare }
 import ./judgment { Judgment }
 import ./meaning { compares_at_most, is_too_short_to_choose }
-import ./money { Money, Percent, allowance }
-import ./rule { Good, Material, Rule, doubted_cost, failed_cost }
+import ./money { Percent, allowance }
+import ./rule { Good, Rule }
 
 pub type Fact = code | origin | rule
 
@@ -39,6 +39,7 @@ spec fn Doubts.adds_only_gaps(self, before: Doubts, good: Good, rule: Rule) -> B
     }
 }
 
+// Whether some rule compares at least this many digits. Any shift rule would compare one.
 spec fn is_compared_somewhere(length: Int, agreement: Agreement) -> Bool {
   length == 1 or any provision in agreement.provisions {
     every size in 0..length { not compares_at_most(provision.rule, size) }
@@ -54,8 +55,6 @@ pub fn needs_of(product: Judgment, agreement: Agreement) -> List<Need> {
   // A rule that isn't chosen yet may compare as many digits as any that's known, and at least one.
   var longest_shift: Size = 1
   for provision in agreement.provisions {
-    invariant is_compared_somewhere(longest_shift, agreement)
-
     longest_shift = max(longest_shift, provision.rule.longest_shift())
   }
 
@@ -187,12 +186,10 @@ fn Doubts.add_cap(edit self, good: Good, percent: Percent) {
   cheap =
     good.materials.filter(material => material.originates == :unknown and material.cost <= room)
   harmless_cost = if cheap.sum(material => material.cost) <= room { room } else { 0 }
+
+  // The cap is open, so the parts in doubt can't all be harmless.
   prove any material in good.materials {
     material.originates == :unknown and material.cost > harmless_cost
-  } by {
-    doubt_is_cheap_or_dear(good.materials, room)
-    prove room.units < doubted_cost(good.materials) - failed_cost(good.materials)
-    prove cheap.sum(material => material.cost).units == cheap.sum(material => material.cost.units)
   }
 
   for at, material in good.materials {
@@ -204,14 +201,4 @@ fn Doubts.add_cap(edit self, good: Good, percent: Percent) {
 
     if material.originates == :unknown and material.cost > harmless_cost { @part_origins.add(at) }
   }
-}
-
-proof fn doubt_is_cheap_or_dear(materials: [Material], room: Money) {
-  claim (any material in materials { material.originates == :unknown and material.cost > room })
-    or doubted_cost(materials) - failed_cost(materials)
-      == materials
-        .filter(material => material.originates == :unknown and material.cost <= room)
-        .sum(material => material.cost.units)
-  claim (any material in materials { material.originates == :unknown and material.cost > 0 })
-    or doubted_cost(materials) == failed_cost(materials)
 }
