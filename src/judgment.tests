@@ -4,6 +4,8 @@ import ./samples { agreement_of, item }
 
 // A bicycle at 100 whose only part is a wheel at 60, which has one foreign part.
 fn bicycle(rim_cost: Money, rim_code: Str = "8714.92", wheel_origin: Str = "DE") -> Item {
+  require rim_cost <= 60
+
   wheel = item("Wheel", "8714.99", wheel_origin, 60, [item("Rim", rim_code, "CN", rim_cost)])
   item("Bicycle", "8712.00", "DE", 100, [wheel])
 }
