@@ -24,6 +24,7 @@ pub type Agreement { pub readonly members: List<Country>, pub readonly provision
 
 pub fn Agreement.new(take members: List<Country>, by_prefix: Map<Code, Provision>) -> Agreement {
   proved require every prefix, provision in by_prefix { provision.prefix == prefix }
+  claim result.members == members and result.provisions == by_prefix.values()
 
   Agreement { members, provisions: by_prefix.values() }
 }

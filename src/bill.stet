@@ -22,6 +22,7 @@ pub fn Item.new(take entry: Entry, take parts: List<Item>) -> Item {
   proved require every part in parts { total_cost(part.parts) <= part.entry.cost.units }
   proved require total_cost(parts) <= Int.max_value()
   proved require parts.size == 0 or entry.cost > 0
+  claim result.entry == entry and result.parts == parts
 
   Item { entry, parts }
 }

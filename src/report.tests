@@ -117,3 +117,15 @@ test "a name can't fake a line of the report" {
   expect text.lines().count(line => line.starts_with("Verdict:")) == 1
   expect not text.contains("\u{1b}")
 }
+
+test "an eight-digit rule applies to its own goods, and asks a six-digit code for more" {
+  rules = ["87: shift 4", "8712.00.10: shift 8"]
+  kit = "1,Kit,8712.00.90,CN,50"
+  expect report_for(["0,Bicycle,8712.00.10,DE,100", kit], rules)
+    .contains("Verdict: Bicycle qualifies")
+  expect report_for(["0,Bicycle,8712.00.20,DE,100", kit], rules)
+    .contains("Verdict: Bicycle does not")
+  expect report_for(["0,Bicycle,8712.00,DE,100", kit], rules).ends_with(
+    "undetermined.\n  Needed: more digits than 8712.00 in the code of Bicycle (line 2)\n"
+  )
+}
