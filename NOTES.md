@@ -11,7 +11,7 @@
 1. I'm never told "qualifies" or "does not qualify" if a missing code, origin or rule could turn
    that around.
 2. With nothing missing I always get a verdict, and it's the one that my rules give.
-3. Once a subassembly qualifies, nothing inside it counts against my product.
+3. Once a subassembly qualifies, nothing inside it counts against my product, or is asked about.
 4. No cost is counted twice at any level.
 5. An undetermined verdict names what to find out, and names only things that are missing.
 6. Rounding never changes a verdict, and the share that's printed never contradicts it.
@@ -24,13 +24,15 @@
   apply. So its code is sometimes asked for although every possible code would give one verdict.
 - The list of needs may have more than turns out to be necessary, since one answer can make another
   moot. It can also include a cheap part that no combination of origins would make decisive.
+- While an assembly has no rule chosen, a code that may matter is asked for if it's too short for the
+  longest shift rule in the file, even one for other goods.
 - Supplying a code can show that its rule is missing, and a new rule can need more digits.
 - A code whose first group has an odd number of digits is refused, since it has probably lost a
   leading zero in a spreadsheet. Write a nine-digit code as 8712.00.010.
 - Any two letters are taken as a country, in either case. `members:` may be on several lines.
 - A code can have only one rule. Write alternatives with `or`.
 - Lines end with LF or CR LF, and a lone CR inside a line of the rules is refused. Only the first
-  mistake that's found is reported. A bill with no rows, or rules with no members, has no line to name.
+  mistake that's found is reported. It has no line if the bill has no rows, or the rules no members.
 - A missing cost is a mistake in the bill, and not a reason for an undetermined verdict.
 - The product may cost less than its parts, but a subassembly may not. Neither may cost 0.
 - An amount, or the total of an item's parts, can be up to about 922 trillion. A bill can go down to

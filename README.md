@@ -66,20 +66,48 @@ It's a UTF-8 CSV file with just these five columns, in any order.
 - If a missing code, origin or rule could change the outcome, the verdict is undetermined.
 
 ## What's proved and what's tested
-These are proved for every bill and set of rules, once they've been read. src/meaning.stet has the
-definition of qualifying that they refer to.
-- "Qualifies" and "does not qualify" are right, whatever the missing codes, origins and rules turn
-  out to be.
-- A bill with nothing missing gets one of those two verdicts.
-- By that definition, nothing inside a subassembly that qualifies affects the item that it goes into.
-- At each level, the cost that may count against an item and the cost that's originating add up to
-  exactly what its direct parts cost.
-- A rounded share is within a cap just when the exact one is.
+The proofs are about every bill and set of rules, once they've been read, and stop short of the
+printed text. They cover the runs that finish: that there's no crash is only tested.
 
-These are only tested:
-- Reading the two files, the report's text and the exit codes.
-- That the facts listed as needed are missing, and are enough to decide the outcome.
+**Verdicts** (src/judgment.stet, against the definition of qualifying in src/meaning.stet)
+- "Qualifies" and "does not qualify" are right, for the product and each subassembly, whatever the
+  missing codes, origins and rules turn out to be. There's always a way to fill those in.
+- A bill with nothing missing gets one of those two verdicts. That means that every origin is given,
+  each assembly's code is long enough to choose a rule, and it and its parts' codes have the digits
+  which that rule compares. Rules for other goods don't matter.
+
+**Needs** (src/needs.stet, against the definition of missing in src/gaps.stet)
+- Something is listed as needed just when the verdict is undetermined.
+- Each need is really missing: an origin that's left out, a rule for a code that has none, or a code
+  that's too short to choose a rule or for the rule to compare. While an assembly has no rule chosen,
+  too short for any rule in the file counts.
+- That the needs are enough to decide the outcome is only tested. Some may turn out not to matter.
+
+**Absorption** (src/absorption.stet, and of the definition in src/meaning.stet)
+- Two bills get the same verdict if they differ only inside subassemblies that are absorbed in both.
+- A gap inside an absorbed subassembly never leaves the product undetermined, and is never asked for.
+- These are about subassemblies that the program finds to qualify. One whose own code is missing or
+  short can stay undetermined although it would qualify under every code.
+
+**Costs** (src/costs.stet, src/money.stet and `cap_reason` in src/report.stet)
+- At each level, the costs that are originating, non-originating and in doubt add up to exactly what
+  the direct parts cost.
+- The amounts that a value rule judges, and those that go into its line of the report, are these
+  totals. Its shares are of that assembly's price. Writing them as digits is only tested.
+- What may count against an assembly is at least the cost of all the bought parts in it, at any
+  depth, that may be foreign and aren't absorbed.
+- A share is rounded up by less than 0.01%, and is within a cap just when the exact one is.
+
+**What the readers let through** (src/agreement.stet and src/bill.stet)
+- No code has two different rules.
+- No subassembly costs less than its parts, no assembly costs 0, and its parts' total can't overflow.
+- That a valid file is accepted, and is read as it's written, is only tested.
+
+These are only tested too:
+- The line and the wording of each mistake, the report's text and the exit codes.
 - That a bill with gaps still gets a definite verdict when the gaps can't matter, provided that its
-  assemblies have full codes. This and the last are compared with a model that tries every way of
-  filling the gaps in 10,000 small bills.
-- A bill of 110,000 rows with 6,000 rules, which takes under a second.
+  assemblies have full codes. Verdicts and needs are compared with a model that tries every way of
+  filling the gaps in 10,000 small bills. It supposes that a missing rule could go either way.
+- Every status, amount and share that's printed. These are compared with the same model, on those of
+  the first 5,000 bills whose assemblies have full codes.
+- A bill of 110,000 rows with 6,000 rules. It takes under a second, though no test times it.
