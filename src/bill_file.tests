@@ -91,3 +91,8 @@ test "a mistake's line counts blank lines and the breaks inside a name" (padding
   )
   expect mistake("{start}{bad_rows}\n1,E,,,1\n").starts_with("{start.count("\n") + 1}: ")
 }
+
+test "a part with two codes isn't judged by just the first" {
+  expect mistake(header + "0,Bicycle,8712.00,DE,9\n1,Kit,8714.91 8712.00,CN,1")
+    .starts_with(`3: the code is "8714.91 8712.00", but`)
+}

@@ -68,3 +68,8 @@ test "parentheses nest 99 deep, and no deeper" {
   expect rule_mistake("{"(".repeat(100)}shift 4{")".repeat(100)}")
     == "2: the parentheses are nested too deeply"
 }
+
+test "a rule for two codes isn't taken as a rule for one longer code" {
+  expect mistake("members: DE\n87: foreign <= 50%\n8714 8712: shift 2")
+    == `3: expected "members" or a code such as 0901.21, not "8714 8712"`
+}
