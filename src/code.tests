@@ -25,3 +25,45 @@ test "a short code is enough if it already differs" {
   expect code_of("8712.00").differs_from(code_of("8712"), 6) == :unknown
   expect Code.missing().differs_from(code_of("8712.00"), 2) == :unknown
 }
+
+// The ways that tariff schedules write a code with these pairs of digits.
+fn spellings(pairs: [Text]) -> List<Text> {
+  groups = [pairs.first_items(2).join("")] + pairs[min(2, pairs.size)..].map(pair => pair)
+  [pairs.join(""), pairs.join("."), groups.join("."), groups.join(" ")]
+}
+
+fn pairs_of(first: u8, rest: [u8]) -> List<Text> {
+  ([first] + rest.first_items(4)).map(number => Int(number % 100).zero_pad(2))
+}
+
+test "a code is read in any of its usual spellings" (first: u8, rest: List<u8>) {
+  pairs = pairs_of(first, rest)
+  for text in spellings(pairs) {
+    expect Code.read(text) == Code { digits: pairs.join("").bytes }
+  }
+}
+
+test "two codes are never read as one" (a: u8, a_rest: List<u8>, b: u8, b_rest: List<u8>) {
+  left = pairs_of(a, a_rest)
+  right = pairs_of(b, b_rest)
+  for first in spellings(left) {
+    for second in spellings(right) {
+      text = "{first}{each(" ", "  ", ", ", "/", "-")}{second}"
+
+      // A heading and then a chapter, as in "8714 92", is just how one code is written.
+      if not spellings(left + right).has(text) { expect (text, Code.read(text)) == (text, none) }
+    }
+  }
+}
+
+test "a zero that's lost never moves the digits after it" (first: u8, rest: List<u8>) {
+  for text in spellings(pairs_of(first, rest) + ["10"]) {
+    for at, byte in text.bytes {
+      is_last_group = not text[at..].has('.') and not text[at..].has(' ')
+      if byte != '0' or is_last_group { continue }
+
+      damaged = "{text[..at]}{text[at + 1..]}"
+      expect (damaged, Code.read(damaged)) == (damaged, none)
+    }
+  }
+}
