@@ -27,8 +27,10 @@
 - While an assembly has no rule chosen, a code that may matter is asked for if it's too short for the
   longest shift rule in the file, even one for other goods.
 - Supplying a code can show that its rule is missing, and a new rule can need more digits.
-- A code whose first group has an odd number of digits is refused, since it has probably lost a
-  leading zero in a spreadsheet. Write a nine-digit code as 8712.00.010.
+- A code is refused if its first group, or any but its last, has an odd number of digits, since it
+  has probably lost a leading zero in a spreadsheet. Write a nine-digit code as 8712.00.010.
+- A code can have spaces in place of its dots only as in 8714 92 10. Any other spacing, such as
+  `84 85` or `8471 3000`, is refused, since it could be a list of codes.
 - Any two letters are taken as a country, in either case. `members:` may be on several lines.
 - A code can have only one rule. Write alternatives with `or`.
 - Lines end with LF or CR LF, and a lone CR inside a line of the rules is refused. Only the first

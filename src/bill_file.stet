@@ -82,7 +82,7 @@ fn code_in(reader: csv.Reader) -> Code {
   if is_left_out(text) { return Code.missing() }
 
   Code.read(text)
-    else fail bad_cell(reader, "code", "digits such as 0901.21, with any leading zero")
+    else fail bad_cell(reader, "code", "one code such as 0901.21, with any leading zero")
 }
 
 fn origin_in(reader: csv.Reader) -> Country? {

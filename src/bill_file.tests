@@ -40,7 +40,7 @@ test "a header with a column too few or too many is refused" {
 test "a bad cell is pointed out" {
   start = header + "0,A,,,9\n"
   expect mistake(start + "1,B,901.21,,1")
-    == `3: the code is "901.21", but must be digits such as 0901.21, with any leading zero`
+    == `3: the code is "901.21", but must be one code such as 0901.21, with any leading zero`
   expect mistake(start + "1,B,,Germany,1")
     == `3: the origin is "Germany", but must be two letters such as DE`
   expect mistake(start + "1,B,,,{each("", "-1", "0.00001", "$5", "1e15")}")

@@ -9,13 +9,20 @@ pub fn Code.missing() -> Code { Code { digits: [] } }
 
 pub fn Code.is_missing(self) -> Bool { @digits.is_empty() }
 
-// Reads groups of digits with a dot or a space between them.
+// Reads groups of digits with dots between them, or with spaces, as in 8714 92 10.
 pub fn Code.read(text: Str) -> Code? {
-  groups = text.replace(" ", ".").split('.').map(group => copy group.bytes)
-  if groups.any(group => group.is_empty() or not group.all(byte => byte.is_digit())) { return none }
+  is_spaced = text.has(' ')
+  groups = text.split(if is_spaced { ' ' } else { '.' }).map(group => copy group.bytes)
+  for at, group in groups {
+    if group.is_empty() or not group.all(byte => byte.is_digit()) { return none }
 
-  // A spreadsheet turns 0901.21 into 901.21, which would put coffee in chapter 90.
-  if groups[0].size % 2 == 1 { return none }
+    // A spreadsheet turns 0901.21 into 901.21, which would put coffee in chapter 90. A zero that's
+    // lost further on would move the digits after it too.
+    if group.size % 2 == 1 and (at == 0 or at < groups.size - 1) { return none }
+
+    // Any other spacing could be a list of codes, such as 84 85 or 8712 8714.
+    if is_spaced and (if at == 0 { group.size != 4 } else { group.size > 2 }) { return none }
+  }
 
   Code { digits: groups.flat_map(group => group) }
 }

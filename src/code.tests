@@ -46,9 +46,10 @@ test "a code is read in any of its usual spellings" (first: u8, rest: List<u8>) 
 test "two codes are never read as one" (a: u8, a_rest: List<u8>, b: u8, b_rest: List<u8>) {
   left = pairs_of(a, a_rest)
   right = pairs_of(b, b_rest)
+  separator = each(" ", "  ", ", ", "/", "-")
   for first in spellings(left) {
     for second in spellings(right) {
-      text = "{first}{each(" ", "  ", ", ", "/", "-")}{second}"
+      text = "{first}{separator}{second}"
 
       // A heading and then a chapter, as in "8714 92", is just how one code is written.
       if not spellings(left + right).has(text) { expect (text, Code.read(text)) == (text, none) }

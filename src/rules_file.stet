@@ -64,7 +64,7 @@ fn read_members(text: Str, line: Int) -> List<Country> {
 fn read_provision(label: Str, body: Str, line: Int) -> Provision {
   prefix = Code.read(label) else fail Mistake {
     line,
-    message: "expected \"members\" or a code such as 0901.21, not \"{label}\"",
+    message: "expected \"members\" or one code such as 0901.21, not \"{label}\"",
   }
 
   rule = read_rule(body) catch failure {

@@ -46,7 +46,7 @@ test "a malformed file is pointed out" {
   expect mistake("87: shift 4") == `0: no members are listed, as in "members: DE, FR"`
   expect mistake("members: Germany") == `1: a member must be two letters such as DE, not "germany"`
   expect mistake("87 shift 4") == `1: expected "members: COUNTRIES" or "CODE: RULE"`
-  expect mistake("901: shift 4") == `1: expected "members" or a code such as 0901.21, not "901"`
+  expect mistake("901: shift 4") == `1: expected "members" or one code such as 0901.21, not "901"`
   expect mistake("8712.00: shift 4\n871200: shift 2") == "2: 8712.00 already has a rule, on line 1"
 }
 
@@ -71,5 +71,5 @@ test "parentheses nest 99 deep, and no deeper" {
 
 test "a rule for two codes isn't taken as a rule for one longer code" {
   expect mistake("members: DE\n87: foreign <= 50%\n8714 8712: shift 2")
-    == `3: expected "members" or a code such as 0901.21, not "8714 8712"`
+    == `3: expected "members" or one code such as 0901.21, not "8714 8712"`
 }
