@@ -73,3 +73,8 @@ test "a rule for two codes isn't taken as a rule for one longer code" {
   expect mistake("members: DE\n87: foreign <= 50%\n8714 8712: shift 2")
     == `3: expected "members" or one code such as 0901.21, not "8714 8712"`
 }
+
+test "a comment can't hide a rule behind a line separator" {
+  expect mistake("members: DE\n87: foreign <= 50%  # vehicles\u{2028}8712: shift 2\n")
+    == "2: this line has a line break in it that isn't LF or CR LF"
+}
