@@ -78,3 +78,16 @@ test "a comment can't hide a rule behind a line separator" {
   expect mistake("members: DE\n87: foreign <= 50%  # vehicles\u{2028}8712: shift 2\n")
     == "2: this line has a line break in it that isn't LF or CR LF"
 }
+
+// These are all of Unicode's mandatory line breaks.
+test "no rule is silently lost, whatever ends each line" {
+  ending = each("\n", "\r\n", "\r", "\u{b}", "\u{c}", "\u{85}", "\u{2028}", "\u{2029}")
+  before = each("", "# a deal", "members: FR # so far", "90: shift 2", "90: shift 2 # optics")
+  text = "members: DE\n{before}{ending}87: shift 4\n"
+  agreement = read_agreement(text) catch e {
+    expect e.line == 2 and not ending.ends_with("\n")
+    return
+  }
+
+  expect agreement.provisions.any(provision => provision.prefix.text() == "87")
+}
