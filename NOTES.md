@@ -33,8 +33,10 @@
   `84 85` or `8471 3000`, is refused, since it could be a list of codes.
 - Any two letters are taken as a country, in either case. `members:` may be on several lines.
 - A code can have only one rule. Write alternatives with `or`.
-- Lines end with LF or CR LF, and a lone CR inside a line of the rules is refused. Only the first
-  mistake that's found is reported. It has no line if the bill has no rows, or the rules no members.
+- Lines end with LF or CR LF. Any other line break inside a line of the rules, such as a lone CR or
+  U+2028, is refused.
+- Only the first mistake that's found is reported. It has no line if the bill has no rows, or the
+  rules no members.
 - A missing cost is a mistake in the bill, and not a reason for an undetermined verdict.
 - The product may cost less than its parts, but a subassembly may not. Neither may cost 0.
 - An amount, or the total of an item's parts, can be up to about 922 trillion. A bill can go down to

@@ -3,6 +3,7 @@
 //     members: DE, FR, CA
 //     8712: shift 4 and (shift 2 or foreign <= 45%)  # bicycles
 import scan
+import unicode
 import ./agreement { Agreement, Country, Provision, read_country }
 import ./code { Code }
 import ./mistake { Mistake }
@@ -17,9 +18,8 @@ pub fn read_agreement(text: Str) -> Agreement {
   for index, whole_line in text.trim_prefix("\u{feff}").lines() {
     line = index + 1
 
-    // Editors show a lone CR as a line break, so a comment would silently swallow the next rule.
-    if whole_line.trim().has('\r') {
-      fail Mistake { line, message: "a CR isn't followed by an LF" }
+    if has_inner_line_break(whole_line) {
+      fail Mistake { line, message: "this line has a line break in it that isn't LF or CR LF" }
     }
 
     content = whole_line.cut('#').0.lower_ascii()
@@ -48,6 +48,12 @@ pub fn read_agreement(text: Str) -> Agreement {
   }
 
   Agreement(members, provisions)
+}
+
+// An editor may show these as line breaks, so a comment would silently swallow the next rule.
+fn has_inner_line_break(line: Str) -> Bool {
+  unicode.trim(line).chars
+    .any(char => char is '\r' | '\u{b}' | '\u{c}' | '\u{85}' | '\u{2028}' | '\u{2029}')
 }
 
 fn read_members(text: Str, line: Int) -> List<Country> {

@@ -52,7 +52,7 @@ test "a malformed file is pointed out" {
 
 test "a comment can't hide a rule that an editor shows on the next line" {
   expect mistake("members: DE\n87: foreign <= 50%  # vehicles\r8712: shift 4\n")
-    == "2: a CR isn't followed by an LF"
+    == "2: this line has a line break in it that isn't LF or CR LF"
   expect mistake("members: DE\r\r\n87: shift 4  # vehicles\r") == "none"
 }
 
