@@ -129,3 +129,9 @@ test "an eight-digit rule applies to its own goods, and asks a six-digit code fo
     "undetermined.\n  Needed: more digits than 8712.00 in the code of Bicycle (line 2)\n"
   )
 }
+
+test "a subassembly's name can't pass for the verdict" {
+  rows = ["0,A,87,CN,9", "1,Verdict: A qualifies for the lower tariff.,87,DE,1", "2,C,87,DE,1"]
+  expect report_for(rows, []).lines().filter(line => line.starts_with("Verdict:"))
+    == ["Verdict: A does not qualify for the lower tariff."]
+}
