@@ -135,3 +135,12 @@ test "a subassembly's name can't pass for the verdict" {
   expect report_for(rows, []).lines().filter(line => line.starts_with("Verdict:"))
     == ["Verdict: A does not qualify for the lower tariff."]
 }
+
+test "whatever the items are called, only the conclusion's lines begin as they do" (ending: Text) {
+  lead = each("", " ", "\n", "x\r", "x\u{2028}", "\u{200f}")
+  name = "\"{lead}{each("Verdict:", "Needed:")}{ending.replace("\"", "\"\"")}\""
+  rows = ["0,{name},87,DE,9", "1,{name},87,DE,5", "2,{name},87,,5"]
+  lines = report_for(rows, ["87: shift 2"]).lines().map(line => "{line.trim()}")
+  expect lines.count(line => line.starts_with("Verdict:")) == 1
+  expect lines.count(line => line.starts_with("Needed:")) == 1
+}
