@@ -37,6 +37,8 @@
   U+2028, is refused.
 - Only the first mistake that's found is reported. It has no line if the bill has no rows, or the
   rules no members.
+- Outside the tables, a name with a colon is put in quotes, so that it can't pass for a line that
+  begins with `Verdict:` or `Needed:`.
 - A missing cost is a mistake in the bill, and not a reason for an undetermined verdict.
 - The product may cost less than its parts, but a subassembly may not. Neither may cost 0.
 - An amount, or the total of an item's parts, can be up to about 922 trillion. A bill can go down to

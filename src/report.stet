@@ -179,8 +179,12 @@ fn foreign_cost_text(least: Money, most: Money, price: Money) -> Text {
 
 fn add_line(edit out: Text, depth: Int, line: Str) { out.add("{"  ".repeat(depth)}{line}\n") }
 
-// A line break or an escape in a name could otherwise fake a line of the report.
-fn name_of(entry: Entry) -> Text { printf.replace_control_chars(entry.name) }
+// A line break or an escape in a name could otherwise fake a line of the report, and so could a
+// name such as "Verdict: …", since some lines begin with one.
+fn name_of(entry: Entry) -> Text {
+  name = printf.replace_control_chars(entry.name)
+  if name.has(':') { "\"{name}\"" } else { name }
+}
 
 fn label(entry: Entry) -> Text { "{name_of(entry)} (line {entry.line})" }
 
