@@ -65,3 +65,10 @@ test "a short code is asked for if the rule that's still to be chosen could need
   parts: List<Item> = [item("Frame", "87", "CN", 5), item("Tire", "4011", "CN", 5)]
   expect needs(parts, [("87", :shift(4))], code: "") == "code of Bicycle, code of Frame"
 }
+
+test "a long rule for coffee doesn't ask for more digits of a bicycle" {
+  parts: List<Item> = [item("Kit", "8712.00", "CN", 45)]
+  coffee: (Str, Rule) = ("0901", :shift(8))
+  expect needs(parts, [coffee]) == "rule of Bicycle"
+  expect needs(parts, [coffee, ("8712.00.10", :shift(6))]) == "code of Bicycle"
+}
