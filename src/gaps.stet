@@ -2,7 +2,7 @@
 // checks.
 import ./agreement { Agreement }
 import ./judgment { Judgment }
-import ./meaning { compares_at_most, governs, is_too_short_to_choose }
+import ./meaning { compares_at_most, is_too_short_to_choose, may_govern }
 import ./needs { Need }
 
 // Whether a need is a fact that's missing from this item or from something in it. Each assembly on
@@ -43,13 +43,10 @@ pub spec fn has_no_rule(code: [u8], agreement: Agreement) -> Bool {
     and every provision in agreement.provisions { not provision.prefix.digits.is_prefix_of(code) }
 }
 
-// Whether an assembly's rule may compare more than `size` digits. Until its code chooses one, that
-// could be like any rule in the agreement.
+// Whether a rule that may apply to an assembly compares more than `size` digits. Any shift rule
+// would compare one.
 pub spec fn is_too_short_to_compare(size: Int, assembly_code: [u8], agreement: Agreement) -> Bool {
-  is_rule_open =
-    is_too_short_to_choose(assembly_code, agreement) or has_no_rule(assembly_code, agreement)
   size == 0 or any provision in agreement.provisions {
-    not compares_at_most(provision.rule, size)
-      and (is_rule_open or governs(provision, assembly_code, agreement))
+    may_govern(provision, assembly_code, agreement) and not compares_at_most(provision.rule, size)
   }
 }

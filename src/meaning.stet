@@ -69,6 +69,11 @@ pub spec fn governs(provision: Provision, code: [u8], agreement: Agreement) -> B
   }
 }
 
+// Whether a provision governs a code as it's written, or could once it has further digits.
+pub spec fn may_govern(provision: Provision, code: [u8], agreement: Agreement) -> Bool {
+  governs(provision, code, agreement) or code.is_prefix_of(provision.prefix.digits)
+}
+
 // Whether `full` agrees with all that the bill and the agreement say. It may have any further
 // digits in a code, any origin where that's missing, and any rule where none covers its code.
 pub spec fn fills_in(full: Complete, item: Item, agreement: Agreement) -> Bool {

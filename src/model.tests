@@ -220,3 +220,16 @@ test "the facts that are asked for are missing, and decide the outcome" {
     }
   }
 }
+
+test "a rule for other goods changes neither the verdict nor the needs" {
+  for seed in 0..case_count {
+    case = random_case(seed)
+
+    // An assembly with no code could be any goods.
+    if case.rows.any(row => row.code == "") { continue }
+
+    var wider = copy case
+    wider.rules["4010"] = :shift(8)
+    expect (seed, program_answer(wider)) == (seed, program_answer(case))
+  }
+}
