@@ -24,8 +24,9 @@
   apply. So its code is sometimes asked for although every possible code would give one verdict.
 - The list of needs may have more than turns out to be necessary, since one answer can make another
   moot. It can also include a cheap part that no combination of origins would make decisive.
-- While an assembly has no rule chosen, a code that may matter is asked for if it's too short for the
-  longest shift rule in the file, even one for other goods.
+- While an assembly's code can't choose a rule, a code that may matter is asked for if it's too short
+  for any rule that the assembly could turn out to have. If no rule covers the assembly, only the
+  codes that are left out altogether are asked for.
 - Supplying a code can show that its rule is missing, and a new rule can need more digits.
 - A code is refused if its first group, or any but its last, has an odd number of digits, since it
   has probably lost a leading zero in a spreadsheet. Write a nine-digit code as 8712.00.010.

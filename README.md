@@ -79,8 +79,7 @@ printed text. They cover the runs that finish: that there's no crash is only tes
 **Needs** (src/needs.stet, against the definition of missing in src/gaps.stet)
 - Something is listed as needed just when the verdict is undetermined.
 - Each need is really missing: an origin that's left out, a rule for a code that has none, or a code
-  that's too short to choose a rule or for the rule to compare. While an assembly has no rule chosen,
-  too short for any rule in the file counts.
+  that's too short to choose a rule or for one that may apply to compare.
 - That the needs are enough to decide the outcome is only tested. Some may turn out not to matter.
 
 **Absorption** (src/absorption.stet, and of the definition in src/meaning.stet)

@@ -1,7 +1,7 @@
 // A trade agreement: its member countries, and the rule for each kind of good.
 import ./answer { Answer }
 import ./code { Code }
-import ./meaning { governs }
+import ./meaning { compares_at_most, governs, may_govern }
 import ./rule { Rule }
 
 // Only two-letter codes are allowed, since "Germany" or "n/a" would pass for a non-member.
@@ -61,7 +61,39 @@ pub fn Agreement.look_up(self, code: Code) -> Lookup {
     return :needs_code
   }
 
+  :found(@narrowest_covering(code) else return :needs_rule)
+}
+
+fn Agreement.narrowest_covering(self, code: Code) -> Provision? {
   covering = @provisions.filter(provision => code.starts_with(provision.prefix))
-  narrowest = covering.max_by(provision => provision.prefix.digits.size) else return :needs_rule
-  :found(narrowest)
+  covering.max_by(provision => provision.prefix.digits.size)
+}
+
+// The most digits that a rule for goods with this code may compare. A rule that's still to be
+// written counts as comparing one, since how many more it needs can only be guessed.
+pub fn Agreement.longest_shift_for(self, code: Code) -> Size {
+  claim result >= 1 and is_compared(result, code.digits, self)
+
+  var longest: Size = 1
+  if @narrowest_covering(code) is some(provision) {
+    longest = max(longest, provision.rule.longest_shift())
+  }
+
+  for provision in @provisions {
+    invariant longest >= 1 and is_compared(longest, code.digits, self)
+
+    if provision.prefix.is_narrower_than(code) {
+      longest = max(longest, provision.rule.longest_shift())
+    }
+  }
+
+  longest
+}
+
+// Whether a rule that may apply to a code compares at least this many digits.
+spec fn is_compared(length: Int, code: [u8], agreement: Agreement) -> Bool {
+  length == 1 or any provision in agreement.provisions {
+    may_govern(provision, code, agreement)
+      and every size in 0..length { not compares_at_most(provision.rule, size) }
+  }
 }

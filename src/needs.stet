@@ -39,37 +39,19 @@ spec fn Doubts.adds_only_gaps(self, before: Doubts, good: Good, rule: Rule) -> B
     }
 }
 
-// Whether some rule compares at least this many digits. Any shift rule would compare one.
-spec fn is_compared_somewhere(length: Int, agreement: Agreement) -> Bool {
-  length == 1 or any provision in agreement.provisions {
-    every size in 0..length { not compares_at_most(provision.rule, size) }
-  }
-}
-
 // Lists each need once, in the order of the bill.
 pub fn needs_of(product: Judgment, agreement: Agreement) -> List<Need> {
   proved require product.is_made_under(agreement)
   claim result.is_empty() == (product.originates() != :unknown)
   claim every need in result { is_open_gap(need, product, agreement) }
 
-  // A rule that isn't chosen yet may compare as many digits as any that's known, and at least one.
-  var longest_shift: Size = 1
-  for provision in agreement.provisions {
-    longest_shift = max(longest_shift, provision.rule.longest_shift())
-  }
-
   var needs = Set<Need>()
-  add_needs(product, proof_only(agreement), longest_shift, edit needs)
+  add_needs(product, agreement, edit needs)
   needs.keys()
 }
 
-fn add_needs(
-  judgment: Judgment,
-  agreement: ProofOnly<Agreement>,
-  longest_shift: Size,
-  edit needs: Set<Need>,
-) {
-  proved require judgment.is_made_under(agreement), is_compared_somewhere(longest_shift, agreement)
+fn add_needs(judgment: Judgment, agreement: Agreement, edit needs: Set<Need>) {
+  proved require judgment.is_made_under(agreement)
   claim needs.is_empty() == ((old needs).is_empty() and judgment.originates() != :unknown)
   claim every need in needs {
     (old needs).has(need) or is_open_gap(need, judgment, agreement)
@@ -78,7 +60,7 @@ fn add_needs(
   if judgment.originates() != :unknown { return }
 
   entry = judgment.entry
-  doubts = doubts_of(judgment, agreement, longest_shift)
+  doubts = doubts_of(judgment, agreement)
   if doubts.own_code { needs.add(Need { fact: :code, entry }) }
   if judgment.is_from_member == :unknown { needs.add(Need { fact: :origin, entry }) }
   if doubts.own_rule { needs.add(Need { fact: :rule, entry }) }
@@ -96,12 +78,12 @@ fn add_needs(
     }
 
     if doubts.part_codes.has(at) { needs.add(Need { fact: :code, entry: part.entry }) }
-    if doubts.part_origins.has(at) { add_needs(part, agreement, longest_shift, edit needs) }
+    if doubts.part_origins.has(at) { add_needs(part, agreement, edit needs) }
   }
 }
 
-fn doubts_of(judgment: Judgment, agreement: ProofOnly<Agreement>, longest_shift: Size) -> Doubts {
-  proved require judgment.is_made_under(agreement), is_compared_somewhere(longest_shift, agreement)
+fn doubts_of(judgment: Judgment, agreement: Agreement) -> Doubts {
+  proved require judgment.is_made_under(agreement)
   spec code = judgment.entry.code.digits
   claim if judgment.meets_rule == :unknown { not result.asks_nothing(judgment.good) }
   claim if result.own_code or result.own_rule { judgment.parts.size > 0 }
@@ -120,11 +102,11 @@ fn doubts_of(judgment: Judgment, agreement: ProofOnly<Agreement>, longest_shift:
   match judgment.lookup {
     none => Doubts {}
     some(:needs_code) => Doubts {
-      ..doubts_under_any_rule(judgment.good, longest_shift),
+      ..doubts_under_any_rule(judgment.good, agreement),
       own_code: true,
     }
     some(:needs_rule) => Doubts {
-      ..doubts_under_any_rule(judgment.good, longest_shift),
+      ..doubts_under_any_rule(judgment.good, agreement),
       own_rule: true,
     }
     some(:found(provision)) => {
@@ -136,9 +118,9 @@ fn doubts_of(judgment: Judgment, agreement: ProofOnly<Agreement>, longest_shift:
 }
 
 // A rule that isn't known yet could ask about any part that may be non-originating.
-fn doubts_under_any_rule(good: Good, longest_shift: Size) -> Doubts {
+fn doubts_under_any_rule(good: Good, agreement: Agreement) -> Doubts {
   var doubts = Doubts {}
-  doubts.add_shift(good, longest_shift)
+  doubts.add_shift(good, agreement.longest_shift_for(good.code))
   for at, material in good.materials {
     if material.originates == :unknown { doubts.part_origins.add(at) }
   }
