@@ -58,3 +58,19 @@ test "an eight-digit rule for other goods doesn't leave a six-digit bill undeter
   expect verdict(product, [("8714", :shift(6)), ("8712", :shift(2)), ("0901.21.10", :shift(8))])
     == :no
 }
+
+test "a code that's too short to choose a rule gets a verdict if the rules agree" {
+  product = bicycle(31)  // Its wheel fails, so 60% of it is non-originating.
+  wheels: (Str, Rule) = ("8714", :cap(50))
+  expect verdict(product, [wheels, ("8712", :cap(70)), ("8712.00.10", :cap(60))]) == :yes
+  expect verdict(product, [wheels, ("8712", :cap(50)), ("8712.00.10", :shift(2))]) == :no
+  expect verdict(product, [wheels, ("8712", :cap(70)), ("8712.00.10", :cap(50))]) == :unknown
+
+  // Other digits than 10 would leave it with no rule.
+  expect verdict(product, [wheels, ("8712.00.10", :cap(70))]) == :unknown
+}
+
+test "a subassembly that meets every rule it could have is absorbed" {
+  expect verdict(bicycle(30), [("8714", :cap(50)), ("8714.99.10", :shift(6)), ("8712", :cap(0))])
+    == :yes
+}
