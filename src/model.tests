@@ -160,6 +160,45 @@ pub fn has_full_assembly_codes(rows: [Row]) -> Bool {
   true
 }
 
+fn compares_more_than(term: Term, size: Int) -> Bool {
+  match term {
+    :shift(length) => length > size
+    :cap(_) => false
+    :both(a, b) | :either(a, b) => compares_more_than(a, size) or compares_more_than(b, size)
+  }
+}
+
+// Whether some assembly's missing digits have two effects, which the program weighs separately
+// (NOTES.md). Its parent's rule may compare them, or they may lead away from a rule that does.
+fn has_digits_with_two_effects(case: Case) -> Bool {
+  for at, row in case.rows {
+    parts = parts_of(case.rows, at)
+    if parts.is_empty() { continue }
+
+    rules = case.rules.filter_map(
+      (prefix, term) => if prefix.starts_with(row.code) or row.code.starts_with(prefix) {
+        term
+      } else {
+        none
+      }
+    )
+    subassemblies = parts.filter(part => not parts_of(case.rows, part).is_empty())
+    if subassemblies.any(
+      part => rules.any(term => compares_more_than(term, case.rows[part].code.size))
+    ) {
+      return true
+    }
+
+    if rules.size > 1
+        and case.rules.get(row.code) is some(broadest)
+        and compares_more_than(broadest, row.code.size) {
+      return true
+    }
+  }
+
+  false
+}
+
 // What someone would learn by looking up a need. A code leads them to its rule too.
 fn learned(need: Need, filling: [Row]) -> Text {
   row = filling[need.entry.line - 2]
@@ -188,8 +227,7 @@ test "a verdict is definite just when every way of filling the gaps agrees" {
     verdict = program_answer(case).0
     counts.increment(verdict)
 
-    // An assembly's missing digits may be asked for although they can't matter (NOTES.md).
-    if verdict != :unknown or has_full_assembly_codes(case.rows) {
+    if verdict != :unknown or not has_digits_with_two_effects(case) {
       expect (seed, verdict) == (seed, exact)
     }
   }
