@@ -20,13 +20,16 @@
 ## Other rules
 - A code gives only leading digits. If a comparison or the choice of a rule depends on digits past
   its end, they count as missing.
-- An assembly whose code is missing, or too short to choose a rule, is judged as if any rule might
-  apply. So its code is sometimes asked for although every possible code would give one verdict.
+- Where an assembly's code is too short to choose a rule, the report shows the first 10 rules that
+  it could have. They all count. If some further digits would have no rule, it stays undetermined.
+- An assembly's missing digits can have two effects, which are weighed separately: on its own rule
+  and on its parent's shift rule, or on the choice of a rule and on that rule's shift. Its code is
+  then sometimes asked for although every possible code would give one verdict.
 - The list of needs may have more than turns out to be necessary, since one answer can make another
   moot. It can also include a cheap part that no combination of origins would make decisive.
-- While an assembly's code can't choose a rule, a code that may matter is asked for if it's too short
-  for any rule that the assembly could turn out to have. If no rule covers the assembly, only the
-  codes that are left out altogether are asked for.
+- While an assembly's code can't choose a rule, a code that may matter is asked for if it's too
+  short for a rule that the assembly could turn out to have. If it can have none, only the codes
+  that are left out altogether are asked for.
 - Supplying a code can show that its rule is missing, and a new rule can need more digits.
 - A code is refused if its first group, or any but its last, has an odd number of digits, since it
   has probably lost a leading zero in a spreadsheet. Write a nine-digit code as 8712.00.010.

@@ -63,6 +63,8 @@ It's a UTF-8 CSV file with just these five columns, in any order.
 - A subassembly that qualifies is absorbed, so its whole price is originating. One that fails is a
   single non-originating part, with its own code and its whole price.
 - Shares are compared exactly. They're printed rounded up to two places.
+- If an assembly's code is too short to choose a rule, each rule that it could have is tried. It
+  gets a verdict if they agree.
 - If a missing code, origin or rule could change the outcome, the verdict is undetermined.
 
 ## What's proved and what's tested
@@ -104,9 +106,10 @@ printed text. They cover the runs that finish: that there's no crash is only tes
 
 These are only tested too:
 - The line and the wording of each mistake, the report's text and the exit codes.
-- That a bill with gaps still gets a definite verdict when the gaps can't matter, provided that its
-  assemblies have full codes. Verdicts and needs are compared with a model that tries every way of
-  filling the gaps in 10,000 small bills. It supposes that a missing rule could go either way.
+- That a bill with gaps still gets a definite verdict when the gaps can't matter, unless an
+  assembly's missing digits have two effects at once (NOTES.md). Verdicts and needs are compared
+  with a model that tries every way of filling the gaps in 10,000 small bills. It supposes that a
+  missing rule could go either way.
 - Every status, amount and share that's printed. These are compared with the same model, on those of
   the first 5,000 bills whose assemblies have full codes.
 - A bill of 110,000 rows with 6,000 rules. It takes under a second, though no test times it.

@@ -1,7 +1,7 @@
 // A trade agreement: its member countries, and the rule for each kind of good.
 import ./answer { Answer }
 import ./code { Code }
-import ./meaning { compares_at_most, governs, may_govern }
+import ./meaning { compares_at_most, governs, is_too_short_to_choose, may_govern }
 import ./rule { Rule }
 
 // Only two-letter codes are allowed, since "Germany" or "n/a" would pass for a non-member.
@@ -31,7 +31,8 @@ pub fn Agreement.new(take members: List<Country>, by_prefix: Map<Code, Provision
 
 pub type Lookup =
   | found(Provision)
-  | needs_code  // The code is missing, or too short to choose between rules.
+  | several     // The code is too short to choose between rules, but one of them is sure to apply.
+  | needs_code  // The code is missing, or too short to tell whether it has a rule.
   | needs_rule
 
 pub fn Agreement.is_member(self, origin: Country?) -> Answer {
@@ -41,14 +42,13 @@ pub fn Agreement.is_member(self, origin: Country?) -> Answer {
 
 // Finds the provision with the longest prefix of `code`.
 pub fn Agreement.look_up(self, code: Code) -> Lookup {
-  claim (result == :needs_code)
-    == (code.digits.size == 0 or any provision in @provisions {
-      code.digits.is_prefix_of(provision.prefix.digits) and code != provision.prefix
-    })
-
-  claim if result == :needs_rule {
-    every provision in @provisions { not provision.prefix.digits.is_prefix_of(code.digits) }
+  claim (result is :several | :needs_code) == is_too_short_to_choose(code.digits, self)
+  claim if code.digits.size > 0 {
+    (result is :needs_code | :needs_rule)
+      == every provision in @provisions { not provision.prefix.digits.is_prefix_of(code.digits) }
   }
+
+  claim if code.digits.size == 0 { result == :needs_code }
 
   // No further digits could lead to another provision.
   claim if result is :found(provision) {
@@ -57,11 +57,27 @@ pub fn Agreement.look_up(self, code: Code) -> Lookup {
     }
   }
 
-  if code.is_missing() or @provisions.any(provision => provision.prefix.is_narrower_than(code)) {
-    return :needs_code
+  if code.is_missing() { return :needs_code }
+
+  has_narrower = @provisions.any(provision => provision.prefix.is_narrower_than(code))
+  match @narrowest_covering(code) {
+    some(provision) => if has_narrower { :several } else { :found(provision) }
+    none => if has_narrower { :needs_code } else { :needs_rule }
+  }
+}
+
+// The provisions that goods with this code could turn out to have.
+pub fn Agreement.candidates(self, code: Code) -> List<Provision> {
+  claim every provision in result {
+    @provisions.has(provision) and may_govern(provision, code.digits, self)
   }
 
-  :found(@narrowest_covering(code) else return :needs_rule)
+  claim every provision in @provisions {
+    if may_govern(provision, code.digits, self) { result.has(provision) }
+  }
+
+  narrower = @provisions.filter(provision => provision.prefix.is_narrower_than(code))
+  if @narrowest_covering(code) is some(provision) { [provision] + narrower } else { narrower }
 }
 
 fn Agreement.narrowest_covering(self, code: Code) -> Provision? {
@@ -69,16 +85,12 @@ fn Agreement.narrowest_covering(self, code: Code) -> Provision? {
   covering.max_by(provision => provision.prefix.digits.size)
 }
 
-// The most digits that a rule for goods with this code may compare. A rule that's still to be
-// written counts as comparing one, since how many more it needs can only be guessed.
-pub fn Agreement.longest_shift_for(self, code: Code) -> Size {
+// The most digits that are compared by a rule that further digits of `code` could lead to. A rule
+// that's still to be written counts as comparing one, since any more could only be guessed.
+pub fn Agreement.longest_shift_below(self, code: Code) -> Size {
   claim result >= 1 and is_compared(result, code.digits, self)
 
   var longest: Size = 1
-  if @narrowest_covering(code) is some(provision) {
-    longest = max(longest, provision.rule.longest_shift())
-  }
-
   for provision in @provisions {
     invariant longest >= 1 and is_compared(longest, code.digits, self)
 

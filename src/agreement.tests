@@ -33,6 +33,7 @@ test "a code that no rule covers needs one" {
 
 test "a short code picks a rule only if more digits couldn't pick another" {
   expect chosen_prefix(["87", "8714.92"], "8712") == "87"
-  expect agreement_with(["87", "8714.92"]).look_up(code_of("8714")) == :needs_code
+  expect agreement_with(["87", "8714.92"]).look_up(code_of("8714")) == :several
+  expect agreement_with(["8714.92"]).look_up(code_of("8714")) == :needs_code
   expect agreement_with([]).look_up(Code.missing()) == :needs_code
 }

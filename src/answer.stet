@@ -30,6 +30,11 @@ pub fn any_of(answers: [Answer]) -> Answer {
   if answers.has(:yes) { :yes } else if answers.has(:unknown) { :unknown } else { :no }
 }
 
+// The answer that all of these give, if they agree.
+pub fn consensus(answers: [Answer]) -> Answer {
+  if all_of(answers) == any_of(answers) { all_of(answers) } else { :unknown }
+}
+
 test "a list of answers combines as a pair does" (a: Answer, b: Answer, c: Answer) {
   expect all_of([a, b, c]) == both(a, both(b, c))
   expect any_of([a, b, c]) == either(a, either(b, c))

@@ -1,10 +1,10 @@
 // Judges each subassembly of a bill, and then the product.
 import ./agreement { Agreement, Lookup }
-import ./answer { Answer, both }
+import ./answer { Answer, both, consensus }
 import ./bill { Entry, Item }
 import ./meaning {
-  Complete, Facts, Part, allows, fills_in, has_no_gaps, is_met, originating_parts_meet_any_rule,
-  qualifies,
+  Complete, Facts, Part, a_covered_code_is_governed, allows, fills_in, governs, has_no_gaps, is_met,
+  originating_parts_meet_any_rule, qualifies,
 }
 import ./rule { Good, Material, doubted_cost }
 
@@ -78,6 +78,8 @@ pub spec fn Judgment.follows(self, agreement: Agreement) -> Bool {
       none => @meets_rule == :yes
       some(:found(provision)) =>
         @good.meets(provision.rule) returns _ and @good.meets(provision.rule) == @meets_rule
+      some(:several) => meets_whichever_applies(@good, agreement) returns _
+        and meets_whichever_applies(@good, agreement) == @meets_rule
       some(:needs_code | :needs_rule) => @meets_rule == :unknown
     }
 }
@@ -113,6 +115,7 @@ pub fn judge(item: Item, agreement: Agreement) -> Judgment {
   meets_rule: Answer = match lookup {
     none => :yes
     some(:found(provision)) => good.meets(provision.rule)
+    some(:several) => meets_whichever_applies(good, agreement)
     some(:needs_code | :needs_rule) => :unknown
   }
 
@@ -128,6 +131,7 @@ pub fn judge(item: Item, agreement: Agreement) -> Judgment {
 
     spec facts = Facts { code: full.code, price: full.cost, parts: known }
     prove good.could_be(facts)
+    a_covered_code_is_governed(full.code, agreement)
     prove if not is_rule_needed { is_met(full.rule, facts) } by {
       originating_parts_meet_any_rule(full.rule, facts)
     }
@@ -137,6 +141,20 @@ pub fn judge(item: Item, agreement: Agreement) -> Judgment {
 
   proof costs_add_up(good.materials, parts, item.parts)
   Judgment { entry, parts, good, lookup, is_from_member, meets_rule }
+}
+
+// Which rule applies can't change the outcome if the good meets them all, or fails them all.
+fn meets_whichever_applies(good: Good, agreement: Agreement) -> Answer {
+  claim every facts: Facts {
+    every provision in agreement.provisions {
+      if good.could_be(facts) and governs(provision, facts.code, agreement) {
+        allows(result, is_met(provision.rule, facts))
+      }
+    }
+  }
+
+  candidates = agreement.candidates(good.code)
+  consensus(candidates.map(provision => good.under(provision.prefix).meets(provision.rule)))
 }
 
 proof fn costs_add_up(materials: [Material], parts: [Judgment], items: [Item]) {

@@ -74,6 +74,18 @@ pub spec fn may_govern(provision: Provision, code: [u8], agreement: Agreement) -
   governs(provision, code, agreement) or code.is_prefix_of(provision.prefix.digits)
 }
 
+// Of the provisions that cover a code, one is the narrowest.
+pub proof fn a_covered_code_is_governed(code: [u8], agreement: Agreement) {
+  claim if agreement.provisions.any(provision => provision.prefix.digits.is_prefix_of(code)) {
+    any provision in agreement.provisions { governs(provision, code, agreement) }
+  }
+
+  covering = agreement.provisions.filter(provision => provision.prefix.digits.is_prefix_of(code))
+  if covering.max_by(provision => provision.prefix.digits.size) is some(narrowest) {
+    prove agreement.provisions.has(narrowest) and governs(narrowest, code, agreement)
+  }
+}
+
 // Whether `full` agrees with all that the bill and the agreement say. It may have any further
 // digits in a code, any origin where that's missing, and any rule where none covers its code.
 pub spec fn fills_in(full: Complete, item: Item, agreement: Agreement) -> Bool {

@@ -114,13 +114,23 @@ fn doubts_of(judgment: Judgment, agreement: Agreement) -> Doubts {
       doubts.add_rule(judgment.good, provision.rule)
       doubts
     }
+    some(:several) => {
+      if judgment.meets_rule != :unknown { return Doubts {} }
+
+      var doubts = Doubts { own_code: true }
+      for provision in agreement.candidates(judgment.good.code) {
+        doubts.add_rule(judgment.good.under(provision.prefix), provision.rule)
+      }
+
+      doubts
+    }
   }
 }
 
 // A rule that isn't known yet could ask about any part that may be non-originating.
 fn doubts_under_any_rule(good: Good, agreement: Agreement) -> Doubts {
   var doubts = Doubts {}
-  doubts.add_shift(good, agreement.longest_shift_for(good.code))
+  doubts.add_shift(good, agreement.longest_shift_below(good.code))
   for at, material in good.materials {
     if material.originates == :unknown { doubts.part_origins.add(at) }
   }

@@ -72,3 +72,12 @@ test "a long rule for coffee doesn't ask for more digits of a bicycle" {
   expect needs(parts, [coffee]) == "rule of Bicycle"
   expect needs(parts, [coffee, ("8712.00.10", :shift(6))]) == "code of Bicycle"
 }
+
+test "with several rules to choose among, it asks for what any of them leaves open" {
+  parts: List<Item> = [item("Frame", "", "CN", 45), item("Bell", "", "", 1)]
+  expect needs(parts, [("8712", :cap(50)), ("8712.00.10", :cap(40))]) == "code of Bicycle"
+  expect needs(parts, [("8712", :cap(45)), ("8712.00.10", :cap(40))])
+    == "code of Bicycle, origin of Bell"
+  expect needs(parts, [("8712", :cap(50)), ("8712.00.10", :shift(4))])
+    == "code of Bicycle, code of Frame, code of Bell, origin of Bell"
+}

@@ -1,21 +1,26 @@
 // Writes the reasoning for each assembly, innermost first, and then the verdict.
 import printf
 import unicode
-import ./agreement { Agreement }
+import ./agreement { Agreement, Provision }
 import ./answer { Answer }
 import ./bill { Entry }
+import ./code { Code }
 import ./costs { cost_with, rule_sees_listed_costs }
 import ./judgment { Judgment }
 import ./money { Money, amount_text, share_text }
 import ./needs { Need, needs_of }
-import ./rule { Rule }
+import ./rule { Good, Rule }
+
+// A code of two digits can have hundreds of rules under it, which would bury the rest of the
+// report.
+const max_rules_shown = 10
 
 pub fn report(product: Judgment, agreement: Agreement) -> Text {
   proved require product.is_made_under(agreement)
 
   var out = ""
-  add_subassemblies(edit out, product)
-  add_reasoning(edit out, product)
+  add_subassemblies(edit out, product, agreement)
+  add_reasoning(edit out, product, agreement)
   out.add("\nVerdict: {name_of(product.entry)} {verdict_text(product.originates())}\n")
   for need in needs_of(product, agreement) { add_line(edit out, 1, "Needed: {need_text(need)}") }
   out
@@ -37,14 +42,14 @@ fn need_text(need: Need) -> Text {
   }
 }
 
-fn add_subassemblies(edit out: Text, assembly: Judgment) {
-  proved require any agreement: Agreement { assembly.is_made_under(agreement) }
+fn add_subassemblies(edit out: Text, assembly: Judgment, agreement: Agreement) {
+  proved require assembly.is_made_under(agreement)
 
   for part in assembly.parts {
     if part.parts.is_empty() { continue }
 
-    add_subassemblies(edit out, part)
-    add_reasoning(edit out, part)
+    add_subassemblies(edit out, part, agreement)
+    add_reasoning(edit out, part, agreement)
     add_line(edit out, 1, "{name_of(part.entry)} {consequence(part)}\n")
   }
 }
@@ -58,7 +63,7 @@ fn consequence(subassembly: Judgment) -> Text {
   }
 }
 
-fn add_reasoning(edit out: Text, assembly: Judgment) {
+fn add_reasoning(edit out: Text, assembly: Judgment, agreement: Agreement) {
   proved require assembly.sees_only_direct_parts()
 
   entry = assembly.entry
@@ -70,11 +75,35 @@ fn add_reasoning(edit out: Text, assembly: Judgment) {
     none => add_line(edit out, 1, "All its parts are originating, so it would meet any rule.")
     some(:needs_code) => add_line(edit out, 1, "Its code is missing or too short to choose a rule.")
     some(:needs_rule) => add_line(edit out, 1, "No rule covers {entry.code.text()}.")
-    some(:found(provision)) => {
-      add_line(edit out, 1, "Rule for {provision.prefix.text()} (rules line {provision.line}):")
-      add_rule(edit out, 2, assembly, provision.rule)
-    }
+    some(:found(provision)) => add_provision(edit out, assembly, provision)
+    some(:several) => add_candidates(edit out, assembly, agreement.candidates(entry.code))
   }
+}
+
+fn add_candidates(edit out: Text, assembly: Judgment, candidates: [Provision]) {
+  proved require assembly.sees_only_direct_parts()
+
+  start = "Its code is too short to choose among {candidates.size} rules"
+  add_line(edit out, 1, match assembly.meets_rule {
+    :yes => "{start}, but it meets each of them."
+    :no => "{start}, but it meets none of them."
+    :unknown => "{start}."
+  })
+
+  for provision in candidates.first_items(max_rules_shown) {
+    add_provision(edit out, assembly, provision)
+  }
+
+  if candidates.size > max_rules_shown {
+    add_line(edit out, 1, "Only the first {max_rules_shown} of those rules are shown.")
+  }
+}
+
+fn add_provision(edit out: Text, assembly: Judgment, provision: Provision) {
+  proved require assembly.sees_only_direct_parts()
+
+  add_line(edit out, 1, "Rule for {provision.prefix.text()} (rules line {provision.line}):")
+  add_rule(edit out, 2, assembly, assembly.good.under(provision.prefix), provision.rule)
 }
 
 fn parts_table(parts: [Judgment]) -> Text {
@@ -117,26 +146,25 @@ table outcome_text(is_met: Answer) -> Str {
   :unknown => "[open]"
 }
 
-fn add_rule(edit out: Text, depth: Int, assembly: Judgment, rule: Rule) {
+fn add_rule(edit out: Text, depth: Int, assembly: Judgment, good: Good, rule: Rule) {
   proved require assembly.sees_only_direct_parts()
 
-  add_line(edit out, depth, "{outcome_text(assembly.good.meets(rule))} {rule.text()}")
+  add_line(edit out, depth, "{outcome_text(good.meets(rule))} {rule.text()}")
   match rule {
-    :shift(length) => for reason in shift_reasons(assembly, length) {
+    :shift(length) => for reason in shift_reasons(assembly.parts, good.code, length) {
       add_line(edit out, depth + 1, reason)
     }
     :cap(_) => add_line(edit out, depth + 1, cap_reason(assembly))
     :all_of(rules) | :any_of(rules) => for inner in rules {
-      add_rule(edit out, depth + 1, assembly, inner)
+      add_rule(edit out, depth + 1, assembly, good, inner)
     }
   }
 }
 
-fn shift_reasons(assembly: Judgment, length: Size) -> List<Text> {
-  code = assembly.entry.code
+fn shift_reasons(parts: [Judgment], code: Code, length: Size) -> List<Text> {
   digits = if length == 1 { "first digit" } else { "first {length} digits" }
   var reasons = List<Text>()
-  for part in assembly.parts {
+  for part in parts {
     if part.material().passes_shift(code, length) == :yes { continue }
 
     status = if part.originates() == :no { "is" } else { "may be" }

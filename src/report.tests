@@ -144,3 +144,32 @@ test "whatever the items are called, only the conclusion's lines begin as they d
   expect lines.count(line => line.starts_with("Verdict:")) == 1
   expect lines.count(line => line.starts_with("Needed:")) == 1
 }
+
+test "each rule that a short code could have is explained, as if it applied" {
+  rows = ["0,Wheel,8714,DE,100", "1,Rim,8714.92,CN,30"]
+  expect report_for(rows, ["8714.99: shift 6", "87: foreign <= 40%"]).ends_with("""
+      Its code is too short to choose among 2 rules, but it meets each of them.
+      Rule for 87 (rules line 3):
+        [met] foreign <= 40%
+          Non-originating parts cost 30.00, which is 30.00% of the price.
+      Rule for 8714.99 (rules line 2):
+        [met] shift 6
+          Every part is originating, or differs in the first 6 digits.
+
+    Verdict: Wheel qualifies for the lower tariff.
+
+    """)
+  expect report_for(rows, ["8714.92: shift 6", "87: foreign <= 20%"])
+    .contains("2 rules, but it meets none of them.")
+}
+
+test "a rule that isn't shown still counts" {
+  rows = ["0,Wheel,8714,DE,100", "1,Rim,8714.92,CN,30"]
+  lenient = List.filled_by(10, n => "8714.1{n}: shift 6")
+  text =
+    report_for(rows, lenient.map(rule => rule[..]) + ["87: foreign <= 40%", "8714.92: shift 6"])
+  expect text.contains("to choose among 12 rules.\n") and text.count("Rule for") == 10
+  expect text.contains(
+    "Only the first 10 of those rules are shown.\n\nVerdict: Wheel is undetermined."
+  )
+}

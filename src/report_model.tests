@@ -127,7 +127,7 @@ test "every status, amount and share in a report is the model's" {
   for seed in 0..5000 {
     case = random_case(seed)
 
-    // The program is more cautious than the model about an assembly's missing digits (NOTES.md).
+    // These lines are for an assembly with one rule. report.tests has those with several.
     if not has_full_assembly_codes(case.rows) { continue }
 
     (product, agreement) = read_case(case)

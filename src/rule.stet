@@ -56,6 +56,11 @@ pub data Material { code: Code, cost: Money, originates: Answer }
 
 pub data Good { code: Code, price: Money, materials: List<Material> }
 
+// The good as it is if the rule for `prefix` applies to it, which may tell more of its code.
+pub fn Good.under(self, prefix: Code) -> Good {
+  Good { ..self, code: if prefix.is_narrower_than(@code) { prefix } else { @code } }
+}
+
 // Whether these are the facts that the good could turn out to have.
 pub spec fn Good.could_be(self, facts: Facts) -> Bool {
   @code.digits.is_prefix_of(facts.code)

@@ -1,5 +1,6 @@
 #!/bin/sh
-# Runs the built program, $PROGRAM, on a very wide bill and on the deepest one that's allowed.
+# Runs the built program, $PROGRAM, on a very wide bill, on the deepest one that's allowed, and on
+# one whose codes leave thousands of rules open.
 set -eu
 
 # Checks the exit code for a bill, and how many lines of its report contain a text.
@@ -35,3 +36,11 @@ awk 'BEGIN {
   print "1000,Core,840000,,10"
 }' > deep.csv
 expect_report deep.csv 3 'Needed: the origin of Core' 1
+
+# Each of 200 subassemblies could have any of the 6,001 rules, and meets them all.
+echo '84: foreign <= 50%' >> rules.txt
+awk 'BEGIN {
+  print "level,name,code,origin,cost\n0,Plant,840000,DE,1000000"
+  for (n = 0; n < 200; n++) print "1,Unit,84,DE,100\n2,Core,840000,CN,40"
+}' > short.csv
+expect_report short.csv 0 'Rule for' 2000
