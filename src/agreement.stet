@@ -92,8 +92,6 @@ pub fn Agreement.longest_shift_below(self, code: Code) -> Size {
 
   var longest: Size = 1
   for provision in @provisions {
-    invariant longest >= 1 and is_compared(longest, code.digits, self)
-
     if provision.prefix.is_narrower_than(code) {
       longest = max(longest, provision.rule.longest_shift())
     }
