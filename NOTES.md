@@ -5,7 +5,16 @@
   originate "in a member country", but gives origins only to parts. Here every assembly has an
   origin too, which is where it's made. One that's made elsewhere fails, whatever its parts are.
 - **Does an assembly with only originating parts need a rule?** Here it doesn't, since no shift or
-  value rule could fail it.
+  value rule could fail it. Any other assembly does, even if its foreign parts are free and are
+  classified quite differently.
+- **Should a shift rule look inside a subassembly that fails?** Here it sees only the subassembly's
+  own code. So a bicycle (8712) passes `shift 4` with a failed wheel (8714) that holds a foreign
+  part coded 8712. The spec leaves how the *value* carries upward to the builder, and doesn't speak
+  of codes. Comparing the foreign parts inside too would be stricter.
+- **Should origins and codes be checked against the real lists?** Here any two letters are a
+  country, and any digits a code. So `UK` isn't the member `GB`, `members: EU` doesn't take in `DE`,
+  and a placeholder such as `XX` or `0000.00` counts as known, which can give a definite verdict.
+  Refusing those needs lists that are kept up to date.
 
 ## Rules that must always hold
 1. I'm never told "qualifies" or "does not qualify" if a missing code, origin or rule could turn
@@ -20,8 +29,9 @@
 ## Other rules
 - A code gives only leading digits. If a comparison or the choice of a rule depends on digits past
   its end, they count as missing.
-- Where an assembly's code is too short to choose a rule, the report shows the first 10 rules that
-  it could have. They all count. If some further digits would have no rule, it stays undetermined.
+- Where an assembly's code is too short to choose a rule, the rules that it could have are tried
+  only if one of them covers the code as it's written, since other digits might otherwise have no
+  rule. They all count, though the report shows just the first 10.
 - An assembly's missing digits can have two effects, which are weighed separately: on its own rule
   and on its parent's shift rule, or on the choice of a rule and on that rule's shift. Its code is
   then sometimes asked for although every possible code would give one verdict.
@@ -34,8 +44,8 @@
 - A code is refused if its first group, or any but its last, has an odd number of digits, since it
   has probably lost a leading zero in a spreadsheet. Write a nine-digit code as 8712.00.010.
 - A code can have spaces in place of its dots only as in 8714 92 10. Any other spacing, such as
-  `84 85` or `8471 3000`, is refused, since it could be a list of codes.
-- Any two letters are taken as a country, in either case. `members:` may be on several lines.
+  `84 85` or `8471 3000`, is refused, since it could be a list of codes. `8714 92` is one code.
+- A country may be in either case. `members:` may be on several lines.
 - A code can have only one rule. Write alternatives with `or`.
 - Lines end with LF or CR LF. Any other line break inside a line of the rules, such as a lone CR or
   U+2028, is refused.

@@ -52,7 +52,7 @@ It's a UTF-8 CSV file with just these five columns, in any order.
     8712: shift 4 and foreign <= 45%   # a comment
     87: shift 2 or (shift 4 and foreign <= 50%)
 
-- An item takes the rule with the longest prefix of its code.
+- A rule's line has one code. An item takes the rule with the longest prefix of its code.
 - `shift 4` means that each non-originating part's code differs from the item's in the first 4 digits.
 - `foreign <= 45%` means that non-originating parts cost at most 45% of the item's price.
 - `and` combines rules, and `or` offers alternatives. Mixing them takes parentheses.
