@@ -1,20 +1,7 @@
 # Notes
 
 ## Open questions
-- **Must a subassembly be made in a member country to be absorbed?** The spec says that goods
-  originate "in a member country", but gives origins only to parts. Here every assembly has an
-  origin too, which is where it's made. One that's made elsewhere fails, whatever its parts are.
-- **Does an assembly with only originating parts need a rule?** Here it doesn't, since no shift or
-  value rule could fail it. Any other assembly does, even if its foreign parts are free and are
-  classified quite differently.
-- **Should a shift rule look inside a subassembly that fails?** Here it sees only the subassembly's
-  own code. So a bicycle (8712) passes `shift 4` with a failed wheel (8714) that holds a foreign
-  part coded 8712. The spec leaves how the *value* carries upward to the builder, and doesn't speak
-  of codes. Comparing the foreign parts inside too would be stricter.
-- **Should origins and codes be checked against the real lists?** Here any two letters are a
-  country, and any digits a code. So `UK` isn't the member `GB`, `members: EU` doesn't take in `DE`,
-  and a placeholder such as `XX` or `0000.00` counts as known, which can give a definite verdict.
-  Refusing those needs lists that are kept up to date.
+None.
 
 ## Rules that must always hold
 1. I'm never told "qualifies" or "does not qualify" if a missing code, origin or rule could turn
@@ -27,6 +14,10 @@
 7. A mistake in a file is pointed out with its line, and never guessed at.
 
 ## Other rules
+- An assembly with only originating parts needs no rule. Any other does, even if its foreign parts
+  are free and are classified quite differently.
+- A shift rule doesn't look inside a subassembly that fails. So a bicycle (8712) passes `shift 4`
+  with a failed wheel (8714) that holds a foreign part coded 8712.
 - A code gives only leading digits. If a comparison or the choice of a rule depends on digits past
   its end, they count as missing.
 - Where an assembly's code is too short to choose a rule, the rules that it could have are tried
@@ -34,9 +25,10 @@
   rule. They all count, though the report shows just the first 10.
 - An assembly's missing digits can have two effects, which are weighed separately: on its own rule
   and on its parent's shift rule, or on the choice of a rule and on that rule's shift. Its code is
-  then sometimes asked for although every possible code would give one verdict.
+  then sometimes asked for although every possible code would give one verdict. That's accepted.
 - The list of needs may have more than turns out to be necessary, since one answer can make another
-  moot. It can also include a cheap part that no combination of origins would make decisive.
+  moot. It can also include a cheap part that no combination of origins would make decisive. That's
+  accepted too.
 - While an assembly's code can't choose a rule, a code that may matter is asked for if it's too
   short for a rule that the assembly could turn out to have. If it can have none, only the codes
   that are left out altogether are asked for.

@@ -59,13 +59,17 @@ It's a UTF-8 CSV file with just these five columns, in any order.
 
 ## How it judges
 - A part with no parts of its own is originating if it's from a member.
-- An assembly qualifies if it's made in a member country and its direct parts meet its rule.
+- An assembly qualifies if it's made in a member country and its direct parts meet its rule. One
+  that's made elsewhere fails, at any level and whatever its parts are.
 - A subassembly that qualifies is absorbed, so its whole price is originating. One that fails is a
   single non-originating part, with its own code and its whole price.
 - Shares are compared exactly. They're printed rounded up to two places.
 - If an assembly's code is too short to choose a rule, each rule that it could have is tried. It
   gets a verdict if they agree.
 - If a missing code, origin or rule could change the outcome, the verdict is undetermined.
+
+It keeps no list of real countries or codes. Countries are compared as written, so `UK` isn't `GB`,
+and `EU` doesn't take in `DE`.
 
 ## What's proved and what's tested
 The proofs are about every bill and set of rules, once they've been read, and stop short of the
