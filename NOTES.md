@@ -12,6 +12,8 @@ None.
 5. An undetermined verdict names what to find out, and names only things that are missing.
 6. Rounding never changes a verdict, and the share that's printed never contradicts it.
 7. A mistake in a file is pointed out with its line, and never guessed at.
+8. A bill with one of the placeholders that README.md lists gets the same report and exit code as
+   that bill with `?` in its place.
 
 ## Other rules
 - An assembly with only originating parts needs no rule. Any other does, even if its foreign parts
@@ -37,6 +39,8 @@ None.
   has probably lost a leading zero in a spreadsheet. Write a nine-digit code as 8712.00.010.
 - A code can have spaces in place of its dots only as in 8714 92 10. Any other spacing, such as
   `84 85` or `8471 3000`, is refused, since it could be a list of codes. `8714 92` is one code.
+- Only a well-formed code can be a placeholder, so `0` and `999` are refused. A rule's code is never
+  one, so a rule for `00` or `9999` is accepted.
 - A country may be in either case. `members:` may be on several lines.
 - A code can have only one rule. Write alternatives with `or`.
 - Lines end with LF or CR LF. Any other line break inside a line of the rules, such as a lone CR or

@@ -46,12 +46,18 @@ It's a UTF-8 CSV file with just these five columns, in any order.
 - **cost** is for as many as go into one product, in one currency, with up to 4 decimal places. For
   the product or a subassembly it's the whole price, including its parts.
 
+These placeholders mean just what `?` means, at any level, and are printed as `?`:
+- a code that begins with 00
+- a code of four or more digits that are all 9 (`99`, `9903.88` and `9999.00` are real codes)
+- the origins `XX` and `ZZ`, in either case (`NA` is Namibia)
+
 ## The rules
 
     members: DE, FR, PT, CA
     8712: shift 4 and foreign <= 45%   # a comment
     87: shift 2 or (shift 4 and foreign <= 50%)
 
+- `XX` or `ZZ` among the members is a mistake.
 - A rule's line has one code. An item takes the rule with the longest prefix of its code.
 - `shift 4` means that each non-originating part's code differs from the item's in the first 4 digits.
 - `foreign <= 45%` means that non-originating parts cost at most 45% of the item's price.
@@ -69,7 +75,8 @@ It's a UTF-8 CSV file with just these five columns, in any order.
 - If a missing code, origin or rule could change the outcome, the verdict is undetermined.
 
 It keeps no list of real countries or codes. Countries are compared as written, so `UK` isn't `GB`,
-and `EU` doesn't take in `DE`.
+and `EU` doesn't take in `DE`. A placeholder other than those above passes for a fact, and can give
+a definite verdict.
 
 ## What's proved and what's tested
 The proofs are about every bill and set of rules, once they've been read, and stop short of the
@@ -109,6 +116,7 @@ printed text. They cover the runs that finish: that there's no crash is only tes
 - That a valid file is accepted, and is read as it's written, is only tested.
 
 These are only tested too:
+- Which codes and origins are placeholders, and that a bill with one gets the same report as with `?`.
 - The line and the wording of each mistake, the report's text and the exit codes.
 - That a bill with gaps still gets a definite verdict when the gaps can't matter, unless an
   assembly's missing digits have two effects at once (NOTES.md). Verdicts and needs are compared

@@ -5,7 +5,12 @@ import ./meaning { compares_at_most, governs, is_too_short_to_choose, may_govern
 import ./rule { Rule }
 
 // Only two-letter codes are allowed, since "Germany" or "n/a" would pass for a non-member.
-pub type Country = Text where it.size == 2
+pub type Country = Text where it.size == 2 and not is_placeholder_country(it)
+
+// Stock systems write these for an origin that nobody knows.
+pub fn is_placeholder_country(text: Str) -> Bool {
+  text.equals_no_case_ascii("XX") or text.equals_no_case_ascii("ZZ")
+}
 
 pub fn read_country(text: Str) -> Country? {
   if text.bytes.all(byte => byte.is_letter()) { Country.of(text.upper_ascii()) } else { none }

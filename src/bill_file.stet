@@ -2,7 +2,7 @@
 // one less.
 import csv
 import unicode
-import ./agreement { Country, read_country }
+import ./agreement { Country, is_placeholder_country, read_country }
 import ./bill { Entry, Item, total_cost }
 import ./code { Code }
 import ./mistake { Mistake }
@@ -81,13 +81,14 @@ fn code_in(reader: csv.Reader) -> Code {
   text = cell(reader, "code")
   if is_left_out(text) { return Code.missing() }
 
-  Code.read(text)
+  code = Code.read(text)
     else fail bad_cell(reader, "code", "one code such as 0901.21, with any leading zero")
+  if code.is_placeholder() { Code.missing() } else { code }
 }
 
 fn origin_in(reader: csv.Reader) -> Country? {
   text = cell(reader, "origin")
-  if is_left_out(text) { return none }
+  if is_left_out(text) or is_placeholder_country(text) { return none }
 
   country = read_country(text) else fail bad_cell(reader, "origin", "two letters such as DE")
   country

@@ -9,6 +9,12 @@ pub fn Code.missing() -> Code { Code { digits: [] } }
 
 pub fn Code.is_missing(self) -> Bool { @digits.is_empty() }
 
+// Stock systems write these for goods that nobody has classified. There's no chapter 00, but there
+// is a chapter 99.
+pub fn Code.is_placeholder(self) -> Bool {
+  @digits.starts_with("00") or (@digits.size >= 4 and @digits.all(digit => digit == '9'))
+}
+
 // Reads groups of digits with dots between them, or with spaces, as in 8714 92 10.
 pub fn Code.read(text: Str) -> Code? {
   is_spaced = text.has(' ')

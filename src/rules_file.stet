@@ -4,7 +4,7 @@
 //     8712: shift 4 and (shift 2 or foreign <= 45%)  # bicycles
 import scan
 import unicode
-import ./agreement { Agreement, Country, Provision, read_country }
+import ./agreement { Agreement, Country, Provision, is_placeholder_country, read_country }
 import ./code { Code }
 import ./mistake { Mistake }
 import ./money { Percent, read_percent }
@@ -59,6 +59,13 @@ fn has_inner_line_break(line: Str) -> Bool {
 fn read_members(text: Str, line: Int) -> List<Country> {
   var members = List<Country>()
   for word in text.replace(",", " ").words() {
+    if is_placeholder_country(word) {
+      fail Mistake {
+        line,
+        message: "\"{word}\" stands for an unknown country, so it can't be a member",
+      }
+    }
+
     country = read_country(word)
       else fail Mistake { line, message: "a member must be two letters such as DE, not \"{word}\"" }
     members.push(country)
