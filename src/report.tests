@@ -169,7 +169,5 @@ test "a rule that isn't shown still counts" {
   text =
     report_for(rows, lenient.map(rule => rule[..]) + ["87: foreign <= 40%", "8714.92: shift 6"])
   expect text.contains("to choose among 12 rules.\n") and text.count("Rule for") == 10
-  expect text.contains(
-    "Only the first 10 of those rules are shown.\n\nVerdict: Wheel is undetermined."
-  )
+  expect text.contains("Only 10 of those rules are shown.\n\nVerdict: Wheel is undetermined.")
 }
