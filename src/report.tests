@@ -1,3 +1,4 @@
+import random
 import ./bill_file { read_bill }
 import ./judgment { judge }
 import ./rules_file { read_agreement }
@@ -170,4 +171,62 @@ test "a rule that isn't shown still counts" {
     report_for(rows, lenient.map(rule => rule[..]) + ["87: foreign <= 40%", "8714.92: shift 6"])
   expect text.contains("to choose among 12 rules.\n") and text.count("Rule for") == 10
   expect text.contains("Only 10 of those rules are shown.\n\nVerdict: Wheel is undetermined.")
+}
+
+// The code and the outcome of each rule that a report shows for an assembly coded 8714.
+fn wheel_rules_shown(text: Str) -> List<(Text, Text)> {
+  lines = text.lines()
+  var shown = List<(Text, Text)>()
+  for at, line in lines {
+    if line.starts_with("  Rule for 8714") {
+      shown.push((line.words().list()[2], "{lines[at + 1].trim().cut(']').0}]"))
+    }
+  }
+
+  shown
+}
+
+test "however many rules could apply, one with each outcome is shown" {
+  // Only the digits of a narrower rule's own code can tell that "shift 6" is met.
+  outcomes = [
+    ("[met]", "foreign <= 50%", "shift 6"),
+    ("[not met]", "foreign <= 20%", "foreign <= 40% and shift 4"),
+    ("[open]", "foreign <= 40%", "shift 4 or foreign <= 40%"),
+  ]
+  var rng = random.new(1)
+  for _ in 0..2000 {
+    // Most of the rules have one outcome, so that the others often come late, or not at all.
+    usual = rng.below(3)
+    var possible = List<(Text, Text)>(), rules = List<Text>()
+    for at in 0..2 + rng.below(30) {
+      (outcome, broad, narrow) = outcomes[if rng.below(6) == 0 { rng.below(3) } else { usual }]
+      code = if at == 0 { "8714" } else { "8714.{90 - at}" }
+      possible.push((code, outcome))
+      rules.push("{code}: {if at == 0 { broad } else { narrow }}")
+    }
+
+    // The broadest rule is shown first, wherever it's written.
+    broadest = rules.remove(0)
+    rules.insert(rng.below(rules.size + 1), broadest)
+    rows = if rng.below(2) == 0 {
+      ["0,Wheel,8714,DE,100", "1,Rim,8714.92,CN,30", "1,Spokes,7318,,20"].join("\n")
+    } else {
+      [
+        "0,Cart,8716,DE,200", "1,Wheel,8714,DE,100", "2,Rim,8714.92,CN,30", "2,Spokes,7318,,20",
+      ].join("\n")
+    }
+
+    text = report_for([rows], [rules.join("\n")])
+    shown = wheel_rules_shown(text)
+    expect Set.of(shown.map(rule => rule.1)) == Set.of(possible.map(rule => rule.1))
+    expect text.contains("\n  Only 10 of those rules are shown.\n") == (possible.size > 10)
+
+    // Drop the latest rule that repeats an outcome, until ten are left.
+    for at in reverse 0..possible.size {
+      is_repeat = possible[..at].any(earlier => earlier.1 == possible[at].1)
+      if is_repeat and possible.size > 10 { _ = possible.remove(at) }
+    }
+
+    expect shown == possible
+  }
 }
