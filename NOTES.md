@@ -14,6 +14,7 @@ None.
 7. A mistake in a file is pointed out with its line, and never guessed at.
 8. A bill with one of the placeholders that README.md lists gets the same report and exit code as
    that bill with `?` in its place.
+9. Whichever outcomes the possible rules have, I'm shown at least one rule with each.
 
 ## Other rules
 - An assembly with only originating parts needs no rule. Any other does, even if its foreign parts
@@ -24,7 +25,10 @@ None.
   its end, they count as missing.
 - Where an assembly's code is too short to choose a rule, the rules that it could have are tried
   only if one of them covers the code as it's written, since other digits might otherwise have no
-  rule. They all count, though the report shows just the first 10.
+  rule. Otherwise none is shown.
+- The rules that are tried are shown with the one that covers the code first, and then in the order
+  of the file. Of more than ten, the report takes the first with each outcome (met, not met, open),
+  and fills up to ten with the earliest of the rest. They all count, shown or not.
 - An assembly's missing digits can have two effects, which are weighed separately: on its own rule
   and on its parent's shift rule, or on the choice of a rule and on that rule's shift. Its code is
   then sometimes asked for although every possible code would give one verdict. That's accepted.

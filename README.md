@@ -71,7 +71,7 @@ These placeholders mean just what `?` means, at any level, and are printed as `?
   single non-originating part, with its own code and its whole price.
 - Shares are compared exactly. They're printed rounded up to two places.
 - If an assembly's code is too short to choose a rule, each rule that it could have is tried. It
-  gets a verdict if they agree.
+  gets a verdict if they agree. The report shows up to ten of them, including one with each outcome.
 - If a missing code, origin or rule could change the outcome, the verdict is undetermined.
 
 It keeps no list of real countries or codes. Countries are compared as written, so `UK` isn't `GB`,

@@ -90,13 +90,36 @@ fn add_candidates(edit out: Text, assembly: Judgment, candidates: [Provision]) {
     :unknown => "{start}."
   })
 
-  for provision in candidates.first_items(max_rules_shown) {
-    add_provision(edit out, assembly, provision)
+  for at in positions_to_show(outcomes_of(assembly, candidates)) {
+    add_provision(edit out, assembly, candidates[at])
   }
 
   if candidates.size > max_rules_shown {
-    add_line(edit out, 1, "Only the first {max_rules_shown} of those rules are shown.")
+    add_line(edit out, 1, "Only {max_rules_shown} of those rules are shown.")
   }
+}
+
+fn outcomes_of(assembly: Judgment, candidates: [Provision]) -> List<Answer> {
+  // The rules are already known to agree, and there may be thousands of them to try again.
+  if assembly.meets_rule != :unknown { return List.filled(candidates.size, assembly.meets_rule) }
+
+  candidates.map(provision => assembly.good.under(provision.prefix).meets(provision.rule))
+}
+
+// Chooses the first rule with each outcome, and fills up with the earliest of the rest.
+fn positions_to_show(outcomes: [Answer]) -> List<Int> {
+  claim every at in result { 0 <= at < outcomes.size }
+  claim every outcome in outcomes {
+    any at in result { outcomes[at] == outcome }
+  }
+
+  var shown: List<Int> = Answer.all.filter_map(outcome => outcomes.find(outcome))
+  for at in 0..outcomes.size {
+    if shown.size == max_rules_shown { break }
+    shown.push_unique(at)
+  }
+
+  shown.sorted()
 }
 
 fn add_provision(edit out: Text, assembly: Judgment, provision: Provision) {
