@@ -81,3 +81,28 @@ test "with several rules to choose among, it asks for what any of them leaves op
   expect needs(parts, [("8712", :cap(50)), ("8712.00.10", :shift(4))])
     == "code of Bicycle, code of Frame, code of Bell, origin of Bell"
 }
+
+test "what just one of many possible rules needs is asked for, wherever that rule is" {
+  parts: List<Item> = [item("Frame", "8712.00", "CN", 30), item("Bell", "8306.10", "", 5)]
+  (odd_rule, wanted): (Rule, Str) = each(
+    (:cap(32), "origin of Bell"),
+    (:shift(8), "code of Frame"),
+    (:any_of([:cap(10), :all_of([:cap(50), :shift(8)])]), "code of Frame"),
+  )
+
+  // The other rules are all met, or none of them is. Rule 0 is the only one that covers 8712.00.
+  usual_rule: Rule = :cap(each(100, 0))
+  codes = List.filled_by(40, at => if at == 0 { "8712" } else { "8712.00.{at + 10}" })
+  for count in [2, 10, 11, 12, 40] {
+    for odd_at in 0..count {
+      rules = List.filled_by(
+        count,
+        at => (codes[at][..], if at == odd_at { odd_rule } else { usual_rule }),
+      )
+      expect (count, odd_at, needs(parts, rules)) == (count, odd_at, "code of Bicycle, {wanted}")
+
+      // With no rule that covers its code, the origin of any part could matter.
+      if odd_at > 0 { expect needs(parts, rules[1..]).contains(wanted) }
+    }
+  }
+}

@@ -230,3 +230,17 @@ test "however many rules could apply, one with each outcome is shown" {
     expect shown == possible
   }
 }
+
+test "what a rule that isn't shown needs is still asked for" {
+  rows = ["0,Wheel,8714,DE,100", "1,Rim,8714,CN,30", "1,Spokes,7318,,20"]
+  capped = List.filled_by(10, n => "8714.1{n}: foreign <= 40%")
+  text = report_for(rows, capped.map(rule => rule[..]) + ["87: foreign <= 40%", "8714.92: shift 6"])
+  expect not text.contains("shift 6")
+  expect text.ends_with("""
+    Verdict: Wheel is undetermined.
+      Needed: more digits than 8714 in the code of Wheel (line 2)
+      Needed: more digits than 8714 in the code of Rim (line 3)
+      Needed: the origin of Spokes (line 4)
+
+    """)
+}
