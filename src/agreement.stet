@@ -94,12 +94,23 @@ fn Agreement.narrowest_covering(self, code: Code) -> Provision? {
 // that's still to be written counts as comparing one, since any more could only be guessed.
 pub fn Agreement.longest_shift_below(self, code: Code) -> Size {
   claim result >= 1 and is_compared(result, code.digits, self)
+  claim every provision in @provisions {
+    if code.digits.is_prefix_of(provision.prefix.digits) {
+      compares_at_most(provision.rule, result)
+    }
+  }
 
   var longest: Size = 1
-  for provision in @provisions {
-    if provision.prefix.is_narrower_than(code) {
-      longest = max(longest, provision.rule.longest_shift())
+  for at, provision in @provisions {
+    invariant every done in @provisions[..at] {
+      if done.prefix.starts_with(code) {
+        every size: Size {
+          if size >= longest { compares_at_most(done.rule, size) }
+        }
+      }
     }
+
+    if provision.prefix.starts_with(code) { longest = max(longest, provision.rule.longest_shift()) }
   }
 
   longest

@@ -1,11 +1,16 @@
 // Finds the missing facts that an undetermined verdict depends on.
+part sufficiency
+
 import ./agreement { Agreement }
 import ./bill { Entry }
 import ./gaps { has_no_rule, is_open_gap, is_too_short_to_compare }
 import ./judgment { Judgment }
-import ./meaning { compares_at_most, is_too_short_to_choose }
-import ./money { Percent, allowance }
-import ./rule { Good, Rule }
+import ./meaning {
+  Facts, Part, allows, compares_at_most, differ, foreign_cost, is_met, is_too_short_to_choose,
+  may_govern,
+}
+import ./money { Money, Percent, allowance }
+import ./rule { Good, Material, Rule, failed_cost }
 
 pub type Fact = code | origin | rule
 
@@ -99,6 +104,13 @@ fn doubts_of(judgment: Judgment, agreement: Agreement) -> Doubts {
     }
   }
 
+  // No rule that could apply is left out.
+  claim every provision in agreement.provisions {
+    if judgment.meets_rule == :unknown and may_govern(provision, code, agreement) {
+      result.decide(judgment.good.under(provision.prefix), provision.rule)
+    }
+  }
+
   match judgment.lookup {
     none => Doubts {}
     some(:needs_code) => Doubts {
@@ -118,7 +130,12 @@ fn doubts_of(judgment: Judgment, agreement: Agreement) -> Doubts {
       if judgment.meets_rule != :unknown { return Doubts {} }
 
       var doubts = Doubts { own_code: true }
-      for provision in agreement.candidates(judgment.good.code) {
+      candidates = agreement.candidates(judgment.good.code)
+      for at, provision in candidates {
+        invariant every done in candidates[..at] {
+          doubts.decide(judgment.good.under(done.prefix), done.rule)
+        }
+
         doubts.add_rule(judgment.good.under(provision.prefix), provision.rule)
       }
 
@@ -129,6 +146,14 @@ fn doubts_of(judgment: Judgment, agreement: Agreement) -> Doubts {
 
 // A rule that isn't known yet could ask about any part that may be non-originating.
 fn doubts_under_any_rule(good: Good, agreement: Agreement) -> Doubts {
+  claim every provision in agreement.provisions {
+    if good.code.digits.is_prefix_of(provision.prefix.digits) {
+      result.decide(good, provision.rule)
+    }
+  } by {
+    any_rule_is_decided(result, good, agreement.longest_shift_below(good.code), provision.rule)
+  }
+
   var doubts = Doubts {}
   doubts.add_shift(good, agreement.longest_shift_below(good.code))
   for at, material in good.materials {
@@ -139,6 +164,7 @@ fn doubts_under_any_rule(good: Good, agreement: Agreement) -> Doubts {
 }
 
 fn Doubts.add_rule(edit self, good: Good, rule: Rule) {
+  claim @includes(old self) and @decide(good, rule)
   claim @adds_only_gaps(old self, good, rule)
   claim if @asks_nothing(good) {
     (old self).asks_nothing(good) and good.meets(rule) != :unknown
@@ -149,11 +175,24 @@ fn Doubts.add_rule(edit self, good: Good, rule: Rule) {
   match rule {
     :shift(length) => @add_shift(good, length)
     :cap(percent) => @add_cap(good, percent)
-    :all_of(rules) | :any_of(rules) => for inner in rules { @add_rule(good, inner) }
+    :all_of(rules) | :any_of(rules) => for at, inner in rules {
+      invariant @includes(old self)
+      invariant every done in 0..at { @decide(good, rules[done]) }
+      invariant if @asks_nothing(good) {
+        (old self).asks_nothing(good)
+          and every done in 0..at { good.meets(rules[done]) != :unknown }
+      }
+
+      spec before = self
+      @add_rule(good, inner)
+      proof more_doubts_still_decide(before, self)
+    }
   }
 }
 
 fn Doubts.add_shift(edit self, good: Good, length: Size) {
+  claim @includes(old self) and @cover_shift(good, length)
+  claim @decide(good, :shift(length)) by { shift_is_decided(self, good, length) }
   claim @adds_only_gaps(old self, good, :shift(length))
   claim if @asks_nothing(good) {
     (old self).asks_nothing(good)
@@ -172,6 +211,7 @@ fn Doubts.add_shift(edit self, good: Good, length: Size) {
 // alone can matter. Ruling out every part that can't matter would be a subset-sum problem.
 fn Doubts.add_cap(edit self, good: Good, percent: Percent) {
   proved require good.meets(:cap(percent)) == :unknown
+  claim @includes(old self) and @decide(good, :cap(percent))
   claim not @asks_nothing(good)
 
   room = allowance(good.price, percent) - good.least_foreign_cost()
@@ -193,4 +233,6 @@ fn Doubts.add_cap(edit self, good: Good, percent: Percent) {
 
     if material.originates == :unknown and material.cost > harmless_cost { @part_origins.add(at) }
   }
+
+  proof cap_is_decided(self, good, percent, harmless_cost)
 }
