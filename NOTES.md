@@ -15,6 +15,7 @@ None.
 8. A bill with one of the placeholders that README.md lists gets the same report and exit code as
    that bill with `?` in its place.
 9. Whichever outcomes the possible rules have, I'm shown at least one rule with each.
+10. The needs are enough to decide the outcome. They cover every rule that could apply, shown or not.
 
 ## Other rules
 - An assembly with only originating parts needs no rule. Any other does, even if its foreign parts

@@ -89,11 +89,15 @@ printed text. They cover the runs that finish: that there's no crash is only tes
   each assembly's code is long enough to choose a rule, and it and its parts' codes have the digits
   which that rule compares. Rules for other goods don't matter.
 
-**Needs** (src/needs.stet, against the definition of missing in src/gaps.stet)
+**Needs** (src/needs.stet, against the definitions of missing and enough in src/gaps.stet)
 - Something is listed as needed just when the verdict is undetermined.
 - Each need is really missing: an origin that's left out, a rule for a code that has none, or a code
   that's too short to choose a rule or for one that may apply to compare.
-- That the needs are enough to decide the outcome is only tested. Some may turn out not to matter.
+- The needs are enough to decide the outcome, under every rule that could apply, shown or not: two
+  ways of filling the gaps that agree on them give the same verdict (src/sufficiency.stet). A code is
+  taken to be supplied in full. Where no rule covers it, the proof supposes that you also learn
+  whether the missing rule is met, since that rule could ask for more.
+- Some needs may turn out not to matter. That the report prints them all is only tested.
 
 **Absorption** (src/absorption.stet, and of the definition in src/meaning.stet)
 - Two bills get the same verdict if they differ only inside subassemblies that are absorbed in both.
@@ -109,6 +113,10 @@ printed text. They cover the runs that finish: that there's no crash is only tes
 - What may count against an assembly is at least the cost of all the bought parts in it, at any
   depth, that may be foreign and aren't absorbed.
 - A share is rounded up by less than 0.01%, and is within a cap just when the exact one is.
+
+**The rules that are shown** (`positions_to_show` in src/report.stet)
+- Given the outcomes of the rules that were tried, at least one rule with each is chosen. Working out
+  those outcomes, choosing ten, their order and printing them are only tested.
 
 **What the readers let through** (src/agreement.stet and src/bill.stet)
 - No code has two different rules.

@@ -186,7 +186,7 @@ pub proof fn absorbed_contents_never_count(item: Complete, at: Int, other: Compl
   only_foreign_parts_count(item.rule, before, after)
 }
 
-spec fn facts_of(item: Complete) -> Facts {
+pub spec fn facts_of(item: Complete) -> Facts {
   parts = item.parts.map(part => Part {
     code: part.code,
     cost: part.cost,

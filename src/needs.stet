@@ -2,12 +2,15 @@
 part sufficiency
 
 import ./agreement { Agreement }
-import ./bill { Entry }
-import ./gaps { has_no_rule, is_open_gap, is_too_short_to_compare }
-import ./judgment { Judgment }
+import ./bill { Entry, Item }
+import ./gaps {
+  are_enough, differ_in, differ_in_own, has_no_rule, is_open_gap, is_too_short_to_compare,
+}
+import ./judgment { Judgment, is_judgment_of }
 import ./meaning {
-  Facts, Part, allows, compares_at_most, differ, foreign_cost, is_met, is_too_short_to_choose,
-  may_govern,
+  Complete, a_covered_code_is_governed, facts_of, fills_in, governs,
+  originating_parts_meet_any_rule, qualifies, Facts, Part, allows, compares_at_most, differ,
+  foreign_cost, is_met, is_too_short_to_choose, may_govern,
 }
 import ./money { Money, Percent, allowance }
 import ./rule { Good, Material, Rule, failed_cost }
@@ -49,6 +52,7 @@ pub fn needs_of(product: Judgment, agreement: Agreement) -> List<Need> {
   proved require product.is_made_under(agreement)
   claim result.is_empty() == (product.originates() != :unknown)
   claim every need in result { is_open_gap(need, product, agreement) }
+  claim are_enough(result, product, agreement)
 
   var needs = Set<Need>()
   add_needs(product, agreement, edit needs)
@@ -57,6 +61,8 @@ pub fn needs_of(product: Judgment, agreement: Agreement) -> List<Need> {
 
 fn add_needs(judgment: Judgment, agreement: Agreement, edit needs: Set<Need>) {
   proved require judgment.is_made_under(agreement)
+  claim every need in old needs { needs.has(need) }
+  claim are_enough(needs.keys(), judgment, agreement)
   claim needs.is_empty() == ((old needs).is_empty() and judgment.originates() != :unknown)
   claim every need in needs {
     (old needs).has(need) or is_open_gap(need, judgment, agreement)
@@ -82,9 +88,19 @@ fn add_needs(judgment: Judgment, agreement: Agreement, edit needs: Set<Need>) {
       }
     }
 
+    invariant every need in old needs { needs.has(need) }
+    invariant doubts.are_asked_of_item(needs.keys(), judgment)
+    invariant every done in 0..at {
+      doubts.are_asked_of_part(needs.keys(), done, judgment.parts[done], agreement)
+    }
+
+    spec before = needs.keys()
     if doubts.part_codes.has(at) { needs.add(Need { fact: :code, entry: part.entry }) }
     if doubts.part_origins.has(at) { add_needs(part, agreement, edit needs) }
+    proof more_needs_are_enough(before, needs.keys(), agreement)
   }
+
+  proof asking_is_enough(doubts, needs.keys(), judgment, agreement)
 }
 
 fn doubts_of(judgment: Judgment, agreement: Agreement) -> Doubts {
@@ -104,12 +120,7 @@ fn doubts_of(judgment: Judgment, agreement: Agreement) -> Doubts {
     }
   }
 
-  // No rule that could apply is left out.
-  claim every provision in agreement.provisions {
-    if judgment.meets_rule == :unknown and may_govern(provision, code, agreement) {
-      result.decide(judgment.good.under(provision.prefix), provision.rule)
-    }
-  }
+  claim if judgment.meets_rule == :unknown { result.cover_every_rule(judgment.good, agreement) }
 
   match judgment.lookup {
     none => Doubts {}

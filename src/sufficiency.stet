@@ -1,4 +1,4 @@
-// Proves that the needs are enough to decide the outcome of each rule that could apply.
+// Proves that the needs are enough to decide the outcome: first for one rule, and then for a bill.
 part of needs
 
 spec fn Doubts.includes(self, other: Doubts) -> Bool {
@@ -134,4 +134,112 @@ proof fn foreign_costs_are_close(materials: [Material], a: [Part], b: [Part], li
   if last >= 0 {
     foreign_costs_are_close(materials[..last], a[..last], b[..last], limit)
   }
+}
+
+// Whether these doubts settle which rule applies, and decide each one that could.
+spec fn Doubts.cover_every_rule(self, good: Good, agreement: Agreement) -> Bool {
+  code = good.code.digits
+  (if is_too_short_to_choose(code, agreement) { @own_code })
+    and (if has_no_rule(code, agreement) { @own_rule })
+    and every provision in agreement.provisions {
+      if may_govern(provision, code, agreement) {
+        @decide(good.under(provision.prefix), provision.rule)
+      }
+    }
+}
+
+spec fn Doubts.are_asked_of_item(self, needs: [Need], item: Judgment) -> Bool {
+  (if @own_code { needs.has(Need { fact: :code, entry: item.entry }) })
+    and (if @own_rule { needs.has(Need { fact: :rule, entry: item.entry }) })
+    and (if item.entry.origin is none { needs.has(Need { fact: :origin, entry: item.entry }) })
+}
+
+spec fn Doubts.are_asked_of_part(
+  self,
+  needs: [Need],
+  at: Int,
+  part: Judgment,
+  agreement: Agreement,
+) -> Bool {
+  (if @part_codes.has(at) { needs.has(Need { fact: :code, entry: part.entry }) })
+    and (if @part_origins.has(at) { are_enough(needs, part, agreement) })
+}
+
+proof fn more_needs_are_enough(fewer: [Need], more: [Need], agreement: Agreement) {
+  require every need in fewer { more.has(need) }
+  claim every judgment: Judgment {
+    if are_enough(fewer, judgment, agreement) { are_enough(more, judgment, agreement) }
+  }
+}
+
+proof fn asking_is_enough(doubts: Doubts, needs: [Need], judgment: Judgment, agreement: Agreement) {
+  require judgment.is_made_under(agreement)
+  require if judgment.meets_rule == :unknown { doubts.cover_every_rule(judgment.good, agreement) }
+  require doubts.are_asked_of_item(needs, judgment)
+  require every at, part in judgment.parts { doubts.are_asked_of_part(needs, at, part, agreement) }
+  claim are_enough(needs, judgment, agreement)
+
+  prove every item: Item, a: Complete, b: Complete {
+    if is_judgment_of(judgment, item, agreement)
+        and fills_in(a, item, agreement)
+        and fills_in(b, item, agreement)
+        and every need in needs { not differ_in(need, item, a, b, agreement) } {
+      qualifies(a) == qualifies(b)
+    }
+  } by {
+    filling_fits(judgment, item, a, agreement)
+    filling_fits(judgment, item, b, agreement)
+    prove every need in needs { not differ_in_own(need, item, a, b, agreement) }
+    prove a.is_from_member == b.is_from_member
+    prove every at in 0..item.parts.size {
+      if doubts.part_codes.has(at) { a.parts[at].code == b.parts[at].code }
+    } by {
+      spec need = Need { fact: :code, entry: item.parts[at].entry }
+      prove needs.has(need)
+      prove not differ_in(need, item.parts[at], a.parts[at], b.parts[at], agreement)
+    }
+
+    prove every at in 0..item.parts.size {
+      if doubts.part_origins.has(at) { qualifies(a.parts[at]) == qualifies(b.parts[at]) }
+    } by {
+      prove are_enough(needs, judgment.parts[at], agreement)
+      prove every need in needs {
+        not differ_in(need, item.parts[at], a.parts[at], b.parts[at], agreement)
+      }
+    }
+
+    prove doubts.are_answered_alike(judgment.good, facts_of(a), facts_of(b))
+    prove if judgment.meets_rule == :unknown {
+      is_met(a.rule, facts_of(a)) == is_met(b.rule, facts_of(b))
+    } by {
+      prove every provision in agreement.provisions {
+        if governs(provision, a.code, agreement) {
+          is_met(a.rule, facts_of(a)) == is_met(b.rule, facts_of(b))
+        }
+      } by {
+        prove may_govern(provision, item.entry.code.digits, agreement)
+        prove governs(provision, b.code, agreement)
+        prove doubts.are_answered_alike(
+          judgment.good.under(provision.prefix),
+          facts_of(a),
+          facts_of(b),
+        )
+      }
+
+      a_covered_code_is_governed(a.code, agreement)
+    }
+  }
+}
+
+proof fn filling_fits(judgment: Judgment, item: Item, full: Complete, agreement: Agreement) {
+  require judgment.is_made_under(agreement), is_judgment_of(judgment, item, agreement)
+  require fills_in(full, item, agreement)
+  claim judgment.good.could_be(facts_of(full))
+  claim allows(judgment.meets_rule, is_met(full.rule, facts_of(full)))
+  claim qualifies(full) == (full.is_from_member and is_met(full.rule, facts_of(full)))
+
+  prove judgment.good.could_be(facts_of(full))
+
+  a_covered_code_is_governed(full.code, agreement)
+  if judgment.lookup is none { originating_parts_meet_any_rule(full.rule, facts_of(full)) }
 }
