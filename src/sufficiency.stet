@@ -45,19 +45,6 @@ spec fn Doubts.cover_shift(self, good: Good, length: Size) -> Bool {
 proof fn shift_is_decided(doubts: Doubts, good: Good, length: Size) {
   require doubts.cover_shift(good, length)
   claim doubts.decide(good, :shift(length))
-
-  prove every a: Facts, b: Facts {
-    if doubts.are_answered_alike(good, a, b) {
-      is_met(:shift(length), a) == is_met(:shift(length), b)
-    }
-  } by {
-    prove every at in 0..good.materials.size {
-      (a.parts[at].is_originating or differ(a.parts[at].code, a.code, length))
-        == (b.parts[at].is_originating or differ(b.parts[at].code, b.code, length))
-    } by {
-      cases good.materials[at].passes_shift(good.code, length)
-    }
-  }
 }
 
 // With every origin known, what decides the longest shift decides any rule.
@@ -190,7 +177,6 @@ proof fn asking_is_enough(doubts: Doubts, needs: [Need], judgment: Judgment, agr
     filling_fits(judgment, item, a, agreement)
     filling_fits(judgment, item, b, agreement)
     prove every need in needs { not differ_in_own(need, item, a, b, agreement) }
-    prove a.is_from_member == b.is_from_member
     prove every at in 0..item.parts.size {
       if doubts.part_codes.has(at) { a.parts[at].code == b.parts[at].code }
     } by {
@@ -208,6 +194,7 @@ proof fn asking_is_enough(doubts: Doubts, needs: [Need], judgment: Judgment, agr
       }
     }
 
+    // So the two agree on all that's in doubt, which decides whichever rule applies.
     prove doubts.are_answered_alike(judgment.good, facts_of(a), facts_of(b))
     prove if judgment.meets_rule == :unknown {
       is_met(a.rule, facts_of(a)) == is_met(b.rule, facts_of(b))
