@@ -44,3 +44,11 @@ awk 'BEGIN {
   for (n = 0; n < 200; n++) print "1,Unit,84,DE,100\n2,Core,840000,CN,40"
 }' > short.csv
 expect_report short.csv 0 'Rule for' 2000
+
+# Now each also has a part in doubt, which matters only under the last of 6,002 rules.
+echo '849999: foreign <= 42%' >> rules.txt
+sed 's/shift 4 or foreign <= 40%/foreign <= 50%/' rules.txt > lenient.txt
+mv lenient.txt rules.txt
+awk '{ sub(/1000000$/, "20000"); print } /Core/ { print "2,Pin,0000.00,XX,5" }' short.csv > open.csv
+expect_report open.csv 3 'Rule for 8499.99' 200
+expect_report open.csv 3 'Needed: the origin of Pin' 200
