@@ -8,9 +8,9 @@ import ./gaps {
 }
 import ./judgment { Judgment, is_judgment_of }
 import ./meaning {
-  Complete, a_covered_code_is_governed, facts_of, fills_in, governs,
-  originating_parts_meet_any_rule, qualifies, Facts, Part, allows, compares_at_most, differ,
-  foreign_cost, is_met, is_too_short_to_choose, may_govern,
+  Complete, Facts, Part, a_covered_code_is_governed, allows, compares_at_most, differ, facts_of,
+  fills_in, foreign_cost, governs, is_met, is_too_short_to_choose, may_govern,
+  originating_parts_meet_any_rule, qualifies,
 }
 import ./money { Money, Percent, allowance }
 import ./rule { Good, Material, Rule, failed_cost }
