@@ -1,7 +1,9 @@
 # Notes
 
 ## Open questions
-None.
+- **Should rules be shown for an assembly whose code no rule covers as it's written?** With rules
+  for only 8714.92 and 8714.99, a wheel coded 8714, or with no code, is undetermined whatever they
+  say. Here they aren't tried, so they have no outcomes to show. The needs still cover them.
 
 ## Rules that must always hold
 1. I'm never told "qualifies" or "does not qualify" if a missing code, origin or rule could turn
@@ -26,7 +28,7 @@ None.
   its end, they count as missing.
 - Where an assembly's code is too short to choose a rule, the rules that it could have are tried
   only if one of them covers the code as it's written, since other digits might otherwise have no
-  rule. Otherwise none is shown.
+  rule.
 - The rules that are tried are shown with the one that covers the code first, and then in the order
   of the file. Of more than ten, the report takes the first with each outcome (met, not met, open),
   and fills up to ten with the earliest of the rest. They all count, shown or not.
