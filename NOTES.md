@@ -1,9 +1,10 @@
 # Notes
 
 ## Open questions
-- **Should rules be shown for an assembly whose code no rule covers as it's written?** With rules
-  for only 8714.92 and 8714.99, a wheel coded 8714, or with no code, is undetermined whatever they
-  say. Here they aren't tried, so they have no outcomes to show. The needs still cover them.
+- **Does a short code surely break a shift if only several reasons together cover it?** Under
+  `except 4000-4049, 4050-4099`, a foreign part coded 40 may fall under each entry, and must fall
+  under one. Here each reason is weighed on its own, as the report gives them, so the part only may
+  break the shift, and its digits are asked for. Written as `4000-4099`, it surely does.
 
 ## Rules that must always hold
 1. I'm never told "qualifies" or "does not qualify" if a missing code, origin or rule could turn
@@ -18,17 +19,25 @@
    that bill with `?` in its place.
 9. Whichever outcomes the possible rules have, I'm shown at least one rule with each.
 10. The needs are enough to decide the outcome. They cover every rule that could apply, shown or not.
+11. The tolerance forgives only shifts, and never more than its share. Each part counts once against
+    it, and a forgiven part still counts in full against its assembly's value rules.
+12. Adding or raising a tolerance never stops a product qualifying, and adding an exception never
+    makes one qualify.
 
 ## Other rules
 - An assembly with only originating parts needs no rule. Any other does, even if its foreign parts
-  are free and are classified quite differently.
+  are free and are classified quite differently, or are within the tolerance.
 - A shift rule doesn't look inside a subassembly that fails. So a bicycle (8712) passes `shift 4`
   with a failed wheel (8714) that holds a foreign part coded 8712.
-- A code gives only leading digits. If a comparison or the choice of a rule depends on digits past
-  its end, they count as missing.
+- A code gives only leading digits. If a comparison, an exception or the choice of a rule depends on
+  digits past its end, they count as missing. They could be any digits, so a missing code only may
+  fall under `01-99`.
+- Each shift is weighed on its own, and so is each part under it. So a shift can be open although
+  the parts that may break it couldn't all do so at once, and `shift 4 except 4011 or shift 4 except
+  4012` is open for a part coded 40.
 - Where an assembly's code is too short to choose a rule, the rules that it could have are tried
   only if one of them covers the code as it's written, since other digits might otherwise have no
-  rule.
+  rule. Rules that aren't tried aren't shown, though the needs cover them.
 - The rules that are tried are shown with the one that covers the code first, and then in the order
   of the file. Of more than ten, the report takes the first with each outcome (met, not met, open),
   and fills up to ten with the earliest of the rest. They all count, shown or not.
@@ -37,7 +46,9 @@
   then sometimes asked for although every possible code would give one verdict. That's accepted.
 - The list of needs may have more than turns out to be necessary, since one answer can make another
   moot. It can also include a cheap part that no combination of origins would make decisive. That's
-  accepted too.
+  accepted too. An open shift asks about each part that may break it, however cheap.
+- A part that surely has a shift's digits, or surely falls under one of its exceptions, isn't asked
+  for more digits by that shift.
 - While an assembly's code can't choose a rule, a code that may matter is asked for if it's too
   short for a rule that the assembly could turn out to have. If it can have none, only the codes
   that are left out altogether are asked for.
@@ -46,8 +57,9 @@
   has probably lost a leading zero in a spreadsheet. Write a nine-digit code as 8712.00.010.
 - A code can have spaces in place of its dots only as in 8714 92 10. Any other spacing, such as
   `84 85` or `8471 3000`, is refused, since it could be a list of codes. `8714 92` is one code.
-- Only a well-formed code can be a placeholder, so `0` and `999` are refused. A rule's code is never
-  one, so a rule for `00` or `9999` is accepted.
+- Only a well-formed code can be a placeholder, so `0` and `999` are refused. A code in the rules is
+  never one, so a rule or an exception for `00` or `9999` is accepted.
+- A list of exceptions may repeat or overlap, and a range's ends may be equal, as in `4011-4011`.
 - A country may be in either case. `members:` may be on several lines.
 - A code can have only one rule. Write alternatives with `or`.
 - Lines end with LF or CR LF. Any other line break inside a line of the rules, such as a lone CR or
