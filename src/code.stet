@@ -3,7 +3,7 @@ import ./answer { Answer }
 
 // The leading digits that are known. The full code may go on past them, so a missing code is just
 // one with no digits.
-pub data Code { digits: List<u8> }
+pub data Code { digits: List<u8> } where digits.all(digit => digit.is_digit())
 
 pub fn Code.missing() -> Code { Code { digits: [] } }
 
@@ -44,6 +44,17 @@ pub fn Code.differs_from(self, other: Code, length: Size) -> Answer {
   known = min(length, min(@digits.size, other.digits.size))
   if @digits[..known] != other.digits[..known] { return :yes }
   if known == length { :no } else { :unknown }
+}
+
+// Compares as many digits as `bound` has, taking any that this code lacks to be `filler`. The
+// result is negative if this code comes first, and 0 if it begins with `bound`.
+pub fn Code.compare(self, bound: Code, filler: u8) -> Int {
+  for at, theirs in bound.digits {
+    ours = @digits.get(at) else filler
+    if ours != theirs { return Int(ours) - theirs }
+  }
+
+  0
 }
 
 // Writes the digits as tariff schedules do, as in 8714.92.10.

@@ -2,6 +2,7 @@
 import ./agreement { Agreement, Provision, read_country }
 import ./bill { Entry, Item }
 import ./code { Code }
+import ./exception { Exception }
 import ./money { Money }
 import ./rule { Rule }
 
@@ -12,6 +13,11 @@ pub fn code_of(text: Str) -> Code {
   } else {
     Code.read(text) else panic("a test's code is valid")
   }
+}
+
+pub fn exception_of(text: Str) -> Exception {
+  (low, some(high)) = text.cut('-') else return Exception.single(code_of(text))
+  Exception { low: code_of(low), high: code_of(high), is_range: true }
 }
 
 // "" is a missing code or origin.
