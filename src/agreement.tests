@@ -1,7 +1,7 @@
-import ./samples { code_of }
+import ./samples { code_of, shift }
 
 fn agreement_with(prefixes: [Str]) -> Agreement {
-  provisions = prefixes.map(text => Provision { prefix: code_of(text), rule: :shift(4), line: 1 })
+  provisions = prefixes.map(text => Provision { prefix: code_of(text), rule: shift(4), line: 1 })
   Agreement(["DE", "FR"], Map.of(provisions, provision => (provision.prefix, provision)))
 }
 

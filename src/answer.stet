@@ -6,6 +6,12 @@ pub fn Answer.of(is_true: Bool) -> Answer {
   if is_true { :yes } else { :no }
 }
 
+pub table opposite(answer: Answer) -> Answer {
+  :yes     => :no
+  :no      => :yes
+  :unknown => :unknown
+}
+
 // One "no" settles it, however the open questions turn out.
 pub table both(a: Answer, b: Answer) -> Answer {
   :no  | _    => :no

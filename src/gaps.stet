@@ -5,7 +5,7 @@ import ./bill { Item }
 import ./judgment { Judgment, is_judgment_of }
 import ./meaning {
   Complete, compares_at_most, facts_of, fills_in, governs, is_met, is_too_short_to_choose,
-  may_govern, qualifies,
+  may_govern, qualifies, reads_at_most,
 }
 import ./needs { Need }
 
@@ -38,7 +38,7 @@ pub spec fn is_part_code_gap(
   need.entry == part.entry
     and need.fact == :code
     and part.originates() != :yes
-    and is_too_short_to_compare(part.entry.code.digits.size, assembly.entry.code.digits, agreement)
+    and is_too_short_to_read(part.entry.code.digits.size, assembly.entry.code.digits, agreement)
 }
 
 // Whether no rule covers a code, whatever its further digits are.
@@ -52,6 +52,13 @@ pub spec fn has_no_rule(code: [u8], agreement: Agreement) -> Bool {
 pub spec fn is_too_short_to_compare(size: Int, assembly_code: [u8], agreement: Agreement) -> Bool {
   size == 0 or any provision in agreement.provisions {
     may_govern(provision, assembly_code, agreement) and not compares_at_most(provision.rule, size)
+  }
+}
+
+// The same for the code of one of its parts, which an exception may look at too.
+pub spec fn is_too_short_to_read(size: Int, assembly_code: [u8], agreement: Agreement) -> Bool {
+  size == 0 or any provision in agreement.provisions {
+    may_govern(provision, assembly_code, agreement) and not reads_at_most(provision.rule, size)
   }
 }
 

@@ -1,6 +1,6 @@
 import ./money { Money }
 import ./rule { Rule }
-import ./samples { agreement_of, item }
+import ./samples { agreement_of, item, shift }
 
 // A bicycle at 100 whose only part is a wheel at 60, which has one foreign part.
 fn bicycle(rim_cost: Money, rim_code: Str = "8714.92", wheel_origin: Str = "DE") -> Item {
@@ -21,7 +21,7 @@ test "a bought part originates if it's from a member" {
 }
 
 test "a subassembly that qualifies is absorbed, for value rules and shift rules" {
-  strict: Rule = :all_of([:cap(0), :shift(2)])
+  strict: Rule = :all_of([:cap(0), shift(2)])
   expect verdict(bicycle(30, rim_code: "8712.00"), [("8714", :cap(50)), ("8712", strict)]) == :yes
 }
 
@@ -32,8 +32,8 @@ test "a subassembly that fails counts at its own cost, once" {
 
 test "a subassembly that fails is classified by its own code" {
   product = bicycle(31, rim_code: "8712.00")
-  expect verdict(product, [("8714", :cap(50)), ("8712", :shift(4))]) == :yes
-  expect verdict(product, [("8714", :cap(50)), ("8712", :shift(2))]) == :no
+  expect verdict(product, [("8714", :cap(50)), ("8712", shift(4))]) == :yes
+  expect verdict(product, [("8714", :cap(50)), ("8712", shift(2))]) == :no
 }
 
 test "an assembly has to be made in a member country" {
@@ -53,17 +53,16 @@ test "an assembly of originating parts needs no code and no rule" {
 }
 
 test "an eight-digit rule for other goods doesn't leave a six-digit bill undetermined" {
-  expect verdict(bicycle(31), [("87", :shift(6)), ("0901.21.10", :shift(8))]) == :yes
+  expect verdict(bicycle(31), [("87", shift(6)), ("0901.21.10", shift(8))]) == :yes
   product = bicycle(31, rim_code: "8714.99")
-  expect verdict(product, [("8714", :shift(6)), ("8712", :shift(2)), ("0901.21.10", :shift(8))])
-    == :no
+  expect verdict(product, [("8714", shift(6)), ("8712", shift(2)), ("0901.21.10", shift(8))]) == :no
 }
 
 test "a code that's too short to choose a rule gets a verdict if the rules agree" {
   product = bicycle(31)  // Its wheel fails, so 60% of it is non-originating.
   wheels: (Str, Rule) = ("8714", :cap(50))
   expect verdict(product, [wheels, ("8712", :cap(70)), ("8712.00.10", :cap(60))]) == :yes
-  expect verdict(product, [wheels, ("8712", :cap(50)), ("8712.00.10", :shift(2))]) == :no
+  expect verdict(product, [wheels, ("8712", :cap(50)), ("8712.00.10", shift(2))]) == :no
   expect verdict(product, [wheels, ("8712", :cap(70)), ("8712.00.10", :cap(50))]) == :unknown
 
   // Other digits than 10 would leave it with no rule.
@@ -71,6 +70,6 @@ test "a code that's too short to choose a rule gets a verdict if the rules agree
 }
 
 test "a subassembly that meets every rule it could have is absorbed" {
-  expect verdict(bicycle(30), [("8714", :cap(50)), ("8714.99.10", :shift(6)), ("8712", :cap(0))])
+  expect verdict(bicycle(30), [("8714", :cap(50)), ("8714.99.10", shift(6)), ("8712", :cap(0))])
     == :yes
 }

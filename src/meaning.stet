@@ -3,7 +3,8 @@
 import ./agreement { Agreement, Provision }
 import ./answer { Answer }
 import ./bill { Item }
-import ./rule { Rule }
+import ./exception { Exception }
+import ./rule { Rule, Shift }
 
 // An item with every fact known. Its cost is in Money's units.
 pub spec data Complete {
@@ -31,9 +32,7 @@ pub spec fn qualifies(item: Complete) -> Bool {
 
 pub spec fn is_met(rule: Rule, facts: Facts) -> Bool {
   match rule {
-    :shift(length) => every part in facts.parts {
-      part.is_originating or differ(part.code, facts.code, length)
-    }
+    :shift(shift) => every part in facts.parts { not breaks(part, shift, facts.code) }
     :cap(percent) => foreign_cost(facts.parts) * 10_000 <= facts.price * percent.units
     :all_of(rules) => every inner in rules { is_met(inner, facts) }
     :any_of(rules) => any inner in rules { is_met(inner, facts) }
@@ -50,6 +49,28 @@ pub proof fn originating_parts_meet_any_rule(rule: Rule, facts: Facts) {
       originating_parts_meet_any_rule(inner, facts)
     }
   }
+}
+
+pub spec fn breaks(part: Part, shift: Shift, assembly_code: [u8]) -> Bool {
+  not part.is_originating
+    and (not differ(part.code, assembly_code, shift.length)
+      or any exception in shift.exceptions { falls_under(part.code, exception) })
+}
+
+pub spec fn falls_under(code: [u8], exception: Exception) -> Bool {
+  length = exception.low.digits.size
+  leading_number(exception.low.digits, length)
+    <= leading_number(code, length)
+    <= leading_number(exception.high.digits, length)
+}
+
+// The number that a code's first digits make. Where it has no digit, it counts as having a 0.
+pub spec fn leading_number(code: [u8], length: Int) -> Int {
+  if length <= 0 { return 0 }
+
+  at = length - 1
+  digit = if at < code.size and code[at].is_digit() { Int(code[at]) - '0' } else { 0 }
+  10 * leading_number(code, at) + digit
 }
 
 pub spec fn differ(a: [u8], b: [u8], length: Int) -> Bool {
@@ -131,7 +152,7 @@ pub proof fn a_rule_fits_any_code(code: [u8], agreement: Agreement) {
 
 spec fn one_rule_for(code: [u8], agreement: Agreement) -> Rule {
   at = agreement.provisions.find_where(provision => governs(provision, code, agreement))
-    else return :shift(1)
+    else return :cap(0)
   agreement.provisions[at].rule
 }
 
@@ -150,7 +171,7 @@ pub spec fn has_usable_rule(assembly: Item, agreement: Agreement) -> Bool {
     governs(provision, code, agreement)
       and compares_at_most(provision.rule, code.size)
       and every part in assembly.parts {
-        compares_at_most(provision.rule, part.entry.code.digits.size)
+        reads_at_most(provision.rule, part.entry.code.digits.size)
       }
   }
 }
@@ -164,9 +185,20 @@ pub spec fn is_too_short_to_choose(code: [u8], agreement: Agreement) -> Bool {
 
 pub spec fn compares_at_most(rule: Rule, length: Int) -> Bool {
   match rule {
-    :shift(compared) => compared <= length
+    :shift(shift) => shift.length <= length
     :cap(_) => true
     :all_of(rules) | :any_of(rules) => every inner in rules { compares_at_most(inner, length) }
+  }
+}
+
+// Whether this many digits of a part's code are all that a rule looks at. An exception may look at
+// more than the shift compares with the assembly's.
+pub spec fn reads_at_most(rule: Rule, length: Int) -> Bool {
+  match rule {
+    :shift(shift) => shift.length <= length
+      and every exception in shift.exceptions { exception.low.digits.size <= length }
+    :cap(_) => true
+    :all_of(rules) | :any_of(rules) => every inner in rules { reads_at_most(inner, length) }
   }
 }
 

@@ -5,15 +5,16 @@ import ./agreement { Agreement }
 import ./bill { Entry, Item }
 import ./gaps {
   are_enough, differ_in, differ_in_own, has_no_rule, is_open_gap, is_too_short_to_compare,
+  is_too_short_to_read,
 }
 import ./judgment { Judgment, is_judgment_of }
 import ./meaning {
   Complete, Facts, Part, a_covered_code_is_governed, allows, compares_at_most, differ, facts_of,
   fills_in, foreign_cost, governs, is_met, is_too_short_to_choose, may_govern,
-  originating_parts_meet_any_rule, qualifies,
+  originating_parts_meet_any_rule, qualifies, reads_at_most,
 }
 import ./money { Money, Percent, allowance }
-import ./rule { Good, Material, Rule, failed_cost }
+import ./rule { Good, Material, Rule, Shift, failed_cost }
 
 pub type Fact = code | origin | rule
 
@@ -42,7 +43,7 @@ spec fn Doubts.adds_only_gaps(self, before: Doubts, good: Good, rule: Rule) -> B
     })
     and every at, material in good.materials {
       if @part_codes.has(at) and not before.part_codes.has(at) {
-        material.originates != :yes and not compares_at_most(rule, material.code.digits.size)
+        material.originates != :yes and not reads_at_most(rule, material.code.digits.size)
       }
     }
 }
@@ -116,7 +117,7 @@ fn doubts_of(judgment: Judgment, agreement: Agreement) -> Doubts {
   claim every at, material in judgment.good.materials {
     if result.part_codes.has(at) {
       material.originates != :yes
-        and is_too_short_to_compare(material.code.digits.size, code, agreement)
+        and is_too_short_to_read(material.code.digits.size, code, agreement)
     }
   }
 
@@ -166,12 +167,25 @@ fn doubts_under_any_rule(good: Good, agreement: Agreement) -> Doubts {
   }
 
   var doubts = Doubts {}
-  doubts.add_shift(good, agreement.longest_shift_below(good.code))
+  doubts.add_shift(good, Shift { length: agreement.longest_shift_below(good.code) })
+  for provision in agreement.provisions {
+    if provision.prefix.starts_with(good.code) { doubts.add_exceptions(good, provision.rule) }
+  }
+
   for at, material in good.materials {
     if material.originates == :unknown { doubts.part_origins.add(at) }
   }
 
   doubts
+}
+
+// The longest shift can stand for any other, unless that one has exceptions.
+fn Doubts.add_exceptions(edit self, good: Good, rule: Rule) {
+  match rule {
+    :shift(shift) => if not shift.exceptions.is_empty() { @add_shift(good, shift) }
+    :cap(_) => {}
+    :all_of(rules) | :any_of(rules) => for inner in rules { @add_exceptions(good, inner) }
+  }
 }
 
 fn Doubts.add_rule(edit self, good: Good, rule: Rule) {
@@ -184,7 +198,7 @@ fn Doubts.add_rule(edit self, good: Good, rule: Rule) {
   if good.meets(rule) != :unknown { return }
 
   match rule {
-    :shift(length) => @add_shift(good, length)
+    :shift(shift) => @add_shift(good, shift)
     :cap(percent) => @add_cap(good, percent)
     :all_of(rules) | :any_of(rules) => for at, inner in rules {
       invariant @includes(old self)
@@ -201,20 +215,26 @@ fn Doubts.add_rule(edit self, good: Good, rule: Rule) {
   }
 }
 
-fn Doubts.add_shift(edit self, good: Good, length: Size) {
-  claim @includes(old self) and @cover_shift(good, length)
-  claim @decide(good, :shift(length)) by { shift_is_decided(self, good, length) }
-  claim @adds_only_gaps(old self, good, :shift(length))
+fn Doubts.add_shift(edit self, good: Good, shift: Shift) {
+  claim @includes(old self) and @cover_shift(good, shift)
+  claim @decide(good, :shift(shift)) by { shift_is_decided(self, good, shift) }
+  claim @adds_only_gaps(old self, good, :shift(shift))
   claim if @asks_nothing(good) {
     (old self).asks_nothing(good)
-      and every material in good.materials { material.passes_shift(good.code, length) != :unknown }
+      and every material in good.materials { material.passes_shift(good.code, shift) != :unknown }
   }
 
   for at, material in good.materials {
-    if material.passes_shift(good.code, length) != :unknown { continue }
+    if material.passes_shift(good.code, shift) != :unknown { continue }
     if material.originates == :unknown { @part_origins.add(at) }
-    if material.code.digits.size < length { @part_codes.add(at) }
-    if good.code.digits.size < length { @own_code = true }
+
+    // No further digits could clear a code that surely breaks the shift for one reason.
+    if shift.admits(material.code, good.code) == :no { continue }
+    if shift.excepts(material.code) == :unknown { @part_codes.add(at) }
+    if material.code.differs_from(good.code, shift.length) == :unknown {
+      if material.code.digits.size < shift.length { @part_codes.add(at) }
+      if good.code.digits.size < shift.length { @own_code = true }
+    }
   }
 }
 

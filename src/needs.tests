@@ -1,6 +1,6 @@
 import ./bill { Item }
 import ./judgment { judge }
-import ./samples { agreement_of, item }
+import ./samples { agreement_of, item, shift }
 
 // What's needed to judge a bicycle at 100 with these parts.
 fn needs(take parts: List<Item>, rules: [(Str, Rule)], code: Str = "8712.00") -> Text {
@@ -22,13 +22,13 @@ test "a shift rule asks only about parts that could break it" {
     item("Kit", "8712.00", "", 5),
     item("Seat", "87", "", 5),
   ]
-  expect needs(parts, [("87", :shift(4))])
+  expect needs(parts, [("87", shift(4))])
     == "code of Frame, origin of Kit, code of Seat, origin of Seat"
 }
 
 test "a shift rule may need more of the product's own code" {
   parts: List<Item> = [item("Kit", "8712.00", "CN", 5)]
-  expect needs(parts, [("87", :shift(6))], code: "8712") == "code of Bicycle"
+  expect needs(parts, [("87", shift(6))], code: "8712") == "code of Bicycle"
 }
 
 test "a value rule doesn't ask for codes, or about parts too cheap to matter" {
@@ -40,13 +40,13 @@ test "a value rule doesn't ask for codes, or about parts too cheap to matter" {
 
 test "an alternative that has already failed asks for nothing" {
   parts: List<Item> = [item("Kit", "8712.00", "CN", 5), item("Frame", "", "", 50)]
-  expect needs(parts, [("87", :any_of([:shift(4), :cap(40)]))]) == "origin of Frame"
+  expect needs(parts, [("87", :any_of([shift(4), :cap(40)]))]) == "origin of Frame"
 }
 
 test "a need is followed into a subassembly, and named once" {
   rim = item("Rim", "8714.92", "CN", 30)
   expect needs([item("Wheel", "8714.99", "DE", 50, [rim])], [("8712", :cap(40))]) == "rule of Wheel"
-  expect needs([item("Wheel", "", "", 50, [rim])], [("8712", :shift(4))])
+  expect needs([item("Wheel", "", "", 50, [rim])], [("8712", shift(4))])
     == "code of Wheel, origin of Wheel"
 }
 
@@ -63,14 +63,14 @@ test "with no rule, it asks for all that a rule could use" {
 
 test "a short code is asked for if the rule that's still to be chosen could need more of it" {
   parts: List<Item> = [item("Frame", "87", "CN", 5), item("Tire", "4011", "CN", 5)]
-  expect needs(parts, [("87", :shift(4))], code: "") == "code of Bicycle, code of Frame"
+  expect needs(parts, [("87", shift(4))], code: "") == "code of Bicycle, code of Frame"
 }
 
 test "a long rule for coffee doesn't ask for more digits of a bicycle" {
   parts: List<Item> = [item("Kit", "8712.00", "CN", 45)]
-  coffee: (Str, Rule) = ("0901", :shift(8))
+  coffee: (Str, Rule) = ("0901", shift(8))
   expect needs(parts, [coffee]) == "rule of Bicycle"
-  expect needs(parts, [coffee, ("8712.00.10", :shift(6))]) == "code of Bicycle"
+  expect needs(parts, [coffee, ("8712.00.10", shift(6))]) == "code of Bicycle"
 }
 
 test "with several rules to choose among, it asks for what any of them leaves open" {
@@ -78,7 +78,7 @@ test "with several rules to choose among, it asks for what any of them leaves op
   expect needs(parts, [("8712", :cap(50)), ("8712.00.10", :cap(40))]) == "code of Bicycle"
   expect needs(parts, [("8712", :cap(45)), ("8712.00.10", :cap(40))])
     == "code of Bicycle, origin of Bell"
-  expect needs(parts, [("8712", :cap(50)), ("8712.00.10", :shift(4))])
+  expect needs(parts, [("8712", :cap(50)), ("8712.00.10", shift(4))])
     == "code of Bicycle, code of Frame, code of Bell, origin of Bell"
 }
 
@@ -86,8 +86,8 @@ test "what just one of many possible rules needs is asked for, wherever that rul
   parts: List<Item> = [item("Frame", "8712.00", "CN", 30), item("Bell", "8306.10", "", 5)]
   (odd_rule, wanted): (Rule, Str) = each(
     (:cap(32), "origin of Bell"),
-    (:shift(8), "code of Frame"),
-    (:any_of([:cap(10), :all_of([:cap(50), :shift(8)])]), "code of Frame"),
+    (shift(8), "code of Frame"),
+    (:any_of([:cap(10), :all_of([:cap(50), shift(8)])]), "code of Frame"),
   )
 
   // The other rules are all met, or none of them is. Rule 0 is the only one that covers 8712.00.
@@ -105,4 +105,27 @@ test "what just one of many possible rules needs is asked for, wherever that rul
       if odd_at > 0 { expect needs(parts, rules[1..]).contains(wanted) }
     }
   }
+}
+
+test "digits that only an exception wants are asked for, of the part alone" {
+  parts: List<Item> = [item("Tire", "40", "CN", 5), item("Chain", "73", "", 5)]
+  expect needs(parts, [("87", shift(6, except: ["4011-4013"]))], code: "87") == "code of Tire"
+}
+
+test "a code that surely breaks a shift isn't asked for more digits" {
+  parts: List<Item> = [item("Stand", "87", "", 5)]
+  rule = each(shift(4, except: ["8714", "86-87"]), shift(2, except: ["8714"]))
+  expect needs(parts, [("87", rule)], code: "87") == "origin of Stand"
+}
+
+test "the exceptions of a rule that's still to be chosen can want digits too" {
+  parts: List<Item> = [item("Tire", "40", "CN", 5), item("Chain", "73", "CN", 5)]
+  rules: List<(Str, Rule)> = [
+    ("8712.00.10", :any_of([:cap(1), shift(2, except: ["4011-4013"])])),
+    ("8712.00.20", shift(2, except: ["40"])),
+    ("0901", shift(2, except: ["7315"])),
+  ]
+  expect needs(parts, rules) == "code of Bicycle, code of Tire"
+  expect needs(parts, rules + [("87", :cap(50))]) == "code of Bicycle, code of Tire"
+  expect needs(parts, rules, code: "") == "code of Bicycle, code of Tire, code of Chain"
 }

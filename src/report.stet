@@ -9,7 +9,7 @@ import ./costs { cost_with, rule_sees_listed_costs }
 import ./judgment { Judgment }
 import ./money { Money, amount_text, share_text }
 import ./needs { Need, needs_of }
-import ./rule { Good, Rule }
+import ./rule { Good, Rule, Shift }
 
 // A code of two digits can have hundreds of rules under it, which would bury the rest of the
 // report.
@@ -174,7 +174,7 @@ fn add_rule(edit out: Text, depth: Int, assembly: Judgment, good: Good, rule: Ru
 
   add_line(edit out, depth, "{outcome_text(good.meets(rule))} {rule.text()}")
   match rule {
-    :shift(length) => for reason in shift_reasons(assembly.parts, good.code, length) {
+    :shift(shift) => for reason in shift_reasons(assembly.parts, good.code, shift) {
       add_line(edit out, depth + 1, reason)
     }
     :cap(_) => add_line(edit out, depth + 1, cap_reason(assembly))
@@ -184,22 +184,42 @@ fn add_rule(edit out: Text, depth: Int, assembly: Judgment, good: Good, rule: Ru
   }
 }
 
-fn shift_reasons(parts: [Judgment], code: Code, length: Size) -> List<Text> {
-  digits = if length == 1 { "first digit" } else { "first {length} digits" }
+fn shift_reasons(parts: [Judgment], code: Code, shift: Shift) -> List<Text> {
   var reasons = List<Text>()
   for part in parts {
-    if part.material().passes_shift(code, length) == :yes { continue }
+    if part.material().passes_shift(code, shift) == :yes { continue }
 
     status = if part.originates() == :no { "is" } else { "may be" }
-    likeness = if part.entry.code.differs_from(code, length) == :no { "has" } else { "may have" }
-    reasons.push("{label(part.entry)} {status} non-originating, and {likeness} the same {digits}.")
+    breach = breach_text(part.entry.code, code, shift)
+    reasons.push("{label(part.entry)} {status} non-originating, and {breach}.")
   }
 
   if reasons.is_empty() {
-    return ["Every part is originating, or differs in the {digits}."]
+    ending = if shift.exceptions.is_empty() { "" } else { " and falls under no exception" }
+    return ["Every part is originating, or differs in the {digits_text(shift)}{ending}."]
   }
 
   reasons
+}
+
+// Why a code does or may break a shift: the first reason that's sure, or else the first that's
+// possible.
+fn breach_text(code: Code, good_code: Code, shift: Shift) -> Text {
+  differs = code.differs_from(good_code, shift.length)
+  if differs == :no { return "has the same {digits_text(shift)}" }
+  if shift.exceptions.first_where(exception => exception.covers(code) == :yes) is some(sure) {
+    return "falls under the exception {sure.text()}"
+  }
+
+  if differs == :unknown { return "may have the same {digits_text(shift)}" }
+
+  possible = shift.exceptions.first_where(exception => exception.covers(code) == :unknown)
+    else panic("the code may break the shift")
+  "may fall under the exception {possible.text()}"
+}
+
+fn digits_text(shift: Shift) -> Text {
+  if shift.length == 1 { "first digit" } else { "first {shift.length} digits" }
 }
 
 fn cap_reason(assembly: Judgment) -> Text {

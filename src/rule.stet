@@ -1,18 +1,32 @@
 // Origin rules, and whether a good meets one.
-import ./answer { Answer, all_of, any_of, either }
+import ./answer { Answer, all_of, any_of, both, either, opposite }
 import ./code { Code }
-import ./meaning { Facts, allows, compares_at_most, is_met }
+import ./exception { Exception }
+import ./meaning { Facts, allows, compares_at_most, is_met, reads_at_most }
 import ./money { Money, Percent, allowance }
 
 pub type Rule =
-  | shift(length: Size)  // Non-originating parts' codes differ from the good's in these digits.
-  | cap(Percent)         // Non-originating parts are at most this share of the good's price.
+  | shift(Shift)
+  | cap(Percent)  // Non-originating parts are at most this share of the good's price.
   | all_of(Rules)
   | any_of(Rules)
 
 pub type Rules = List<Rule> where it.size > 0
 
-// The most digits that this rule compares.
+// Non-originating parts' codes differ from the good's in the first `length` digits, and fall under
+// none of the exceptions.
+pub data Shift { length: Size, exceptions: List<Exception> = [] }
+
+pub fn Shift.excepts(self, code: Code) -> Answer {
+  any_of(@exceptions.map(exception => exception.covers(code)))
+}
+
+// Whether a non-originating part may have this code.
+pub fn Shift.admits(self, code: Code, good_code: Code) -> Answer {
+  both(code.differs_from(good_code, @length), opposite(@excepts(code)))
+}
+
+// The most digits that this rule compares with the good's own.
 pub fn Rule.longest_shift(self) -> Size {
   claim every size: Size {
     if size >= result { compares_at_most(self, size) }
@@ -21,7 +35,7 @@ pub fn Rule.longest_shift(self) -> Size {
   claim every size in 0..result { not compares_at_most(self, size) }
 
   match self {
-    :shift(length) => length
+    :shift(shift) => shift.length
     :cap(_) => 0
     :all_of(rules) | :any_of(rules) => {
       lengths = rules.map(rule => rule.longest_shift())
@@ -39,7 +53,9 @@ pub fn Rule.longest_shift(self) -> Size {
 // Writes a rule as the rules file does.
 pub fn Rule.text(self) -> Text {
   match self {
-    :shift(length) => "shift {length}"
+    :shift(shift) if shift.exceptions.is_empty() => "shift {shift.length}"
+    :shift(shift) =>
+      "shift {shift.length} except {shift.exceptions.map(exception => exception.text()).join(", ")}"
     :cap(percent) => "foreign <= {percent.text().without_trailing_zeros()}%"
     :all_of(rules) => rules.map(rule => rule.operand_text()).join(" and ")
     :any_of(rules) => rules.map(rule => rule.operand_text()).join(" or ")
@@ -76,12 +92,12 @@ pub spec fn Good.could_be(self, facts: Facts) -> Bool {
 // Whether every origin is known, and every digit that this rule compares.
 pub spec fn Good.is_known_for(self, rule: Rule) -> Bool {
   compares_at_most(rule, @code.digits.size) and every material in @materials {
-    material.originates != :unknown and compares_at_most(rule, material.code.digits.size)
+    material.originates != :unknown and reads_at_most(rule, material.code.digits.size)
   }
 }
 
-pub fn Material.passes_shift(self, good_code: Code, length: Size) -> Answer {
-  either(@originates, @code.differs_from(good_code, length))
+pub fn Material.passes_shift(self, good_code: Code, shift: Shift) -> Answer {
+  either(@originates, shift.admits(@code, good_code))
 }
 
 // The cost of the materials that are known to be non-originating.
@@ -114,15 +130,15 @@ pub fn Good.meets(self, rule: Rule) -> Answer {
   claim if @is_known_for(rule) { result != :unknown }
 
   match rule {
-    :shift(length) => @meets_shift(length)
+    :shift(shift) => @meets_shift(shift)
     :cap(percent) => @meets_cap(percent)
     :all_of(rules) => all_of(rules.map(inner => @meets(inner)))
     :any_of(rules) => any_of(rules.map(inner => @meets(inner)))
   }
 }
 
-fn Good.meets_shift(self, length: Size) -> Answer {
-  all_of(@materials.map(material => material.passes_shift(@code, length)))
+fn Good.meets_shift(self, shift: Shift) -> Answer {
+  all_of(@materials.map(material => material.passes_shift(@code, shift)))
 }
 
 fn Good.meets_cap(self, percent: Percent) -> Answer {

@@ -1,4 +1,4 @@
-import ./samples { code_of }
+import ./samples { code_of, shift }
 
 fn material(code: Str, cost: Money, originates: Answer) -> Material {
   Material { code: code_of(code), cost, originates }
@@ -9,17 +9,32 @@ fn bicycle(take materials: List<Material>) -> Good {
 }
 
 test "a shift rule looks only at non-originating parts" {
-  expect bicycle([material("8712.00", 10, :yes)]).meets(:shift(4)) == :yes
-  expect bicycle([material("8714.92", 10, :no)]).meets(:shift(4)) == :yes
-  expect bicycle([material("8714.92", 10, :no)]).meets(:shift(2)) == :no
+  expect bicycle([material("8712.00", 10, :yes)]).meets(shift(4)) == :yes
+  expect bicycle([material("8714.92", 10, :no)]).meets(shift(4)) == :yes
+  expect bicycle([material("8714.92", 10, :no)]).meets(shift(2)) == :no
 }
 
 test "a shift rule is open only if a missing fact could break it" {
-  expect bicycle([material("", 10, :yes)]).meets(:shift(4)) == :yes
-  expect bicycle([material("4011.50", 10, :unknown)]).meets(:shift(4)) == :yes
-  expect bicycle([material("", 10, :no)]).meets(:shift(4)) == :unknown
-  expect bicycle([material("8712.00", 10, :unknown)]).meets(:shift(4)) == :unknown
-  expect bicycle([material("", 10, :no), material("8712.00", 0, :no)]).meets(:shift(4)) == :no
+  expect bicycle([material("", 10, :yes)]).meets(shift(4)) == :yes
+  expect bicycle([material("4011.50", 10, :unknown)]).meets(shift(4)) == :yes
+  expect bicycle([material("", 10, :no)]).meets(shift(4)) == :unknown
+  expect bicycle([material("8712.00", 10, :unknown)]).meets(shift(4)) == :unknown
+  expect bicycle([material("", 10, :no), material("8712.00", 0, :no)]).meets(shift(4)) == :no
+}
+
+test "a non-originating part breaks a shift if it falls under an exception" {
+  rule = shift(4, except: ["8714", "4011-4013"])
+  expect bicycle([material(each("8714.91", "4013.20", "8712.00"), 0, :no)]).meets(rule) == :no
+  expect bicycle([material("8714.91", 10, :yes), material("4016.99", 10, :no)]).meets(rule) == :yes
+  expect bicycle([material("8714.91", 10, :unknown)]).meets(rule) == :unknown
+  expect bicycle([material("40", 10, :no)]).meets(rule) == :unknown
+}
+
+test "each reason to break a shift is weighed on its own" {
+  tires = bicycle([material("40", 10, :no)])
+  expect tires.meets(shift(4, except: ["4000-4099"])) == :no
+  expect tires.meets(shift(4, except: ["4000-4049", "4050-4099"])) == :unknown
+  expect tires.meets(:any_of([shift(4, except: ["4011"]), shift(4, except: ["4012"])])) == :unknown
 }
 
 test "a value rule allows exactly its cap" {
@@ -35,7 +50,7 @@ test "a value rule is open only if the parts in doubt could cross the cap" {
 
 test "rules are combined, or offered as alternatives" {
   good = bicycle([material("8714.92", 50, :no)])
-  expect good.meets(:all_of([:shift(4), :cap(40)])) == :no
-  expect good.meets(:any_of([:shift(4), :cap(40)])) == :yes
-  expect good.meets(:any_of([:shift(2), :all_of([:shift(4), :cap(50)])])) == :yes
+  expect good.meets(:all_of([shift(4), :cap(40)])) == :no
+  expect good.meets(:any_of([shift(4), :cap(40)])) == :yes
+  expect good.meets(:any_of([shift(2), :all_of([shift(4), :cap(50)])])) == :yes
 }

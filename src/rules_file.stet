@@ -8,7 +8,7 @@ import ./agreement { Agreement, Country, Provision, is_placeholder_country, read
 import ./code { Code }
 import ./mistake { Mistake }
 import ./money { Percent, read_percent }
-import ./rule { Rule }
+import ./rule { Rule, Shift }
 
 const letters = ascii_set("abcdefghijklmnopqrstuvwxyz")
 const number_chars = ascii_set("0123456789.")
@@ -122,7 +122,10 @@ fn read_combination(edit input: scan.Scanner) -> Rule {
 }
 
 fn read_operand(edit input: scan.Scanner) -> Rule {
-  if input.eat_keyword("shift", letters) { return :shift(read_length(edit input)) }
+  if input.eat_keyword("shift", letters) {
+    return :shift(Shift { length: read_length(edit input) })
+  }
+
   if input.eat_keyword("foreign", letters) { return :cap(read_cap(edit input)) }
   if not input.eat_token("(") {
     fail input.error(`expected a rule such as "shift 4" or "foreign <= 40%"`)

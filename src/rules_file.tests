@@ -1,3 +1,5 @@
+import ./samples { shift }
+
 fn mistake(text: Str) -> Text {
   _ = read_agreement(text) catch e { return "{e.line else 0}: {e.message}" }
   "none"
@@ -11,14 +13,14 @@ test "a file has members, rules, comments and blank lines" {
   )
   expect agreement.members == ["DE", "FR", "CA", "MX"]
   expect agreement.provisions
-    == [Provision { prefix: Code { digits: "871200".bytes }, rule: :shift(4), line: 4 }]
+    == [Provision { prefix: Code { digits: "871200".bytes }, rule: shift(4), line: 4 }]
 }
 
 test "rules are joined by and, or and parentheses" {
   expect read_rule("shift 2 or shift 4 or foreign<=42.5 %")
-    == :any_of([:shift(2), :shift(4), :cap(42.5)])
+    == :any_of([shift(2), shift(4), :cap(42.5)])
   expect read_rule("((shift 4)) and (shift 2 or foreign <= 0%)")
-    == :all_of([:shift(4), :any_of([:shift(2), :cap(0)])])
+    == :all_of([shift(4), :any_of([shift(2), :cap(0)])])
 }
 
 test "a rule is written as it's read" {

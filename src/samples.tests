@@ -4,7 +4,7 @@ import ./bill { Entry, Item }
 import ./code { Code }
 import ./exception { Exception }
 import ./money { Money }
-import ./rule { Rule }
+import ./rule { Rule, Shift }
 
 // "" is a missing code.
 pub fn code_of(text: Str) -> Code {
@@ -18,6 +18,10 @@ pub fn code_of(text: Str) -> Code {
 pub fn exception_of(text: Str) -> Exception {
   (low, some(high)) = text.cut('-') else return Exception.single(code_of(text))
   Exception { low: code_of(low), high: code_of(high), is_range: true }
+}
+
+pub fn shift(length: Size, except: [Str] = []) -> Rule {
+  :shift(Shift { length, exceptions: except.map(text => exception_of(text)) })
 }
 
 // "" is a missing code or origin.

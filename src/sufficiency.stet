@@ -32,24 +32,29 @@ proof fn more_doubts_still_decide(fewer: Doubts, more: Doubts) {
   }
 }
 
-spec fn Doubts.cover_shift(self, good: Good, length: Size) -> Bool {
+spec fn Doubts.cover_shift(self, good: Good, shift: Shift) -> Bool {
   every at, material in good.materials {
-    if material.passes_shift(good.code, length) == :unknown {
+    if material.passes_shift(good.code, shift) == :unknown {
       (if material.originates == :unknown { @part_origins.has(at) })
-        and (if material.code.digits.size < length { @part_codes.has(at) })
-        and (if good.code.digits.size < length { @own_code })
+        and (if shift.admits(material.code, good.code) == :unknown {
+          (if shift.excepts(material.code) == :unknown { @part_codes.has(at) })
+            and (if material.code.differs_from(good.code, shift.length) == :unknown {
+              (if material.code.digits.size < shift.length { @part_codes.has(at) })
+                and (if good.code.digits.size < shift.length { @own_code })
+            })
+        })
     }
   }
 }
 
-proof fn shift_is_decided(doubts: Doubts, good: Good, length: Size) {
-  require doubts.cover_shift(good, length)
-  claim doubts.decide(good, :shift(length))
+proof fn shift_is_decided(doubts: Doubts, good: Good, shift: Shift) {
+  require doubts.cover_shift(good, shift)
+  claim doubts.decide(good, :shift(shift))
 }
 
 // With every origin known, what decides the longest shift decides any rule.
 proof fn any_rule_is_decided(doubts: Doubts, good: Good, longest: Size, rule: Rule) {
-  require doubts.cover_shift(good, longest),
+  require doubts.cover_shift(good, Shift { length: longest }),
     doubts.cover_origins_above(good, 0),
     compares_at_most(rule, longest)
   require every at, material in good.materials {
@@ -59,7 +64,7 @@ proof fn any_rule_is_decided(doubts: Doubts, good: Good, longest: Size, rule: Ru
   claim doubts.decide(good, rule)
 
   match rule {
-    :shift(length) => shift_is_decided(doubts, good, length)
+    :shift(shift) => shift_is_decided(doubts, good, shift)
     :cap(percent) => cap_is_decided(doubts, good, percent, 0)
     :all_of(rules) | :any_of(rules) => {
       prove every inner in rules { doubts.decide(good, inner) } by {
