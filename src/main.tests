@@ -314,3 +314,42 @@ test "the first rule of each outcome is shown, and then the earliest of the rest
       """,
   }
 }
+
+test "a bicycle on a foreign frame falls under an exception" with scenarios {
+  rows = [
+    bicycle,
+    "1,Frame,8714.91,TW,130.00",
+    "1,Tubes,4013.20,TH,0",
+    "1,Saddle,8714.95,FR,25.00",
+    "1,Grips,4016.99,CN,4.00",
+  ]
+  rule_lines = ["members: DE, FR, PT", "8712: shift 4 except 8714,4011 - 4013 or foreign <= 30%"]
+  expect outcome_of(rows, rule_lines) == CommandResult {
+    exit_code: 1,
+    stdout: """
+      Bicycle (line 2): code 8712.00, price 400.00
+        Line  Part    Code     Origin    Cost  Status
+           3  Frame   8714.91  TW      130.00  non-originating
+           4  Tubes   4013.20  TH        0.00  non-originating
+           5  Saddle  8714.95  FR       25.00  originating
+           6  Grips   4016.99  CN        4.00  non-originating
+        Made in DE, a member.
+        Rule for 8712 (rules line 2):
+          [not met] shift 4 except 8714, 4011-4013 or foreign <= 30%
+            [not met] shift 4 except 8714, 4011-4013
+              Frame (line 3) is non-originating, and falls under the exception 8714.
+              Tubes (line 4) is non-originating, and falls under the exception 4011-4013.
+            [not met] foreign <= 30%
+              Non-originating parts cost 134.00, which is 33.50% of the price.
+
+      Verdict: Bicycle does not qualify for the lower tariff.
+
+      """,
+  }
+}
+
+test "a backwards range is a mistake, even in a rule that isn't used" with scenarios {
+  rule_lines = ["members: DE, FR", "8712: shift 4 except 8714", "8714: shift 4 except 4013-4011"]
+  expect outcome_of([bicycle, "1,Chain,7315.11,CN,15.00"], rule_lines)
+    == refusal("rules.txt:3: the range 4013-4011 is backwards")
+}

@@ -244,3 +244,30 @@ test "what a rule that isn't shown needs is still asked for" {
 
     """)
 }
+
+test "a part gets the first reason that's sure, or else the first that's possible" {
+  (code, reason) = each(
+    ("8712.00", "has the same first 4 digits"),
+    ("8714.91", "falls under the exception 8714"),
+    ("87", "falls under the exception 86-87"),
+    ("", "may have the same first 4 digits"),
+    ("40", "may fall under the exception 4011.50"),
+    ("4011", "falls under the exception 4011-4013"),
+  )
+  rule = "87: shift 4 except 8714, 86-87, 4011.50, 4011-4013"
+  expect report_for(["0,Bicycle,8712.00,DE,100", "1,Kit,{code},CN,5"], [rule])
+    .contains("4011-4013\n      Kit (line 3) is non-originating, and {reason}.\n\nVerdict")
+}
+
+test "a failed subassembly falls under an exception by its own code, and not by its parts'" {
+  rows = ["0,Bicycle,8712.00,DE,100", "1,Wheel,8714.99,CN,50", "2,Tire,4011.50,TH,20"]
+  expect report_for(rows, ["8712: shift 4 except 8714"])
+    .contains("Wheel (line 3) is non-originating, and falls under the exception 8714.\n")
+  expect report_for(rows, ["8712: shift 4 except 4011"]).ends_with("""
+        [met] shift 4 except 4011
+          Every part is originating, or differs in the first 4 digits and falls under no exception.
+
+    Verdict: Bicycle qualifies for the lower tariff.
+
+    """)
+}

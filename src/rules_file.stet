@@ -2,16 +2,19 @@
 //
 //     members: DE, FR, CA
 //     8712: shift 4 and (shift 2 or foreign <= 45%)  # bicycles
+//     8714: shift 4 except 7208.10-7216.99, 4011
 import scan
 import unicode
 import ./agreement { Agreement, Country, Provision, is_placeholder_country, read_country }
 import ./code { Code }
+import ./exception { Exception }
 import ./mistake { Mistake }
 import ./money { Percent, read_percent }
 import ./rule { Rule, Shift }
 
 const letters = ascii_set("abcdefghijklmnopqrstuvwxyz")
 const number_chars = ascii_set("0123456789.")
+const code_chars = ascii_set("0123456789. ")
 
 pub fn read_agreement(text: Str) -> Agreement {
   var members = List<Country>(), provisions = Map<Code, Provision>()
@@ -122,10 +125,7 @@ fn read_combination(edit input: scan.Scanner) -> Rule {
 }
 
 fn read_operand(edit input: scan.Scanner) -> Rule {
-  if input.eat_keyword("shift", letters) {
-    return :shift(Shift { length: read_length(edit input) })
-  }
-
+  if input.eat_keyword("shift", letters) { return :shift(read_shift(edit input)) }
   if input.eat_keyword("foreign", letters) { return :cap(read_cap(edit input)) }
   if not input.eat_token("(") {
     fail input.error(`expected a rule such as "shift 4" or "foreign <= 40%"`)
@@ -135,6 +135,39 @@ fn read_operand(edit input: scan.Scanner) -> Rule {
   if not input.eat_token(")") { fail input.error(`expected "and", "or" or ")"`) }
 
   rule
+}
+
+fn read_shift(edit input: scan.Scanner) -> Shift {
+  length = read_length(edit input)
+  if not input.eat_keyword("except", letters) { return Shift { length } }
+
+  var exceptions: List<Exception> = [read_exception(edit input)]
+  while input.eat_token(",") { exceptions.push(read_exception(edit input)) }
+  Shift { length, exceptions }
+}
+
+fn read_exception(edit input: scan.Scanner) -> Exception {
+  low = read_excepted_code(edit input)
+  if not input.eat_token("-") { return Exception.single(low) }
+
+  high = read_excepted_code(edit input)
+  written = "{low.text()}-{high.text()}"
+  if low.digits.size != high.digits.size {
+    fail input.error("the ends of the range {written} must be equally long")
+  }
+
+  if low.digits > high.digits { fail input.error("the range {written} is backwards") }
+
+  Exception { low, high, is_range: true }
+}
+
+fn read_excepted_code(edit input: scan.Scanner) -> Code {
+  text = input.eat_word(code_chars).trim()
+  if text.is_empty() {
+    fail input.error(`expected a code, as in "except 8714, 4011-4013"`)
+  }
+
+  Code.read(text) else fail input.error("expected one code such as 0901.21, not \"{text}\"")
 }
 
 fn read_length(edit input: scan.Scanner) -> Size {

@@ -38,7 +38,7 @@ test "a malformed rule is pointed out" {
   ) == `2: expected how many digits to compare, as in "shift 4"`
   expect rule_mistake("foreign {each("40%", ">= 40%", "<= 0.4", "<= 100.01%", "<= 1.234%")}")
     .starts_with("2: expected a cap from 0% to 100%")
-  expect rule_mistake(each("shift 4 except 8714", "shift 4)"))
+  expect rule_mistake(each("shift 4 unless 8714", "shift 4)"))
     == `2: expected "and", "or" or the end of the line`
   expect rule_mistake("(shift 4") == `2: expected "and", "or" or ")"`
   expect rule_mistake("(".repeat(200)) == "2: the parentheses are nested too deeply"
@@ -92,4 +92,50 @@ test "no rule is silently lost, whatever ends each line" {
   }
 
   expect agreement.provisions.any(provision => provision.prefix.text() == "87")
+}
+
+test "a list of exceptions ends at and, or, a parenthesis or the line's end" {
+  expect read_rule("shift 4 except 8714, 4011-4013") == shift(4, except: ["8714", "4011-4013"])
+  expect read_rule("shift 4 except 8714 92 or (shift 2 except 40 and (shift 6 except 72-73))")
+    == :any_of([
+      shift(4, except: ["8714.92"]),
+      :all_of([shift(2, except: ["40"]), shift(6, except: ["72-73"])]),
+    ])
+}
+
+test "exceptions are printed in their written order, however they're spaced" {
+  gap = each("", " ", "  ", "\t")
+  text = "shift 4 except 8714 92{gap},{gap}720810{gap}-{gap}7216 99{gap},00,9999-9999,00{gap}"
+  expect read_rule(text).text() == "shift 4 except 8714.92, 7208.10-7216.99, 00, 9999-9999, 00"
+}
+
+test "an empty list or entry is pointed out" {
+  list = each("", "or shift 2", ",", "8714,", ", 8714", "87,,40", "87, and shift 2", "87-", "-87")
+  expect rule_mistake("shift 4 except {list}")
+    == `2: expected a code, as in "except 8714, 4011-4013"`
+}
+
+test "a bad code or range among the exceptions is pointed out" {
+  code = each("901", "8714.", "84 85", "8712 8714")
+  expect rule_mistake("shift 4 except {each("", "40, ", "40-")}{code}")
+    == "2: expected one code such as 0901.21, not \"{code}\""
+  expect rule_mistake("shift 4 except 4013-4011") == "2: the range 4013-4011 is backwards"
+  expect rule_mistake("shift 4 except 8714.91-99")
+    == "2: the ends of the range 8714.91-99 must be equally long"
+  expect rule_mistake("shift 4 except 40-4013")
+    == "2: the ends of the range 40-4013 must be equally long"
+}
+
+test "nothing else passes for a list of exceptions" {
+  expect rule_mistake(
+    each(
+      "shift 4 except 87a4",
+      "shift 4 except 40-41-42",
+      "shift 4 except 40\t11",
+      "shift 4 except 40 except 41",
+      "shift 4 except 40 and 41",
+      "(shift 4) except 40",
+      "foreign <= 40% except 40",
+    )
+  ).starts_with("2: expected ")
 }
