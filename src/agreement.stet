@@ -1,7 +1,8 @@
-// A trade agreement: its member countries, and the rule for each kind of good.
+// A trade agreement: its member countries, the rule for each kind of good, and any tolerance.
 import ./answer { Answer }
 import ./code { Code }
 import ./meaning { compares_at_most, governs, is_too_short_to_choose, may_govern }
+import ./money { Percent }
 import ./rule { Rule }
 
 // Only two-letter codes are allowed, since "Germany" or "n/a" would pass for a non-member.
@@ -19,7 +20,11 @@ pub fn read_country(text: Str) -> Country? {
 // The rule for goods whose codes begin with `prefix`, and its line in the rules file.
 pub data Provision { prefix: Code, rule: Rule, line: Int }
 
-pub type Agreement { pub readonly members: List<Country>, pub readonly provisions: List<Provision> }
+pub type Agreement {
+  pub readonly members: List<Country>,
+  pub readonly provisions: List<Provision>,
+  pub readonly tolerance: Percent?,
+}
   // A code has only one rule.
   claim every a in @provisions {
     every b in @provisions {
@@ -27,11 +32,16 @@ pub type Agreement { pub readonly members: List<Country>, pub readonly provision
     }
   }
 
-pub fn Agreement.new(take members: List<Country>, by_prefix: Map<Code, Provision>) -> Agreement {
+pub fn Agreement.new(
+  take members: List<Country>,
+  by_prefix: Map<Code, Provision>,
+  tolerance: Percent? = none,
+) -> Agreement {
   proved require every prefix, provision in by_prefix { provision.prefix == prefix }
   claim result.members == members and result.provisions == by_prefix.values()
+  claim result.tolerance == tolerance
 
-  Agreement { members, provisions: by_prefix.values() }
+  Agreement { members, provisions: by_prefix.values(), tolerance }
 }
 
 pub type Lookup =

@@ -70,6 +70,7 @@ pub spec fn Judgment.sees_only_direct_parts(self) -> Bool {
 // Whether the answers come from the agreement, the item's own row and its good, and nothing else.
 pub spec fn Judgment.follows(self, agreement: Agreement) -> Bool {
   @is_from_member == agreement.is_member(@entry.origin)
+    and @good.tolerance == agreement.tolerance
     and (@lookup is none) == (every material in @good.materials { material.originates == :yes })
     and (if @lookup is some(lookup) {
       agreement.look_up(@entry.code) returns _ and agreement.look_up(@entry.code) == lookup
@@ -109,7 +110,13 @@ pub fn judge(item: Item, agreement: Agreement) -> Judgment {
   }
 
   entry = item.entry
-  good = Good { code: entry.code, price: entry.cost, materials: parts.map(part => part.material()) }
+  good = Good {
+    code: entry.code,
+    price: entry.cost,
+    materials: parts.map(part => part.material()),
+    tolerance: agreement.tolerance,
+  }
+
   is_rule_needed = good.materials.any(material => material.originates != :yes)
   lookup: Lookup? = if is_rule_needed { agreement.look_up(entry.code) } else { none }
   meets_rule: Answer = match lookup {
@@ -129,7 +136,13 @@ pub fn judge(item: Item, agreement: Agreement) -> Judgment {
       is_originating: qualifies(part),
     })
 
-    spec facts = Facts { code: full.code, price: full.cost, parts: known }
+    spec facts = Facts {
+      code: full.code,
+      price: full.cost,
+      parts: known,
+      tolerance: full.tolerance,
+    }
+
     prove good.could_be(facts)
     a_covered_code_is_governed(full.code, agreement)
     prove if not is_rule_needed { is_met(full.rule, facts) } by {

@@ -4,6 +4,7 @@ import ./agreement { Agreement, Provision }
 import ./answer { Answer }
 import ./bill { Item }
 import ./exception { Exception }
+import ./money { Percent }
 import ./rule { Rule, Shift }
 
 // An item with every fact known. Its cost is in Money's units.
@@ -12,13 +13,14 @@ pub spec data Complete {
   cost: Int,
   is_from_member: Bool,
   rule: Rule,
+  tolerance: Percent?,
   parts: List<Complete>,
 }
 
 pub spec data Part { code: List<u8>, cost: Int, is_originating: Bool }
 
 // All that a rule may look at.
-pub spec data Facts { code: List<u8>, price: Int, parts: List<Part> }
+pub spec data Facts { code: List<u8>, price: Int, parts: List<Part>, tolerance: Percent? }
 
 pub spec fn qualifies(item: Complete) -> Bool {
   parts = item.parts.map(part => Part {
@@ -27,12 +29,17 @@ pub spec fn qualifies(item: Complete) -> Bool {
     is_originating: qualifies(part),
   })
 
-  item.is_from_member and is_met(item.rule, Facts { code: item.code, price: item.cost, parts })
+  facts = Facts { code: item.code, price: item.cost, parts, tolerance: item.tolerance }
+  item.is_from_member and is_met(item.rule, facts)
 }
 
 pub spec fn is_met(rule: Rule, facts: Facts) -> Bool {
   match rule {
-    :shift(shift) => every part in facts.parts { not breaks(part, shift, facts.code) }
+    :shift(shift) => match facts.tolerance {
+      none => every part in facts.parts { not breaks(part, shift, facts.code) }
+      some(percent) =>
+        breaking_cost(facts.parts, shift, facts.code) * 10_000 <= facts.price * percent.units
+    }
     :cap(percent) => foreign_cost(facts.parts) * 10_000 <= facts.price * percent.units
     :all_of(rules) => every inner in rules { is_met(inner, facts) }
     :any_of(rules) => any inner in rules { is_met(inner, facts) }
@@ -55,6 +62,11 @@ pub spec fn breaks(part: Part, shift: Shift, assembly_code: [u8]) -> Bool {
   not part.is_originating
     and (not differ(part.code, assembly_code, shift.length)
       or any exception in shift.exceptions { falls_under(part.code, exception) })
+}
+
+// A part counts once, however many reasons it has.
+pub spec fn breaking_cost(parts: [Part], shift: Shift, assembly_code: [u8]) -> Int {
+  parts.sum(part => if breaks(part, shift, assembly_code) { part.cost } else { 0 })
 }
 
 pub spec fn falls_under(code: [u8], exception: Exception) -> Bool {
@@ -112,6 +124,7 @@ pub proof fn a_covered_code_is_governed(code: [u8], agreement: Agreement) {
 pub spec fn fills_in(full: Complete, item: Item, agreement: Agreement) -> Bool {
   item.entry.code.digits.is_prefix_of(full.code)
     and full.cost == item.entry.cost.units
+    and full.tolerance == agreement.tolerance
     and (if item.entry.origin is some(country) {
       full.is_from_member == agreement.members.has(country)
     })
@@ -139,6 +152,7 @@ spec fn one_filling(item: Item, agreement: Agreement) -> Complete {
     cost: item.entry.cost.units,
     is_from_member: item.entry.origin is some(country) and agreement.members.has(country),
     rule: one_rule_for(item.entry.code.digits, agreement),
+    tolerance: agreement.tolerance,
     parts: item.parts.map(part => one_filling(part, agreement)),
   }
 }
@@ -225,11 +239,14 @@ pub spec fn facts_of(item: Complete) -> Facts {
     is_originating: qualifies(part),
   })
 
-  Facts { code: item.code, price: item.cost, parts }
+  Facts { code: item.code, price: item.cost, parts, tolerance: item.tolerance }
 }
 
 proof fn only_foreign_parts_count(rule: Rule, a: Facts, b: Facts) {
-  require a.code == b.code, a.price == b.price, a.parts.size == b.parts.size
+  require a.code == b.code,
+    a.price == b.price,
+    a.tolerance == b.tolerance,
+    a.parts.size == b.parts.size
   require every at, part in a.parts {
     part == b.parts[at] or (part.is_originating and b.parts[at].is_originating)
   }

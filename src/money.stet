@@ -14,6 +14,8 @@ pub fn read_money(text: Str) -> Money? { Money.of(try Amount.read(text)) }
 
 pub fn read_percent(text: Str) -> Percent? { Percent.of(try Hundredths.read(text)) }
 
+pub fn percent_text(percent: Percent) -> Text { "{percent.text().without_trailing_zeros()}%" }
+
 // The largest amount that's within `cap` of `price`. Every amount is a whole number of units, so
 // rounding down here loses nothing.
 pub fn allowance(price: Money, cap: Percent) -> Money {

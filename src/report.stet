@@ -7,7 +7,7 @@ import ./bill { Entry }
 import ./code { Code }
 import ./costs { cost_with, rule_sees_listed_costs }
 import ./judgment { Judgment }
-import ./money { Money, amount_text, share_text }
+import ./money { Money, amount_text, percent_text, share_text }
 import ./needs { Need, needs_of }
 import ./rule { Good, Rule, Shift }
 
@@ -174,7 +174,7 @@ fn add_rule(edit out: Text, depth: Int, assembly: Judgment, good: Good, rule: Ru
 
   add_line(edit out, depth, "{outcome_text(good.meets(rule))} {rule.text()}")
   match rule {
-    :shift(shift) => for reason in shift_reasons(assembly.parts, good.code, shift) {
+    :shift(shift) => for reason in shift_reasons(assembly.parts, good, shift) {
       add_line(edit out, depth + 1, reason)
     }
     :cap(_) => add_line(edit out, depth + 1, cap_reason(assembly))
@@ -184,19 +184,26 @@ fn add_rule(edit out: Text, depth: Int, assembly: Judgment, good: Good, rule: Ru
   }
 }
 
-fn shift_reasons(parts: [Judgment], code: Code, shift: Shift) -> List<Text> {
+fn shift_reasons(parts: [Judgment], good: Good, shift: Shift) -> List<Text> {
   var reasons = List<Text>()
   for part in parts {
-    if part.material().passes_shift(code, shift) == :yes { continue }
+    if part.material().passes_shift(good.code, shift) == :yes { continue }
 
     status = if part.originates() == :no { "is" } else { "may be" }
-    breach = breach_text(part.entry.code, code, shift)
+    breach = breach_text(part.entry.code, good.code, shift)
     reasons.push("{label(part.entry)} {status} non-originating, and {breach}.")
   }
 
   if reasons.is_empty() {
     ending = if shift.exceptions.is_empty() { "" } else { " and falls under no exception" }
     return ["Every part is originating, or differs in the {digits_text(shift)}{ending}."]
+  }
+
+  if good.tolerance is some(tolerance) {
+    cost = cost_text(good.least_breaking_cost(shift), good.most_breaking_cost(shift), good.price)
+    reasons.push(
+      "Parts that break the shift cost {cost}. The tolerance is {percent_text(tolerance)}."
+    )
   }
 
   reasons
@@ -239,13 +246,17 @@ fn cap_reason(assembly: Judgment) -> Text {
 }
 
 fn foreign_cost_text(least: Money, most: Money, price: Money) -> Text {
+  "Non-originating parts cost {cost_text(least, most, price)}."
+}
+
+fn cost_text(least: Money, most: Money, price: Money) -> Text {
   var cost = amount_text(least), share = share_text(least, price)
   if most != least {
     cost.add(" to {amount_text(most)}")
     share.add(" to {share_text(most, price)}")
   }
 
-  "Non-originating parts cost {cost}, which is {share} of the price."
+  "{cost}, which is {share} of the price"
 }
 
 fn add_line(edit out: Text, depth: Int, line: Str) { out.add("{"  ".repeat(depth)}{line}\n") }

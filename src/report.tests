@@ -271,3 +271,21 @@ test "a failed subassembly falls under an exception by its own code, and not by 
 
     """)
 }
+
+test "an assembly with foreign parts needs a rule, however cheap they are" {
+  expect report_for(["0,Bicycle,8712.00,DE,100", "1,Tag,4821,CN,0"], ["tolerance: 100%"])
+    .ends_with("undetermined.\n  Needed: a rule that covers 8712.00, for Bicycle (line 2)\n")
+}
+
+test "each rule that a short code could have is tried with the tolerance" {
+  rows = ["0,Wheel,8714,DE,100", "1,Rim,8714.92,CN,10", "1,Hub,8714.93,CN,10"]
+  text = report_for(rows, ["87: foreign <= 40%", "8714.92: shift 6", "tolerance: 10%"])
+  expect text.ends_with("""
+        [met] shift 6
+          Rim (line 3) is non-originating, and has the same first 6 digits.
+          Parts that break the shift cost 10.00, which is 10.00% of the price. The tolerance is 10%.
+
+    Verdict: Wheel qualifies for the lower tariff.
+
+    """)
+}

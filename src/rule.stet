@@ -3,7 +3,7 @@ import ./answer { Answer, all_of, any_of, both, either, opposite }
 import ./code { Code }
 import ./exception { Exception }
 import ./meaning { Facts, allows, compares_at_most, is_met, reads_at_most }
-import ./money { Money, Percent, allowance }
+import ./money { Money, Percent, allowance, percent_text }
 
 pub type Rule =
   | shift(Shift)
@@ -56,7 +56,7 @@ pub fn Rule.text(self) -> Text {
     :shift(shift) if shift.exceptions.is_empty() => "shift {shift.length}"
     :shift(shift) =>
       "shift {shift.length} except {shift.exceptions.map(exception => exception.text()).join(", ")}"
-    :cap(percent) => "foreign <= {percent.text().without_trailing_zeros()}%"
+    :cap(percent) => "foreign <= {percent_text(percent)}"
     :all_of(rules) => rules.map(rule => rule.operand_text()).join(" and ")
     :any_of(rules) => rules.map(rule => rule.operand_text()).join(" or ")
   }
@@ -70,7 +70,12 @@ fn Rule.operand_text(self) -> Text {
 // so that no rule can count it a second time.
 pub data Material { code: Code, cost: Money, originates: Answer }
 
-pub data Good { code: Code, price: Money, materials: List<Material> }
+pub data Good {
+  code: Code,
+  price: Money,
+  materials: List<Material>,
+  tolerance: Percent?,  // The share of the price that the parts which break a shift may cost.
+}
 
 // The good as it is if the rule for `prefix` applies to it, which may tell more of its code.
 pub fn Good.under(self, prefix: Code) -> Good {
@@ -81,6 +86,7 @@ pub fn Good.under(self, prefix: Code) -> Good {
 pub spec fn Good.could_be(self, facts: Facts) -> Bool {
   @code.digits.is_prefix_of(facts.code)
     and facts.price == @price.units
+    and facts.tolerance == @tolerance
     and facts.parts.size == @materials.size
     and every at, part in facts.parts {
       @materials[at].code.digits.is_prefix_of(part.code)
@@ -114,6 +120,24 @@ pub fn Good.most_foreign_cost(self) -> Money {
   @materials.sum(material => if material.originates == :yes { 0 } else { material.cost })
 }
 
+// The cost of the materials that surely break a shift.
+pub fn Good.least_breaking_cost(self, shift: Shift) -> Money {
+  @materials.sum(material => if material.passes_shift(@code, shift) == :no {
+    material.cost
+  } else {
+    0
+  })
+}
+
+// The same, with those that may break it.
+pub fn Good.most_breaking_cost(self, shift: Shift) -> Money {
+  @materials.sum(material => if material.passes_shift(@code, shift) == :yes {
+    0
+  } else {
+    material.cost
+  })
+}
+
 pub spec fn failed_cost(materials: [Material]) -> Int {
   materials.sum(material => if material.originates == :no { material.cost.units } else { 0 })
 }
@@ -138,7 +162,12 @@ pub fn Good.meets(self, rule: Rule) -> Answer {
 }
 
 fn Good.meets_shift(self, shift: Shift) -> Answer {
-  all_of(@materials.map(material => material.passes_shift(@code, shift)))
+  // With no tolerance, even a free part fails a shift.
+  tolerance =
+    @tolerance else return all_of(@materials.map(material => material.passes_shift(@code, shift)))
+  allowed = allowance(@price, tolerance)
+  if @least_breaking_cost(shift) > allowed { return :no }
+  if @most_breaking_cost(shift) <= allowed { :yes } else { :unknown }
 }
 
 fn Good.meets_cap(self, percent: Percent) -> Answer {

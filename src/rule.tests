@@ -4,8 +4,8 @@ fn material(code: Str, cost: Money, originates: Answer) -> Material {
   Material { code: code_of(code), cost, originates }
 }
 
-fn bicycle(take materials: List<Material>) -> Good {
-  Good { code: code_of("8712.00"), price: 100, materials }
+fn bicycle(take materials: List<Material>, tolerance: Percent? = none) -> Good {
+  Good { code: code_of("8712.00"), price: 100, materials, tolerance }
 }
 
 test "a shift rule looks only at non-originating parts" {
@@ -53,4 +53,36 @@ test "rules are combined, or offered as alternatives" {
   expect good.meets(:all_of([shift(4), :cap(40)])) == :no
   expect good.meets(:any_of([shift(4), :cap(40)])) == :yes
   expect good.meets(:any_of([shift(2), :all_of([shift(4), :cap(50)])])) == :yes
+}
+
+test "the tolerance forgives exactly its share, of all the parts together" {
+  kit = material("8712.00", 6, :no)
+  rule = shift(4, except: ["8714"])
+  expect bicycle([kit, material("8714.91", 4, :no)], tolerance: 10).meets(rule) == :yes
+  expect bicycle([kit, material("8714.91", 4.0001, :no)], tolerance: 10).meets(rule) == :no
+}
+
+test "a part counts once against the tolerance, however many reasons it has" {
+  good = bicycle([material("8712.00", 10, :no)], tolerance: 10)
+  expect good.meets(shift(4, except: ["87", "8712", "87"])) == :yes
+}
+
+test "a tolerance of 0% forgives just the free parts, and no tolerance forgives none" {
+  expect bicycle([material("8712.00", 0, :no)], tolerance: 0).meets(shift(4)) == :yes
+  expect bicycle([material("8712.00", 0.0001, :no)], tolerance: 0).meets(shift(4)) == :no
+  expect bicycle([material("8712.00", 0, :no)]).meets(shift(4)) == :no
+}
+
+test "each shift has the whole tolerance, and a value rule has none of it" {
+  good = bicycle([material("8714.91", 10, :no), material("4011.50", 10, :no)], tolerance: 10)
+  expect good.meets(:all_of([shift(2), shift(4, except: ["40"])])) == :yes
+  expect good.meets(:all_of([shift(2), :cap(19.99)])) == :no
+}
+
+test "with a tolerance, a shift is open only if the parts that may break it could exceed it" {
+  (sure, possible, outcome): (Money, Money, Answer) =
+    each((6, 4, :yes), (6, 5, :unknown), (10, 1, :unknown), (11, 1, :no))
+  doubtful = each(material("", possible, :no), material("8712.00", possible, :unknown))
+  expect bicycle([material("8712.00", sure, :no), doubtful], tolerance: 10).meets(shift(4))
+    == outcome
 }

@@ -1,6 +1,7 @@
 // Reads a rules file, whose lines look like these:
 //
 //     members: DE, FR, CA
+//     tolerance: 10%
 //     8712: shift 4 and (shift 2 or foreign <= 45%)  # bicycles
 //     8714: shift 4 except 7208.10-7216.99, 4011
 import scan
@@ -18,6 +19,7 @@ const code_chars = ascii_set("0123456789. ")
 
 pub fn read_agreement(text: Str) -> Agreement {
   var members = List<Country>(), provisions = Map<Code, Provision>()
+  var tolerance: Percent? = none, tolerance_line = 0
   for index, whole_line in text.trim_prefix("\u{feff}").lines() {
     line = index + 1
 
@@ -32,6 +34,16 @@ pub fn read_agreement(text: Str) -> Agreement {
       else fail Mistake { line, message: `expected "members: COUNTRIES" or "CODE: RULE"` }
     if label.trim() == "members" {
       members += read_members(body, line)
+      continue
+    }
+
+    if label.trim() == "tolerance" {
+      if tolerance is not none {
+        fail Mistake { line, message: "there is already a tolerance, on line {tolerance_line}" }
+      }
+
+      tolerance = read_tolerance(body, line)
+      tolerance_line = line
       continue
     }
 
@@ -50,7 +62,7 @@ pub fn read_agreement(text: Str) -> Agreement {
     fail Mistake { line: none, message: `no members are listed, as in "members: DE, FR"` }
   }
 
-  Agreement(members, provisions)
+  Agreement(members, provisions, tolerance)
 }
 
 // An editor may show these as line breaks, so a comment would silently swallow the next rule.
@@ -75,6 +87,16 @@ fn read_members(text: Str, line: Int) -> List<Country> {
   }
 
   members
+}
+
+fn read_tolerance(text: Str, line: Int) -> Percent {
+  var input = scan.new(text)
+  if eat_percent(edit input) is some(percent) and input.skip_to_token() is none { return percent }
+
+  fail Mistake {
+    line,
+    message: `expected 0% to 100% with at most 2 decimal places, as in "tolerance: 10%"`,
+  }
 }
 
 fn read_provision(label: Str, body: Str, line: Int) -> Provision {
@@ -181,13 +203,14 @@ fn read_length(edit input: scan.Scanner) -> Size {
 }
 
 fn read_cap(edit input: scan.Scanner) -> Percent {
-  if input.eat_token("<=")
-      and read_percent(input.eat_word(number_chars)) is some(percent)
-      and input.eat_token("%") {
-    return percent
-  }
+  if input.eat_token("<=") and eat_percent(edit input) is some(percent) { return percent }
 
   fail input.error(
     `expected a cap from 0% to 100% with at most 2 decimal places, as in "foreign <= 40%"`
   )
+}
+
+fn eat_percent(edit input: scan.Scanner) -> Percent? {
+  percent = try read_percent(input.eat_word(number_chars))
+  if input.eat_token("%") { percent } else { none }
 }

@@ -139,3 +139,19 @@ test "nothing else passes for a list of exceptions" {
     )
   ).starts_with("2: expected ")
 }
+
+test "the tolerance may stand anywhere, and is written as a cap is" {
+  var lines: List<Text> = ["members: DE", "87: shift 4"]
+  expect read_agreement(lines.join("\n")).tolerance is none
+
+  lines.insert(each(0..=2), each("tolerance: 7.5%", " Tolerance : 7.50 %  # de minimis"))
+  expect read_agreement(lines.join("\n")).tolerance == some(7.5)
+}
+
+test "a bad or second tolerance is pointed out" {
+  percent = each("", "10", "%", "-1%", "100.01%", "1.234%", "7,5%", "<= 10%", "10% or 5%", "10%%")
+  expect mistake("members: DE\ntolerance: {percent}")
+    == `2: expected 0% to 100% with at most 2 decimal places, as in "tolerance: 10%"`
+  expect mistake("tolerance: 0%\nmembers: DE\ntolerance: 0%")
+    == "3: there is already a tolerance, on line 1"
+}
