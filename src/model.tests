@@ -9,15 +9,25 @@ import ./judgment { judge }
 import ./needs { Need, needs_of }
 import ./rules_file { read_agreement }
 
-pub type Term = shift(Int) | cap(Int) | both(Term, Term) | either(Term, Term)
+pub type Term = shift(Int, List<Text>) | cap(Int) | both(Term, Term) | either(Term, Term)
 
 // A full code has four digits here. The last field stands for a rule that's missing.
 pub data Row { level: Int, code: Text, origin: Text, cost: Int, meets_missing_rule: Bool = false }
 
-pub data Case { rows: List<Row>, rules: Map<Text, Term> }
+pub data Case { rows: List<Row>, rules: Map<Text, Term>, tolerance: Int? }
 
 // The bills use the first three. The others let a gap be filled with a code that's like no other.
 const full_codes: List<Text> = ["1010", "1020", "2010", "1030", "2020", "3010"]
+
+// An entry that has only some of the codes under 10 has 1020 and not 1030, and under 20 it has 2010
+// and not 2020. So one of the full codes breaks every shift that a short code could, and another
+// breaks only those that it must.
+const entries: List<Text> = [
+  "10", "20", "1020", "2010", "10-20", "1000-1099", "1010-1020", "1000-2010", "2000-2010",
+]
+
+// Only the cases from this seed on have exceptions or a tolerance.
+pub const plain_case_count = 10_000
 
 pub fn parts_of(rows: [Row], parent: Int) -> List<Int> {
   var parts = List<Int>()
@@ -29,28 +39,43 @@ pub fn parts_of(rows: [Row], parent: Int) -> List<Int> {
   parts
 }
 
-pub fn is_met(term: Term, good: Row, foreign: [Row]) -> Bool {
+pub fn falls_under(code: Str, entry: Str) -> Bool {
+  (low, high) = entry.cut('-')
+  low <= code[..low.size] <= (high else low)
+}
+
+pub fn breaks(part: Row, good: Row, length: Int, exceptions: [Text]) -> Bool {
+  part.code[..length] == good.code[..length]
+    or exceptions.any(entry => falls_under(part.code, entry))
+}
+
+pub fn is_met(term: Term, good: Row, foreign: [Row], tolerance: Int?) -> Bool {
   match term {
-    :shift(length) => foreign.all(part => part.code[..length] != good.code[..length])
+    :shift(length, exceptions) => {
+      breaking = foreign.filter(part => breaks(part, good, length, exceptions))
+      percent = tolerance else return breaking.is_empty()
+      breaking.sum(part => part.cost) * 100 <= percent * good.cost
+    }
     :cap(percent) => foreign.sum(part => part.cost) * 100 <= percent * good.cost
-    :both(a, b) => is_met(a, good, foreign) and is_met(b, good, foreign)
-    :either(a, b) => is_met(a, good, foreign) or is_met(b, good, foreign)
+    :both(a, b) => is_met(a, good, foreign, tolerance) and is_met(b, good, foreign, tolerance)
+    :either(a, b) => is_met(a, good, foreign, tolerance) or is_met(b, good, foreign, tolerance)
   }
 }
 
-pub fn foreign_parts(rows: [Row], at: Int, rules: Map<Text, Term>) -> List<Row> {
-  parts_of(rows, at).filter(part => not qualifies(rows, part, rules)).map(part => rows[part])
+pub fn foreign_parts(rows: [Row], at: Int, case: Case) -> List<Row> {
+  parts_of(rows, at).filter(part => not qualifies(rows, part, case)).map(part => rows[part])
 }
 
-pub fn qualifies(rows: [Row], at: Int, rules: Map<Text, Term>) -> Bool {
+pub fn qualifies(rows: [Row], at: Int, case: Case) -> Bool {
   row = rows[at]
   if row.origin != "DE" { return false }
 
-  foreign = foreign_parts(rows, at, rules)
+  foreign = foreign_parts(rows, at, case)
   if foreign.is_empty() { return true }
 
-  term = (rules.get(row.code) else rules.get(row.code[..2])) else return row.meets_missing_rule
-  is_met(term, row, foreign)
+  term =
+    (case.rules.get(row.code) else case.rules.get(row.code[..2])) else return row.meets_missing_rule
+  is_met(term, row, foreign, case.tolerance)
 }
 
 pub fn fillings_of(rows: [Row]) -> List<List<Row>> {
@@ -76,10 +101,21 @@ pub fn fillings_of(rows: [Row]) -> List<List<Row>> {
 
 fn random_term(edit rng: random.Rng, depth: Int) -> Term {
   match rng.below(if depth == 0 { 2 } else { 4 }) {
-    0 => :shift(1 + rng.below(4))
+    0 => :shift(1 + rng.below(4), [])
     1 => :cap(10 * rng.below(8))
     2 => :both(random_term(edit rng, depth - 1), random_term(edit rng, depth - 1))
     else => :either(random_term(edit rng, depth - 1), random_term(edit rng, depth - 1))
+  }
+}
+
+// Adds an exception to some of the shifts.
+fn with_exceptions(term: Term, edit rng: random.Rng) -> Term {
+  match term {
+    :shift(length, exceptions) if rng.below(2) == 0 =>
+      :shift(length, exceptions + [entries[rng.below(entries.size)]])
+    :shift(_, _) | :cap(_) => term
+    :both(a, b) => :both(with_exceptions(a, edit rng), with_exceptions(b, edit rng))
+    :either(a, b) => :either(with_exceptions(a, edit rng), with_exceptions(b, edit rng))
   }
 }
 
@@ -115,12 +151,19 @@ pub fn random_case(seed: Int) -> Case {
   scale = scales[rng.below(scales.size)]
   for edit row in rows { row.cost *= scale }
 
-  Case { rows, rules }
+  if seed < plain_case_count { return Case { rows, rules, tolerance: none } }
+
+  for _, edit term in rules {
+    for _ in 0..3 { term = with_exceptions(term, edit rng) }
+  }
+
+  Case { rows, rules, tolerance: if rng.below(3) == 0 { none } else { 10 * rng.below(6) } }
 }
 
-fn term_text(term: Term) -> Text {
+pub fn term_text(term: Term) -> Text {
   match term {
-    :shift(length) => "shift {length}"
+    :shift(length, exceptions) if exceptions.is_empty() => "shift {length}"
+    :shift(length, exceptions) => "shift {length} except {exceptions.join(", ")}"
     :cap(percent) => "foreign <= {percent}%"
     :both(a, b) => "({term_text(a)} and {term_text(b)})"
     :either(a, b) => "({term_text(a)} or {term_text(b)})"
@@ -142,7 +185,8 @@ pub fn read_case(case: Case) -> (Item, Agreement) {
   rows = case.rows.map(row => "{row.level},part,{row.code},{row.origin},{written_cost(row.cost)}\n")
   rules = case.rules.map((prefix, term) => "{prefix}: {term_text(term)}\n")
   product = read_bill("level,name,code,origin,cost\n" + rows.join(""))
-  agreement = read_agreement("members: DE\n" + rules.join(""))
+  tolerance = if case.tolerance is some(percent) { "tolerance: {percent}%" } else { "" }
+  agreement = read_agreement("members: DE\n" + rules.join("") + tolerance)
   (product, agreement)
 }
 
@@ -162,7 +206,7 @@ pub fn has_full_assembly_codes(rows: [Row]) -> Bool {
 
 fn compares_more_than(term: Term, size: Int) -> Bool {
   match term {
-    :shift(length) => length > size
+    :shift(length, _) => length > size
     :cap(_) => false
     :both(a, b) | :either(a, b) => compares_more_than(a, size) or compares_more_than(b, size)
   }
@@ -209,13 +253,14 @@ fn learned(need: Need, filling: [Row]) -> Text {
   }
 }
 
-const case_count = 10_000
+const case_count = 2 * plain_case_count
 
 test "a verdict is definite just when every way of filling the gaps agrees" {
+  set_time_limit(120s)
   var counts = Map<Answer, Int>()
   for seed in 0..case_count {
     case = random_case(seed)
-    outcomes = fillings_of(case.rows).map(filling => qualifies(filling, 0, case.rules))
+    outcomes = fillings_of(case.rows).map(filling => qualifies(filling, 0, case))
     exact: Answer = if not outcomes.has(false) {
       :yes
     } else if outcomes.has(true) {
@@ -227,15 +272,18 @@ test "a verdict is definite just when every way of filling the gaps agrees" {
     verdict = program_answer(case).0
     counts.increment(verdict)
 
-    if verdict != :unknown or not has_digits_with_two_effects(case) {
-      expect (seed, verdict) == (seed, exact)
-    }
+    // With exceptions or a tolerance, an assembly's missing digits can also help one part just when
+    // they hurt another, and the parts are weighed separately.
+    is_weighed_exactly = not has_digits_with_two_effects(case)
+      and (seed < plain_case_count or has_full_assembly_codes(case.rows))
+    if verdict != :unknown or is_weighed_exactly { expect (seed, verdict) == (seed, exact) }
   }
 
   expect Answer.all.all(verdict => (counts.get(verdict) else 0) > case_count / 10)
 }
 
 test "the facts that are asked for are missing, and decide the outcome" {
+  set_time_limit(120s)
   for seed in 0..case_count {
     case = random_case(seed)
     (verdict, needs) = program_answer(case)
@@ -252,7 +300,7 @@ test "the facts that are asked for are missing, and decide the outcome" {
 
     var outcomes = Map<List<Text>, Bool>()
     for filling in fillings_of(case.rows) {
-      outcome = qualifies(filling, 0, case.rules)
+      outcome = qualifies(filling, 0, case)
       earlier = outcomes.get_or_insert(needs.map(need => learned(need, filling)), outcome)
       expect (seed, outcome) == (seed, earlier)
     }
@@ -260,6 +308,7 @@ test "the facts that are asked for are missing, and decide the outcome" {
 }
 
 test "a rule for other goods changes neither the verdict nor the needs" {
+  set_time_limit(120s)
   for seed in 0..case_count {
     case = random_case(seed)
 
@@ -267,7 +316,32 @@ test "a rule for other goods changes neither the verdict nor the needs" {
     if case.rows.any(row => row.code == "") { continue }
 
     var wider = copy case
-    wider.rules["4010"] = :shift(8)
+    wider.rules["4010"] =
+      :shift(8, if seed < plain_case_count { [] } else { ["1010.10", "2010.10-2020.10"] })
     expect (seed, program_answer(wider)) == (seed, program_answer(case))
   }
+}
+
+table rank(verdict: Answer) -> Int {
+  :no      => 0
+  :unknown => 1
+  :yes     => 2
+}
+
+test "a larger tolerance never makes a verdict worse, and an exception never makes it better" {
+  set_time_limit(120s)
+  var rng = random.new(1), helped = 0, hurt = 0
+  for seed in 0..case_count {
+    case = random_case(seed)
+    var lenient = copy case, strict = copy case
+    lenient.tolerance = (case.tolerance else 0) + 10 * rng.below(6)
+    for _, edit term in strict.rules { term = with_exceptions(term, edit rng) }
+
+    ranks = [strict, case, lenient].map(variant => rank(program_answer(variant).0))
+    expect (seed, ranks) == (seed, ranks.sorted())
+    if ranks[0] < ranks[1] { hurt += 1 }
+    if ranks[1] < ranks[2] { helped += 1 }
+  }
+
+  expect helped > 200 and hurt > 200
 }

@@ -2,8 +2,8 @@
 import ./answer { Answer }
 import ./judgment { judge }
 import ./model {
-  Case, Row, Term, fillings_of, foreign_parts, has_full_assembly_codes, is_met, parts_of, qualifies,
-  random_case, read_case, written_cost,
+  Case, Row, Term, breaks, falls_under, fillings_of, foreign_parts, has_full_assembly_codes, is_met,
+  parts_of, plain_case_count, qualifies, random_case, read_case, term_text, written_cost,
 }
 import ./needs { needs_of }
 import ./report { report }
@@ -17,10 +17,8 @@ fn consensus(outcomes: [Bool]) -> Answer {
 
 fn solve(case: Case) -> Solved {
   fillings = fillings_of(case.rows)
-  statuses = List.filled_by(
-    case.rows.size,
-    at => consensus(fillings.map(rows => qualifies(rows, at, case.rules))),
-  )
+  statuses =
+    List.filled_by(case.rows.size, at => consensus(fillings.map(rows => qualifies(rows, at, case))))
   Solved { case, fillings, statuses }
 }
 
@@ -87,44 +85,70 @@ fn Solved.table_line(self, at: Int) -> Text {
 }
 
 fn Solved.term_lines(self, at: Int, term: Term) -> List<Text> {
-  outcomes = @fillings.map(rows => is_met(term, rows[at], foreign_parts(rows, at, @case.rules)))
+  outcomes =
+    @fillings.map(rows => is_met(term, rows[at], foreign_parts(rows, at, @case), @case.tolerance))
   outcome = choose(consensus(outcomes), "[met]", "[not met]", "[open]")
   match term {
-    :shift(length) => ["{outcome} shift {length}\n"] + @shift_lines(at, term)
-    :cap(percent) => ["{outcome} foreign <= {percent}%\n", @cap_line(at)]
+    :shift(length, exceptions) =>
+      ["{outcome} {term_text(term)}\n"] + @shift_lines(at, length, exceptions)
+    :cap(percent) => [
+      "{outcome} foreign <= {percent}%\n",
+      "Non-originating parts cost {@cost_of(at, _ => true)}.",
+    ]
     :both(a, b) | :either(a, b) => [outcome] + @term_lines(at, a) + @term_lines(at, b)
   }
 }
 
-fn Solved.shift_lines(self, at: Int, shift: Term) -> List<Text> {
+fn Solved.shift_lines(self, at: Int, length: Int, exceptions: [Text]) -> List<Text> {
+  digits = if length == 1 { "first digit" } else { "first {length} digits" }
   suspects = parts_of(@case.rows, at).filter(
     part => @fillings.any(
-      rows => not qualifies(rows, part, @case.rules) and not is_met(shift, rows[at], [rows[part]])
+      rows => not qualifies(rows, part, @case) and breaks(rows[part], rows[at], length, exceptions)
     )
   )
-  if suspects.is_empty() { return ["Every part is originating, or differs"] }
+  if suspects.is_empty() {
+    ending = if exceptions.is_empty() { "" } else { " and falls under no exception" }
+    return ["Every part is originating, or differs in the {digits}{ending}.\n"]
+  }
 
-  suspects.map(
-    part => "part (line {part + 2}) {if @statuses[part] == :no { "is" } else { "may be" }} non-"
-  )
+  var lines = List<Text>()
+  for part in suspects {
+    is_same = consensus(@fillings.map(rows => breaks(rows[part], rows[at], length, [])))
+    var reasons = List<(Answer, Text)>()
+    reasons.push((is_same, "{choose(is_same, "has", "", "may have")} the same {digits}"))
+    for entry in exceptions {
+      falls = consensus(@fillings.map(rows => falls_under(rows[part].code, entry)))
+      reasons.push((falls, "{choose(falls, "falls", "", "may fall")} under the exception {entry}"))
+    }
+
+    best =
+      reasons.filter(reason => reason.0 == :yes) + reasons.filter(reason => reason.0 == :unknown)
+    status = choose(@statuses[part], "", "is", "may be")
+    lines.push("part (line {part + 2}) {status} non-originating, and {best[0].1}.\n")
+  }
+
+  percent = @case.tolerance else return lines
+  cost = @cost_of(at, part => breaks(part, @case.rows[at], length, exceptions))
+  lines + ["Parts that break the shift cost {cost}. The tolerance is {percent}%.\n"]
 }
 
-fn Solved.cap_line(self, at: Int) -> Text {
-  rows = @case.rows
+// What the non-originating parts that count could cost.
+fn Solved.cost_of(self, at: Int, counts: fn(Row) -> Bool) -> Text {
   totals = @fillings
-    .map(filling => foreign_parts(filling, at, @case.rules).sum(part => part.cost))
+    .map(rows => foreign_parts(rows, at, @case).filter(counts).sum(part => part.cost))
     .sorted()
   var ends: List<Int> = [totals[0], totals[totals.size - 1]]
   ends.dedup()
   costs = ends.map(cost => written_cost(cost)).join(" to ")
-  shares = ends.map(cost => written_share(cost, rows[at].cost)).join(" to ")
-  "Non-originating parts cost {costs}, which is {shares} of the price."
+  shares = ends.map(cost => written_share(cost, @case.rows[at].cost)).join(" to ")
+  "{costs}, which is {shares} of the price"
 }
 
 test "every status, amount and share in a report is the model's" {
   set_time_limit(120s)
   var ranges = 0
-  for seed in 0..5000 {
+  first_seed = each(0, plain_case_count)
+  for seed in first_seed..first_seed + 5000 {
     case = random_case(seed)
 
     // These lines are for an assembly with one rule. report.tests has those with several.
