@@ -1,7 +1,7 @@
 // A trade agreement: its member countries, the rule for each kind of good, and any tolerance.
 import ./answer { Answer }
 import ./code { Code }
-import ./meaning { compares_at_most, governs, is_too_short_to_choose, may_govern }
+import ./meaning { compares_at_most, excepts_at_most, governs, is_too_short_to_choose, may_govern }
 import ./money { Percent }
 import ./rule { Rule }
 
@@ -24,7 +24,10 @@ pub type Agreement {
   pub readonly members: List<Country>,
   pub readonly provisions: List<Provision>,
   pub readonly tolerance: Percent?,
+  longest_exception: Size,
 }
+  claim every provision in @provisions { excepts_at_most(provision.rule, @longest_exception) }
+
   // A code has only one rule.
   claim every a in @provisions {
     every b in @provisions {
@@ -41,7 +44,9 @@ pub fn Agreement.new(
   claim result.members == members and result.provisions == by_prefix.values()
   claim result.tolerance == tolerance
 
-  Agreement { members, provisions: by_prefix.values(), tolerance }
+  provisions = by_prefix.values()
+  longest_exception = provisions.map(provision => provision.rule.longest_exception()).max() else 0
+  Agreement { members, provisions, tolerance, longest_exception }
 }
 
 pub type Lookup =
@@ -124,6 +129,18 @@ pub fn Agreement.longest_shift_below(self, code: Code) -> Size {
   }
 
   longest
+}
+
+// Whether an exception wants more digits of `part_code`, in a rule that further digits of `code`
+// could lead to.
+pub fn Agreement.has_open_exception_below(self, code: Code, part_code: Code) -> Bool {
+  // Most codes are long enough, and there may be thousands of rules to search.
+  if part_code.digits.size >= @longest_exception { return false }
+
+  @provisions.any(
+    provision => provision.prefix.starts_with(code)
+      and provision.rule.has_open_exception(part_code, code)
+  )
 }
 
 // Whether a rule that may apply to a code compares at least this many digits.

@@ -208,11 +208,14 @@ pub spec fn compares_at_most(rule: Rule, length: Int) -> Bool {
 // Whether this many digits of a part's code are all that a rule looks at. An exception may look at
 // more than the shift compares with the assembly's.
 pub spec fn reads_at_most(rule: Rule, length: Int) -> Bool {
+  compares_at_most(rule, length) and excepts_at_most(rule, length)
+}
+
+pub spec fn excepts_at_most(rule: Rule, length: Int) -> Bool {
   match rule {
-    :shift(shift) => shift.length <= length
-      and every exception in shift.exceptions { exception.low.digits.size <= length }
+    :shift(shift) => every exception in shift.exceptions { exception.low.digits.size <= length }
     :cap(_) => true
-    :all_of(rules) | :any_of(rules) => every inner in rules { reads_at_most(inner, length) }
+    :all_of(rules) | :any_of(rules) => every inner in rules { excepts_at_most(inner, length) }
   }
 }
 

@@ -168,24 +168,15 @@ fn doubts_under_any_rule(good: Good, agreement: Agreement) -> Doubts {
 
   var doubts = Doubts {}
   doubts.add_shift(good, Shift { length: agreement.longest_shift_below(good.code) })
-  for provision in agreement.provisions {
-    if provision.prefix.starts_with(good.code) { doubts.add_exceptions(good, provision.rule) }
-  }
-
   for at, material in good.materials {
     if material.originates == :unknown { doubts.part_origins.add(at) }
+    if material.originates != :yes
+        and agreement.has_open_exception_below(good.code, material.code) {
+      doubts.part_codes.add(at)
+    }
   }
 
   doubts
-}
-
-// The longest shift can stand for any other, unless that one has exceptions.
-fn Doubts.add_exceptions(edit self, good: Good, rule: Rule) {
-  match rule {
-    :shift(shift) => if not shift.exceptions.is_empty() { @add_shift(good, shift) }
-    :cap(_) => {}
-    :all_of(rules) | :any_of(rules) => for inner in rules { @add_exceptions(good, inner) }
-  }
 }
 
 fn Doubts.add_rule(edit self, good: Good, rule: Rule) {

@@ -2,7 +2,7 @@
 import ./answer { Answer, all_of, any_of, both, either, opposite }
 import ./code { Code }
 import ./exception { Exception }
-import ./meaning { Facts, allows, compares_at_most, is_met, reads_at_most }
+import ./meaning { Facts, allows, compares_at_most, excepts_at_most, is_met, reads_at_most }
 import ./money { Money, Percent, allowance, percent_text }
 
 pub type Rule =
@@ -23,7 +23,8 @@ pub fn Shift.excepts(self, code: Code) -> Answer {
 
 // Whether a non-originating part may have this code.
 pub fn Shift.admits(self, code: Code, good_code: Code) -> Answer {
-  both(code.differs_from(good_code, @length), opposite(@excepts(code)))
+  differs = code.differs_from(good_code, @length)
+  if @exceptions.is_empty() { differs } else { both(differs, opposite(@excepts(code))) }
 }
 
 // The most digits that this rule compares with the good's own.
@@ -47,6 +48,29 @@ pub fn Rule.longest_shift(self) -> Size {
 
       longest
     }
+  }
+}
+
+// The most digits that one of this rule's exceptions has.
+pub fn Rule.longest_exception(self) -> Size {
+  claim every size: Size {
+    if size >= result { excepts_at_most(self, size) }
+  }
+
+  match self {
+    :shift(shift) => shift.exceptions.map(exception => exception.low.digits.size).max() else 0
+    :cap(_) => 0
+    :all_of(rules) | :any_of(rules) =>
+      rules.map(rule => rule.longest_exception()).max() else panic("there is a rule")
+  }
+}
+
+// Whether it takes more digits of a part's code to tell if an exception keeps it from a shift.
+pub fn Rule.has_open_exception(self, code: Code, good_code: Code) -> Bool {
+  match self {
+    :shift(shift) => shift.excepts(code) == :unknown and shift.admits(code, good_code) == :unknown
+    :cap(_) => false
+    :all_of(rules) | :any_of(rules) => rules.any(rule => rule.has_open_exception(code, good_code))
   }
 }
 

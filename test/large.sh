@@ -1,6 +1,6 @@
 #!/bin/sh
-# Runs the built program, $PROGRAM, on a very wide bill, on the deepest one that's allowed, and on
-# one whose codes leave thousands of rules open.
+# Runs the built program, $PROGRAM, on a very wide bill, on the deepest one that's allowed, on one
+# whose codes leave thousands of rules open, and with exceptions and a tolerance.
 set -eu
 
 # Checks the exit code for a bill, and how many lines of its report contain a text.
@@ -52,3 +52,19 @@ mv lenient.txt rules.txt
 awk '{ sub(/1000000$/, "20000"); print } /Core/ { print "2,Pin,0000.00,XX,5" }' short.csv > open.csv
 expect_report open.csv 3 'Rule for 8499.99' 200
 expect_report open.csv 3 'Needed: the origin of Pin' 200
+
+# Every rule has ten exceptions. The screws fall under the last, and cost 9% of each subassembly.
+# Only 200 subassemblies share the plant's heading, so those are forgiven.
+awk 'BEGIN {
+  print "members: DE\ntolerance: 9%"
+  for (n = 0; n < 9; n++) list = list (7200 + n) ".10-" (7200 + n) ".50, "
+  for (n = 0; n < 6000; n++) print 840000 + n ": shift 4 except " list "7318"
+}' > rules.txt
+expect_report wide.csv 0 'Screw (line' 90000
+expect_report wide.csv 0 'cost 9.00 to 59.00, which is 9.00% to 59.00% of the price.' 10000
+sed 's/,,50$/,DE,50/' wide.csv > forgiven.csv
+expect_report forgiven.csv 0 'Unit qualifies and is absorbed' 10000
+
+# With no codes of their own, the subassemblies could have any of those rules.
+sed 's/^1,Unit,[0-9]*/1,Unit,/' wide.csv > uncoded.csv
+expect_report uncoded.csv 3 'Needed: the code of Unit' 10000
