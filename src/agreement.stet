@@ -3,7 +3,7 @@ import ./answer { Answer }
 import ./code { Code }
 import ./meaning { compares_at_most, excepts_at_most, governs, is_too_short_to_choose, may_govern }
 import ./money { Percent }
-import ./rule { Rule }
+import ./rule { Rule, are_exceptions_settled, long_codes_settle_exceptions }
 
 // Only two-letter codes are allowed, since "Germany" or "n/a" would pass for a non-member.
 pub type Country = Text where it.size == 2 and not is_placeholder_country(it)
@@ -26,7 +26,11 @@ pub type Agreement {
   pub readonly tolerance: Percent?,
   longest_exception: Size,
 }
-  claim every provision in @provisions { excepts_at_most(provision.rule, @longest_exception) }
+  claim every provision in @provisions {
+    every size: Size {
+      if size >= @longest_exception { excepts_at_most(provision.rule, size) }
+    }
+  }
 
   // A code has only one rule.
   claim every a in @provisions {
@@ -134,6 +138,29 @@ pub fn Agreement.longest_shift_below(self, code: Code) -> Size {
 // Whether an exception wants more digits of `part_code`, in a rule that further digits of `code`
 // could lead to.
 pub fn Agreement.has_open_exception_below(self, code: Code, part_code: Code) -> Bool {
+  claim if result {
+    any provision in @provisions {
+      may_govern(provision, code.digits, self)
+        and not excepts_at_most(provision.rule, part_code.digits.size)
+    }
+  }
+
+  claim result or @has_settled_exceptions_below(code, part_code) by {
+    prove every provision in @provisions {
+      if excepts_at_most(provision.rule, part_code.digits.size) {
+        are_exceptions_settled(provision.rule, part_code, code)
+      }
+    } by {
+      long_codes_settle_exceptions(provision.rule, part_code, code)
+    }
+
+    prove every provision in @provisions {
+      if part_code.digits.size >= @longest_exception {
+        excepts_at_most(provision.rule, part_code.digits.size)
+      }
+    }
+  }
+
   // Most codes are long enough, and there may be thousands of rules to search.
   if part_code.digits.size >= @longest_exception { return false }
 
@@ -141,6 +168,14 @@ pub fn Agreement.has_open_exception_below(self, code: Code, part_code: Code) -> 
     provision => provision.prefix.starts_with(code)
       and provision.rule.has_open_exception(part_code, code)
   )
+}
+
+pub spec fn Agreement.has_settled_exceptions_below(self, code: Code, part_code: Code) -> Bool {
+  every provision in @provisions {
+    if code.digits.is_prefix_of(provision.prefix.digits) {
+      are_exceptions_settled(provision.rule, part_code, code)
+    }
+  }
 }
 
 // Whether a rule that may apply to a code compares at least this many digits.

@@ -1,5 +1,6 @@
 // Customs classification codes, such as 8714.92.
 import ./answer { Answer }
+import ./meaning { Facts, Part, allows, differ, leading_number }
 
 // The leading digits that are known. The full code may go on past them, so a missing code is just
 // one with no digits.
@@ -41,6 +42,12 @@ pub fn Code.is_narrower_than(self, other: Code) -> Bool {
 
 // Whether two codes differ somewhere in their first `length` digits.
 pub fn Code.differs_from(self, other: Code, length: Size) -> Answer {
+  claim every part: Part, assembly: Facts {
+    if @digits.is_prefix_of(part.code) and other.digits.is_prefix_of(assembly.code) {
+      allows(result, differ(part.code, assembly.code, length))
+    }
+  }
+
   known = min(length, min(@digits.size, other.digits.size))
   if @digits[..known] != other.digits[..known] { return :yes }
   if known == length { :no } else { :unknown }
@@ -49,12 +56,38 @@ pub fn Code.differs_from(self, other: Code, length: Size) -> Answer {
 // Compares as many digits as `bound` has, taking any that this code lacks to be `filler`. The
 // result is negative if this code comes first, and 0 if it begins with `bound`.
 pub fn Code.compare(self, bound: Code, filler: u8) -> Int {
+  proved require filler.is_digit()
+  claim never panics
+  spec length = bound.digits.size
+  claim (result < 0)
+    == (leading_number(@digits, length, filler) < leading_number(bound.digits, length, '0'))
+  claim (result > 0)
+    == (leading_number(@digits, length, filler) > leading_number(bound.digits, length, '0'))
+
   for at, theirs in bound.digits {
+    invariant leading_number(@digits, at, filler) == leading_number(bound.digits, at, '0')
+
     ours = @digits.get(at) else filler
-    if ours != theirs { return Int(ours) - theirs }
+    if ours != theirs {
+      proof later_digits_keep_the_order(@digits, filler, bound.digits, at + 1, length)
+      return Int(ours) - theirs
+    }
   }
 
   0
+}
+
+proof fn later_digits_keep_the_order(a: [u8], filler: u8, b: [u8], start: Int, length: Int) {
+  require filler.is_digit(), 0 <= start <= length
+  claim if leading_number(a, start, filler) < leading_number(b, start, '0') {
+    leading_number(a, length, filler) < leading_number(b, length, '0')
+  }
+
+  claim if leading_number(a, start, filler) > leading_number(b, start, '0') {
+    leading_number(a, length, filler) > leading_number(b, length, '0')
+  }
+
+  if start < length { later_digits_keep_the_order(a, filler, b, start, length - 1) }
 }
 
 // Writes the digits as tariff schedules do, as in 8714.92.10.

@@ -60,8 +60,7 @@ pub proof fn originating_parts_meet_any_rule(rule: Rule, facts: Facts) {
 
 pub spec fn breaks(part: Part, shift: Shift, assembly_code: [u8]) -> Bool {
   not part.is_originating
-    and (not differ(part.code, assembly_code, shift.length)
-      or any exception in shift.exceptions { falls_under(part.code, exception) })
+    and (not differ(part.code, assembly_code, shift.length) or is_excepted(part.code, shift))
 }
 
 // A part counts once, however many reasons it has.
@@ -69,20 +68,26 @@ pub spec fn breaking_cost(parts: [Part], shift: Shift, assembly_code: [u8]) -> I
   parts.sum(part => if breaks(part, shift, assembly_code) { part.cost } else { 0 })
 }
 
-pub spec fn falls_under(code: [u8], exception: Exception) -> Bool {
-  length = exception.low.digits.size
-  leading_number(exception.low.digits, length)
-    <= leading_number(code, length)
-    <= leading_number(exception.high.digits, length)
+pub spec fn is_excepted(code: [u8], shift: Shift) -> Bool {
+  any exception in shift.exceptions { falls_under(code, exception) }
 }
 
-// The number that a code's first digits make. Where it has no digit, it counts as having a 0.
-pub spec fn leading_number(code: [u8], length: Int) -> Int {
+pub spec fn falls_under(code: [u8], exception: Exception) -> Bool {
+  length = exception.low.digits.size
+  leading_number(exception.low.digits, length, '0')
+    <= leading_number(code, length, '0')
+    <= leading_number(exception.high.digits, length, '0')
+}
+
+// The number that a code's first digits make. Where it has no digit, it counts as having `filler`.
+pub spec fn leading_number(code: [u8], length: Int, filler: u8) -> Int {
   if length <= 0 { return 0 }
 
-  at = length - 1
-  digit = if at < code.size and code[at].is_digit() { Int(code[at]) - '0' } else { 0 }
-  10 * leading_number(code, at) + digit
+  10 * leading_number(code, length - 1, filler) + digit_at(code, length - 1, filler)
+}
+
+spec fn digit_at(code: [u8], at: Int, filler: u8) -> Int {
+  Int(if 0 <= at < code.size and code[at].is_digit() { code[at] } else { filler }) - '0'
 }
 
 pub spec fn differ(a: [u8], b: [u8], length: Int) -> Bool {

@@ -9,12 +9,12 @@ import ./gaps {
 }
 import ./judgment { Judgment, is_judgment_of }
 import ./meaning {
-  Complete, Facts, Part, a_covered_code_is_governed, allows, compares_at_most, differ, facts_of,
-  fills_in, foreign_cost, governs, is_met, is_too_short_to_choose, may_govern,
-  originating_parts_meet_any_rule, qualifies, reads_at_most,
+  Complete, Facts, Part, a_covered_code_is_governed, allows, breaking_cost, breaks,
+  compares_at_most, differ, is_excepted, facts_of, fills_in, foreign_cost, governs, is_met,
+  is_too_short_to_choose, may_govern, originating_parts_meet_any_rule, qualifies, reads_at_most,
 }
 import ./money { Money, Percent, allowance }
-import ./rule { Good, Material, Rule, Shift, failed_cost }
+import ./rule { Good, Material, Rule, Shift, are_exceptions_settled, failed_cost }
 
 pub type Fact = code | origin | rule
 
@@ -166,9 +166,24 @@ fn doubts_under_any_rule(good: Good, agreement: Agreement) -> Doubts {
     any_rule_is_decided(result, good, agreement.longest_shift_below(good.code), provision.rule)
   }
 
+  claim every at, material in good.materials {
+    if result.part_codes.has(at) {
+      material.originates != :yes
+        and is_too_short_to_read(material.code.digits.size, good.code.digits, agreement)
+    }
+  }
+
   var doubts = Doubts {}
   doubts.add_shift(good, Shift { length: agreement.longest_shift_below(good.code) })
+  spec shifted = doubts
   for at, material in good.materials {
+    invariant doubts.includes(shifted)
+    invariant every done in 0..at {
+      good.materials[done].originates == :yes
+        or doubts.part_codes.has(done)
+        or agreement.has_settled_exceptions_below(good.code, good.materials[done].code)
+    }
+
     if material.originates == :unknown { doubts.part_origins.add(at) }
     if material.originates != :yes
         and agreement.has_open_exception_below(good.code, material.code) {

@@ -2,7 +2,10 @@
 import ./answer { Answer, all_of, any_of, both, either, opposite }
 import ./code { Code }
 import ./exception { Exception }
-import ./meaning { Facts, allows, compares_at_most, excepts_at_most, is_met, reads_at_most }
+import ./meaning {
+  Facts, Part, allows, breaking_cost, breaks, is_excepted, differ, compares_at_most,
+  excepts_at_most, is_met, reads_at_most,
+}
 import ./money { Money, Percent, allowance, percent_text }
 
 pub type Rule =
@@ -18,6 +21,13 @@ pub type Rules = List<Rule> where it.size > 0
 pub data Shift { length: Size, exceptions: List<Exception> = [] }
 
 pub fn Shift.excepts(self, code: Code) -> Answer {
+  claim never panics
+  claim every part: Part {
+    if code.digits.is_prefix_of(part.code) { allows(result, is_excepted(part.code, self)) }
+  }
+
+  claim if excepts_at_most(:shift(self), code.digits.size) { result != :unknown }
+
   any_of(@exceptions.map(exception => exception.covers(code)))
 }
 
@@ -67,10 +77,34 @@ pub fn Rule.longest_exception(self) -> Size {
 
 // Whether it takes more digits of a part's code to tell if an exception keeps it from a shift.
 pub fn Rule.has_open_exception(self, code: Code, good_code: Code) -> Bool {
+  claim result == not are_exceptions_settled(self, code, good_code)
+  claim if result { not excepts_at_most(self, code.digits.size) }
+
   match self {
     :shift(shift) => shift.excepts(code) == :unknown and shift.admits(code, good_code) == :unknown
     :cap(_) => false
     :all_of(rules) | :any_of(rules) => rules.any(rule => rule.has_open_exception(code, good_code))
+  }
+}
+
+pub spec fn are_exceptions_settled(rule: Rule, code: Code, good_code: Code) -> Bool {
+  match rule {
+    :shift(shift) => shift.excepts(code) != :unknown or shift.admits(code, good_code) != :unknown
+    :cap(_) => true
+    :all_of(rules) | :any_of(rules) => every inner in rules {
+      are_exceptions_settled(inner, code, good_code)
+    }
+  }
+}
+
+pub proof fn long_codes_settle_exceptions(rule: Rule, code: Code, good_code: Code) {
+  require excepts_at_most(rule, code.digits.size)
+  claim are_exceptions_settled(rule, code, good_code)
+
+  if rule is :all_of(rules) | :any_of(rules) {
+    prove every inner in rules { are_exceptions_settled(inner, code, good_code) } by {
+      long_codes_settle_exceptions(inner, code, good_code)
+    }
   }
 }
 
@@ -112,11 +146,13 @@ pub spec fn Good.could_be(self, facts: Facts) -> Bool {
     and facts.price == @price.units
     and facts.tolerance == @tolerance
     and facts.parts.size == @materials.size
-    and every at, part in facts.parts {
-      @materials[at].code.digits.is_prefix_of(part.code)
-        and part.cost == @materials[at].cost.units
-        and allows(@materials[at].originates, part.is_originating)
-    }
+    and every at, part in facts.parts { @materials[at].could_be(part) }
+}
+
+pub spec fn Material.could_be(self, part: Part) -> Bool {
+  @code.digits.is_prefix_of(part.code)
+    and part.cost == @cost.units
+    and allows(@originates, part.is_originating)
 }
 
 // Whether every origin is known, and every digit that this rule compares.
@@ -127,6 +163,13 @@ pub spec fn Good.is_known_for(self, rule: Rule) -> Bool {
 }
 
 pub fn Material.passes_shift(self, good_code: Code, shift: Shift) -> Answer {
+  claim never panics
+  claim every part: Part, facts: Facts {
+    if @could_be(part) and good_code.digits.is_prefix_of(facts.code) {
+      allows(result, not breaks(part, shift, facts.code))
+    }
+  }
+
   either(@originates, shift.admits(@code, good_code))
 }
 
@@ -186,6 +229,16 @@ pub fn Good.meets(self, rule: Rule) -> Answer {
 }
 
 fn Good.meets_shift(self, shift: Shift) -> Answer {
+  claim every facts: Facts {
+    if @could_be(facts) { allows(result, is_met(:shift(shift), facts)) }
+  } by {
+    prove every at, part in facts.parts {
+      allows(@materials[at].passes_shift(@code, shift), not breaks(part, shift, facts.code))
+    }
+  }
+
+  claim if @is_known_for(:shift(shift)) { result != :unknown }
+
   // With no tolerance, even a free part fails a shift.
   tolerance =
     @tolerance else return all_of(@materials.map(material => material.passes_shift(@code, shift)))
