@@ -4,7 +4,7 @@ import ./answer { Answer, both, consensus }
 import ./bill { Entry, Item }
 import ./meaning {
   Complete, Facts, Part, a_covered_code_is_governed, allows, fills_in, governs, has_no_gaps, is_met,
-  originating_parts_meet_any_rule, qualifies,
+  may_govern, originating_parts_meet_any_rule, qualifies,
 }
 import ./rule { Good, Material, doubted_cost }
 
@@ -162,6 +162,16 @@ fn meets_whichever_applies(good: Good, agreement: Agreement) -> Answer {
     every provision in agreement.provisions {
       if good.could_be(facts) and governs(provision, facts.code, agreement) {
         allows(result, is_met(provision.rule, facts))
+      }
+    }
+  }
+
+  claim if any provision in agreement.provisions {
+    may_govern(provision, good.code.digits, agreement)
+  } {
+    (result == :yes) == every provision in agreement.provisions {
+      if may_govern(provision, good.code.digits, agreement) {
+        good.under(provision.prefix).surely_meets(provision.rule)
       }
     }
   }

@@ -68,6 +68,12 @@ pub spec fn breaking_cost(parts: [Part], shift: Shift, assembly_code: [u8]) -> I
   parts.sum(part => if breaks(part, shift, assembly_code) { part.cost } else { 0 })
 }
 
+// So repeating an exception, or listing the assembly's own code, can't use the tolerance up twice.
+pub proof fn no_more_breaks_than_is_foreign(parts: [Part], shift: Shift, assembly_code: [u8]) {
+  require every part in parts { part.cost >= 0 }
+  claim breaking_cost(parts, shift, assembly_code) <= foreign_cost(parts)
+}
+
 pub spec fn is_excepted(code: [u8], shift: Shift) -> Bool {
   any exception in shift.exceptions { falls_under(code, exception) }
 }

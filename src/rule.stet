@@ -213,12 +213,36 @@ pub spec fn doubted_cost(materials: [Material]) -> Int {
   materials.sum(material => if material.originates == :yes { 0 } else { material.cost.units })
 }
 
+// The cost of the materials that do or may break a shift.
+pub spec fn suspect_cost(materials: [Material], good_code: Code, shift: Shift) -> Int {
+  materials.sum(material => if material.passes_shift(good_code, shift) == :yes {
+    0
+  } else {
+    material.cost.units
+  })
+}
+
+// Whether a rule is met with every doubt held against the good.
+pub spec fn Good.surely_meets(self, rule: Rule) -> Bool {
+  match rule {
+    :shift(shift) => match @tolerance {
+      none => every material in @materials { material.passes_shift(@code, shift) == :yes }
+      some(percent) =>
+        suspect_cost(@materials, @code, shift) * 10_000 <= @price.units * percent.units
+    }
+    :cap(percent) => doubted_cost(@materials) * 10_000 <= @price.units * percent.units
+    :all_of(rules) => every inner in rules { @surely_meets(inner) }
+    :any_of(rules) => any inner in rules { @surely_meets(inner) }
+  }
+}
+
 pub fn Good.meets(self, rule: Rule) -> Answer {
   claim every facts: Facts {
     if @could_be(facts) { allows(result, is_met(rule, facts)) }
   }
 
   claim if @is_known_for(rule) { result != :unknown }
+  claim (result == :yes) == @surely_meets(rule)
 
   match rule {
     :shift(shift) => @meets_shift(shift)
@@ -238,6 +262,7 @@ fn Good.meets_shift(self, shift: Shift) -> Answer {
   }
 
   claim if @is_known_for(:shift(shift)) { result != :unknown }
+  claim (result == :yes) == @surely_meets(:shift(shift))
 
   // With no tolerance, even a free part fails a shift.
   tolerance =
