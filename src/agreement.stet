@@ -153,12 +153,6 @@ pub fn Agreement.has_open_exception_below(self, code: Code, part_code: Code) -> 
     } by {
       long_codes_settle_exceptions(provision.rule, part_code, code)
     }
-
-    prove every provision in @provisions {
-      if part_code.digits.size >= @longest_exception {
-        excepts_at_most(provision.rule, part_code.digits.size)
-      }
-    }
   }
 
   // Most codes are long enough, and there may be thousands of rules to search.

@@ -3,9 +3,9 @@
 import ./agreement { Agreement }
 import ./bill { Item }
 import ./judgment { Judgment, is_judgment_of, judge }
-import ./meaning { governs, is_too_short_to_choose, may_govern }
+import ./meaning { may_govern }
 import ./money { Percent }
-import ./rule { Good, Material, Rule, Shift, doubted_cost, suspect_cost }
+import ./rule { Good, Rule }
 
 pub proof fn leniency_never_hurts(product: Item, strict: Agreement, lenient: Agreement) {
   require is_as_strict(strict, lenient)
@@ -79,6 +79,7 @@ proof fn still_originates(
     still_originates(item.parts[at], a.parts[at], strict, b.parts[at], lenient)
   }
 
+  // A part that originated still does, so each rule that was met still is.
   prove is_no_worse(a.good, b.good)
 
   when_the_rule_is_met(a, strict)
@@ -103,16 +104,6 @@ proof fn when_the_rule_is_met(judgment: Judgment, agreement: Agreement) {
   require judgment.is_made_under(agreement)
   claim (judgment.meets_rule == :yes)
     == (judgment.lookup is none or meets_every_possible_rule(judgment.good, agreement))
-
-  code = judgment.good.code.digits
-  if judgment.lookup is some(:found(found)) {
-    prove governs(found, code, agreement)
-    prove every provision in agreement.provisions {
-      if may_govern(provision, code, agreement) { provision == found }
-    }
-
-    prove judgment.good.under(found.prefix) == judgment.good
-  }
 }
 
 proof fn still_meets_every_rule(a: Good, strict: Agreement, b: Good, lenient: Agreement) {
@@ -124,7 +115,6 @@ proof fn still_meets_every_rule(a: Good, strict: Agreement, b: Good, lenient: Ag
       b.under(provision.prefix).surely_meets(provision.rule)
     }
   } by {
-    prove may_govern(strict.provisions[at], a.code.digits, strict)
     still_meets(
       a.under(provision.prefix),
       strict.provisions[at].rule,
@@ -144,11 +134,8 @@ proof fn still_meets(a: Good, strict: Rule, b: Good, lenient: Rule) {
         b.materials[at].passes_shift(b.code, fewer) == :yes
       }
     }
-
-    prove suspect_cost(b.materials, b.code, fewer) <= suspect_cost(a.materials, a.code, more)
   }
 
-  prove doubted_cost(b.materials) <= doubted_cost(a.materials)
   if strict is :all_of(rules) | :any_of(rules) and lenient is :all_of(others) | :any_of(others) {
     prove every at in 0..rules.size {
       if a.surely_meets(rules[at]) { b.surely_meets(others[at]) }

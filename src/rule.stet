@@ -3,8 +3,8 @@ import ./answer { Answer, all_of, any_of, both, either, opposite }
 import ./code { Code }
 import ./exception { Exception }
 import ./meaning {
-  Facts, Part, allows, breaking_cost, breaks, is_excepted, differ, compares_at_most,
-  excepts_at_most, is_met, reads_at_most,
+  Facts, Part, allows, breaks, compares_at_most, differ, excepts_at_most, is_excepted, is_met,
+  reads_at_most,
 }
 import ./money { Money, Percent, allowance, percent_text }
 
@@ -255,10 +255,6 @@ pub fn Good.meets(self, rule: Rule) -> Answer {
 fn Good.meets_shift(self, shift: Shift) -> Answer {
   claim every facts: Facts {
     if @could_be(facts) { allows(result, is_met(:shift(shift), facts)) }
-  } by {
-    prove every at, part in facts.parts {
-      allows(@materials[at].passes_shift(@code, shift), not breaks(part, shift, facts.code))
-    }
   }
 
   claim if @is_known_for(:shift(shift)) { result != :unknown }

@@ -59,27 +59,6 @@ proof fn shift_is_decided(doubts: Doubts, good: Good, shift: Shift) {
     prove every at in 0..good.materials.size {
       a.parts[at].cost == b.parts[at].cost
         and breaks(a.parts[at], shift, a.code) == breaks(b.parts[at], shift, b.code)
-    } by {
-      part_is_decided(doubts, good, shift, a, b, at)
-    }
-
-    prove breaking_cost(a.parts, shift, a.code) == breaking_cost(b.parts, shift, b.code)
-  }
-}
-
-proof fn part_is_decided(doubts: Doubts, good: Good, shift: Shift, a: Facts, b: Facts, at: Int) {
-  require doubts.cover_shift(good, shift), doubts.are_answered_alike(good, a, b)
-  require 0 <= at < good.materials.size
-  claim breaks(a.parts[at], shift, a.code) == breaks(b.parts[at], shift, b.code)
-
-  material = good.materials[at]
-  prove material.could_be(a.parts[at]) and material.could_be(b.parts[at])
-  if material.passes_shift(good.code, shift) == :unknown {
-    prove a.parts[at].is_originating == b.parts[at].is_originating
-    if shift.admits(material.code, good.code) == :unknown {
-      prove is_excepted(a.parts[at].code, shift) == is_excepted(b.parts[at].code, shift)
-      prove differ(a.parts[at].code, a.code, shift.length)
-        == differ(b.parts[at].code, b.code, shift.length)
     }
   }
 }
