@@ -54,12 +54,20 @@ These placeholders mean just what `?` means, at any level, and are printed as `?
 ## The rules
 
     members: DE, FR, PT, CA
+    tolerance: 10%
     8712: shift 4 and foreign <= 45%   # a comment
+    8714: shift 4 except 7208.10-7216.99, 4011 or foreign <= 30%
     87: shift 2 or (shift 4 and foreign <= 50%)
 
 - `XX` or `ZZ` among the members is a mistake.
 - A rule's line has one code. An item takes the rule with the longest prefix of its code.
 - `shift 4` means that each non-originating part's code differs from the item's in the first 4 digits.
+- `except` lists codes that a non-originating part's mustn't begin with either. A range is two
+  equally long codes, the lower first, and includes both. The list ends at `and`, `or`, `)` or the
+  line's end.
+- `tolerance: 10%` may stand anywhere, once. Each shift, at every level, is then met if the parts
+  that break it together cost at most 10% of that item's price. They still count in full against
+  value rules. Without the line even a free part fails a shift, and `0%` forgives just the free ones.
 - `foreign <= 45%` means that non-originating parts cost at most 45% of the item's price.
 - `and` combines rules, and `or` offers alternatives. Mixing them takes parentheses.
 
@@ -70,6 +78,10 @@ These placeholders mean just what `?` means, at any level, and are printed as `?
 - A subassembly that qualifies is absorbed, so its whole price is originating. One that fails is a
   single non-originating part, with its own code and its whole price.
 - Shares are compared exactly. They're printed rounded up to two places.
+- A short or missing code falls under an exception if every way of finishing it does, and may fall
+  under it if only some do. So 7210 falls under 7208.10-7216.99, and 40 may fall under 4011-4013.
+- With a tolerance, a shift is met if all the parts that do or may break it fit, and isn't met if
+  those that surely do exceed it. Otherwise it's open.
 - If an assembly's code is too short to choose a rule, each rule that it could have is tried. It
   gets a verdict if they agree. The report shows up to ten of them, including one with each outcome.
 - If a missing code, origin or rule could change the outcome, the verdict is undetermined.
@@ -87,12 +99,20 @@ printed text. They cover the runs that finish: that there's no crash is only tes
   missing codes, origins and rules turn out to be. There's always a way to fill those in.
 - A bill with nothing missing gets one of those two verdicts. That means that every origin is given,
   each assembly's code is long enough to choose a rule, and it and its parts' codes have the digits
-  which that rule compares. Rules for other goods don't matter.
+  which that rule compares. The parts' codes are also as long as its exceptions. Rules for other
+  goods don't matter.
+
+**Exceptions and the tolerance** (src/meaning.stet and src/leniency.stet)
+- The verdicts above take in both. In the definition, the tolerance forgives only shifts, up to its
+  exact share. A part counts once against it, and in full against a value rule.
+- Adding or raising a tolerance never stops a product qualifying, and adding an exception never
+  makes one qualify. That holds for bills with gaps too.
 
 **Needs** (src/needs.stet, against the definitions of missing and enough in src/gaps.stet)
 - Something is listed as needed just when the verdict is undetermined.
 - Each need is really missing: an origin that's left out, a rule for a code that has none, or a code
-  that's too short to choose a rule or for one that may apply to compare.
+  that's too short to choose a rule or for one that may apply to compare. A part's code may also be
+  shorter than one of that rule's exceptions.
 - The needs are enough to decide the outcome, under every rule that could apply, shown or not: two
   ways of filling the gaps that agree on them give the same verdict (src/sufficiency.stet). A code is
   taken to be supplied in full. Where no rule covers it, the proof supposes that you also learn
@@ -126,10 +146,14 @@ printed text. They cover the runs that finish: that there's no crash is only tes
 These are only tested too:
 - Which codes and origins are placeholders, and that a bill with one gets the same report as with `?`.
 - The line and the wording of each mistake, the report's text and the exit codes.
-- That a bill with gaps still gets a definite verdict when the gaps can't matter, unless an
-  assembly's missing digits have two effects at once (NOTES.md). Verdicts and needs are compared
-  with a model that tries every way of filling the gaps in 10,000 small bills. It supposes that a
-  missing rule could go either way.
-- Every status, amount and share that's printed. These are compared with the same model, on those of
-  the first 5,000 bills whose assemblies have full codes.
-- A bill of 110,000 rows with 6,000 rules. It takes under a second, though no test times it.
+- That a short code only "may" fall under an exception when its further digits really could go either
+  way, and which reason a part is given.
+- That a bill with gaps still gets a definite verdict when the gaps can't matter, apart from what
+  NOTES.md says is weighed separately. Verdicts and needs are compared with a model that tries every
+  way of filling the gaps in 20,000 small bills. It supposes that a missing rule could go either
+  way. Half of them are drawn with exceptions and tolerances, and of those, only the ones whose
+  assemblies have full codes are required to get a definite verdict.
+- Every status, amount and share that's printed, including the tolerance's line. These are compared
+  with the same model, on those of 10,000 bills whose assemblies have full codes.
+- A bill of 110,000 rows with 6,000 rules, with and without ten exceptions in each. It takes under a
+  second, though no test times it.
