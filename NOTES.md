@@ -1,10 +1,7 @@
 # Notes
 
 ## Open questions
-- **Does a short code surely break a shift if only several reasons together cover it?** Under
-  `except 4000-4049, 4050-4099`, a foreign part coded 40 may fall under each entry, and must fall
-  under one. Here each reason is weighed on its own, as the report gives them, so the part only may
-  break the shift, and its digits are asked for. Written as `4000-4099`, it surely does.
+None.
 
 ## Rules that must always hold
 1. I'm never told "qualifies" or "does not qualify" if a missing code, origin or rule could turn
@@ -23,6 +20,8 @@
     it, and a forgiven part still counts in full against its assembly's value rules.
 12. Adding or raising a tolerance never stops a product qualifying, and adding an exception never
     makes one qualify.
+13. The shifts of a good that's on the tolerance's list forgive nothing, at any level.
+14. Adding to the tolerance's list never makes a product qualify.
 
 ## Other rules
 - An assembly with only originating parts needs no rule. Any other does, even if its foreign parts
@@ -32,9 +31,19 @@
 - A code gives only leading digits. If a comparison, an exception or the choice of a rule depends on
   digits past its end, they count as missing. They could be any digits, so a missing code only may
   fall under `01-99`.
+- Each of a shift's reasons is weighed on its own. Under `except 4000-4049, 4050-4099`, a foreign
+  part coded 40 only may break the shift, and its digits are asked for. Under `4000-4099`, it surely
+  does. The entries of the tolerance's list are weighed in the same way.
 - Each shift is weighed on its own, and so is each part under it. So a shift can be open although
   the parts that may break it couldn't all do so at once, and `shift 4 except 4011 or shift 4 except
   4012` is open for a part coded 40.
+- Where an assembly's code is too short to tell whether it's on the tolerance's list, an open shift
+  asks for more of it, unless each part that may break the shift is too dear to be forgiven anyway.
+  While no rule covers the code, the list asks for no digits.
+- The report names the first entry of the tolerance's list that surely takes in the assembly. If
+  none does, it gives the costs and the tolerance as usual, and then names the first entry that may.
+- A rule that's tried for a short code lends it its digits. So under the rule for 6205.20, an
+  assembly coded 6205 is surely on the list `6205.20`, and surely not on `6205.30`.
 - Where an assembly's code is too short to choose a rule, the rules that it could have are tried
   only if one of them covers the code as it's written, since other digits might otherwise have no
   rule. Rules that aren't tried aren't shown, though the needs cover them.
@@ -44,6 +53,7 @@
 - An assembly's missing digits can have two effects, which are weighed separately: on its own rule
   and on its parent's shift rule, or on the choice of a rule and on that rule's shift. Its code is
   then sometimes asked for although every possible code would give one verdict. That's accepted.
+  Whether they put it on the tolerance's list is weighed separately too.
 - The list of needs may have more than turns out to be necessary, since one answer can make another
   moot. It can also include a cheap part that no combination of origins would make decisive. That's
   accepted too. An open shift asks about each part that may break it, however cheap.
