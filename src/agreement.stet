@@ -2,8 +2,8 @@
 import ./answer { Answer }
 import ./code { Code }
 import ./meaning { compares_at_most, excepts_at_most, governs, is_too_short_to_choose, may_govern }
-import ./money { Percent }
 import ./rule { Rule, are_exceptions_settled, long_codes_settle_exceptions }
+import ./tolerance { Tolerance }
 
 // Only two-letter codes are allowed, since "Germany" or "n/a" would pass for a non-member.
 pub type Country = Text where it.size == 2 and not is_placeholder_country(it)
@@ -23,7 +23,7 @@ pub data Provision { prefix: Code, rule: Rule, line: Int }
 pub type Agreement {
   pub readonly members: List<Country>,
   pub readonly provisions: List<Provision>,
-  pub readonly tolerance: Percent?,
+  pub readonly tolerance: Tolerance?,
   longest_exception: Size,
 }
   claim every provision in @provisions {
@@ -42,7 +42,7 @@ pub type Agreement {
 pub fn Agreement.new(
   take members: List<Country>,
   by_prefix: Map<Code, Provision>,
-  tolerance: Percent? = none,
+  take tolerance: Tolerance? = none,
 ) -> Agreement {
   proved require every prefix, provision in by_prefix { provision.prefix == prefix }
   claim result.members == members and result.provisions == by_prefix.values()

@@ -1,11 +1,12 @@
 // Proves that adding or raising a tolerance never stops a product qualifying, and that adding an
-// exception never makes one qualify. It's about the program's verdict, on bills with gaps too.
+// exception, to a shift or to the tolerance's list, never makes one qualify. It's about the
+// program's verdict, on bills with gaps too.
 import ./agreement { Agreement }
 import ./bill { Item }
 import ./judgment { Judgment, is_judgment_of, judge }
 import ./meaning { may_govern }
-import ./money { Percent }
 import ./rule { Good, Rule }
+import ./tolerance { Tolerance }
 
 pub proof fn leniency_never_hurts(product: Item, strict: Agreement, lenient: Agreement) {
   require is_as_strict(strict, lenient)
@@ -16,8 +17,8 @@ pub proof fn leniency_never_hurts(product: Item, strict: Agreement, lenient: Agr
   }
 }
 
-// Whether two agreements are the same, except that the first may have more exceptions, and a lower
-// tolerance or none.
+// Whether two agreements are the same, except that the first may have more exceptions, to its
+// shifts or its tolerance, and a lower tolerance or none.
 pub spec fn is_as_strict(strict: Agreement, lenient: Agreement) -> Bool {
   strict.members == lenient.members
     and forgives_no_more(strict.tolerance, lenient.tolerance)
@@ -28,8 +29,11 @@ pub spec fn is_as_strict(strict: Agreement, lenient: Agreement) -> Bool {
     }
 }
 
-pub spec fn forgives_no_more(strict: Percent?, lenient: Percent?) -> Bool {
-  if strict is some(low) { lenient is some(high) and low <= high } else { true }
+pub spec fn forgives_no_more(strict: Tolerance?, lenient: Tolerance?) -> Bool {
+  low = strict else return true
+  lenient is some(high)
+    and low.percent <= high.percent
+    and every exception in high.exceptions { low.exceptions.has(exception) }
 }
 
 pub spec fn only_adds_exceptions(strict: Rule, lenient: Rule) -> Bool {

@@ -6,6 +6,7 @@ import ./bill { Item }
 import ./exception { Exception }
 import ./money { Percent }
 import ./rule { Rule, Shift }
+import ./tolerance { Tolerance }
 
 // An item with every fact known. Its cost is in Money's units.
 pub spec data Complete {
@@ -13,14 +14,14 @@ pub spec data Complete {
   cost: Int,
   is_from_member: Bool,
   rule: Rule,
-  tolerance: Percent?,
+  tolerance: Tolerance?,
   parts: List<Complete>,
 }
 
 pub spec data Part { code: List<u8>, cost: Int, is_originating: Bool }
 
 // All that a rule may look at.
-pub spec data Facts { code: List<u8>, price: Int, parts: List<Part>, tolerance: Percent? }
+pub spec data Facts { code: List<u8>, price: Int, parts: List<Part>, tolerance: Tolerance? }
 
 pub spec fn qualifies(item: Complete) -> Bool {
   parts = item.parts.map(part => Part {
@@ -35,7 +36,7 @@ pub spec fn qualifies(item: Complete) -> Bool {
 
 pub spec fn is_met(rule: Rule, facts: Facts) -> Bool {
   match rule {
-    :shift(shift) => match facts.tolerance {
+    :shift(shift) => match tolerance_for(facts.code, facts.tolerance) {
       none => every part in facts.parts { not breaks(part, shift, facts.code) }
       some(percent) =>
         breaking_cost(facts.parts, shift, facts.code) * 10_000 <= facts.price * percent.units
@@ -44,6 +45,16 @@ pub spec fn is_met(rule: Rule, facts: Facts) -> Bool {
     :all_of(rules) => every inner in rules { is_met(inner, facts) }
     :any_of(rules) => any inner in rules { is_met(inner, facts) }
   }
+}
+
+// A good whose own code is on the tolerance's list is judged as if there were no tolerance.
+pub spec fn tolerance_for(code: [u8], tolerance: Tolerance?) -> Percent? {
+  given = tolerance else return none
+  if is_listed(code, given) { none } else { given.percent }
+}
+
+pub spec fn is_listed(code: [u8], tolerance: Tolerance) -> Bool {
+  any exception in tolerance.exceptions { falls_under(code, exception) }
 }
 
 // This is why a bought part, or an assembly of originating parts, needs no rule.

@@ -202,7 +202,7 @@ fn shift_reasons(parts: [Judgment], good: Good, shift: Shift) -> List<Text> {
   if good.tolerance is some(tolerance) {
     cost = cost_text(good.least_breaking_cost(shift), good.most_breaking_cost(shift), good.price)
     reasons.push(
-      "Parts that break the shift cost {cost}. The tolerance is {percent_text(tolerance)}."
+      "Parts that break the shift cost {cost}. The tolerance is {percent_text(tolerance.percent)}."
     )
   }
 

@@ -1,5 +1,5 @@
 // Origin rules, and whether a good meets one.
-import ./answer { Answer, all_of, any_of, both, either, opposite }
+import ./answer { Answer, all_of, any_of, both, consensus, either, opposite }
 import ./code { Code }
 import ./exception { Exception }
 import ./meaning {
@@ -7,6 +7,7 @@ import ./meaning {
   reads_at_most,
 }
 import ./money { Money, Percent, allowance, percent_text }
+import ./tolerance { Tolerance }
 
 pub type Rule =
   | shift(Shift)
@@ -128,12 +129,7 @@ fn Rule.operand_text(self) -> Text {
 // so that no rule can count it a second time.
 pub data Material { code: Code, cost: Money, originates: Answer }
 
-pub data Good {
-  code: Code,
-  price: Money,
-  materials: List<Material>,
-  tolerance: Percent?,  // The share of the price that the parts which break a shift may cost.
-}
+pub data Good { code: Code, price: Money, materials: List<Material>, tolerance: Tolerance? }
 
 // The good as it is if the rule for `prefix` applies to it, which may tell more of its code.
 pub fn Good.under(self, prefix: Code) -> Good {
@@ -222,10 +218,16 @@ pub spec fn suspect_cost(materials: [Material], good_code: Code, shift: Shift) -
   })
 }
 
+// The share that's forgiven, whatever the good's further digits are.
+pub spec fn Good.sure_tolerance(self) -> Percent? {
+  tolerance = @tolerance else return none
+  if tolerance.leaves_out(@code) == :no { tolerance.percent } else { none }
+}
+
 // Whether a rule is met with every doubt held against the good.
 pub spec fn Good.surely_meets(self, rule: Rule) -> Bool {
   match rule {
-    :shift(shift) => match @tolerance {
+    :shift(shift) => match @sure_tolerance() {
       none => every material in @materials { material.passes_shift(@code, shift) == :yes }
       some(percent) =>
         suspect_cost(@materials, @code, shift) * 10_000 <= @price.units * percent.units
@@ -260,10 +262,22 @@ fn Good.meets_shift(self, shift: Shift) -> Answer {
   claim if @is_known_for(:shift(shift)) { result != :unknown }
   claim (result == :yes) == @surely_meets(:shift(shift))
 
-  // With no tolerance, even a free part fails a shift.
-  tolerance =
-    @tolerance else return all_of(@materials.map(material => material.passes_shift(@code, shift)))
-  allowed = allowance(@price, tolerance)
+  tolerance = @tolerance else return @meets_shift_strictly(shift)
+  match tolerance.leaves_out(@code) {
+    :yes => @meets_shift_strictly(shift)
+    :no => @meets_shift_within(shift, tolerance.percent)
+    :unknown =>
+      consensus([@meets_shift_strictly(shift), @meets_shift_within(shift, tolerance.percent)])
+  }
+}
+
+// With no tolerance, even a free part fails a shift.
+fn Good.meets_shift_strictly(self, shift: Shift) -> Answer {
+  all_of(@materials.map(material => material.passes_shift(@code, shift)))
+}
+
+fn Good.meets_shift_within(self, shift: Shift, percent: Percent) -> Answer {
+  allowed = allowance(@price, percent)
   if @least_breaking_cost(shift) > allowed { return :no }
   if @most_breaking_cost(shift) <= allowed { :yes } else { :unknown }
 }

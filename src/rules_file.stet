@@ -12,6 +12,7 @@ import ./exception { Exception }
 import ./mistake { Mistake }
 import ./money { Percent, read_percent }
 import ./rule { Rule, Shift }
+import ./tolerance { Tolerance }
 
 const letters = ascii_set("abcdefghijklmnopqrstuvwxyz")
 const number_chars = ascii_set("0123456789.")
@@ -19,7 +20,7 @@ const code_chars = ascii_set("0123456789. ")
 
 pub fn read_agreement(text: Str) -> Agreement {
   var members = List<Country>(), provisions = Map<Code, Provision>()
-  var tolerance: Percent? = none, tolerance_line = 0
+  var tolerance: Tolerance? = none, tolerance_line = 0
   for index, whole_line in text.trim_prefix("\u{feff}").lines() {
     line = index + 1
 
@@ -89,9 +90,11 @@ fn read_members(text: Str, line: Int) -> List<Country> {
   members
 }
 
-fn read_tolerance(text: Str, line: Int) -> Percent {
+fn read_tolerance(text: Str, line: Int) -> Tolerance {
   var input = scan.new(text)
-  if eat_percent(edit input) is some(percent) and input.skip_to_token() is none { return percent }
+  if eat_percent(edit input) is some(percent) and input.skip_to_token() is none {
+    return Tolerance { percent, exceptions: Frozen.of([]) }
+  }
 
   fail Mistake {
     line,

@@ -1,4 +1,4 @@
-import ./samples { shift }
+import ./samples { shift, tolerance_of }
 
 fn mistake(text: Str) -> Text {
   _ = read_agreement(text) catch e { return "{e.line else 0}: {e.message}" }
@@ -145,7 +145,7 @@ test "the tolerance may stand anywhere, and is written as a cap is" {
   expect read_agreement(lines.join("\n")).tolerance is none
 
   lines.insert(each(0..=2), each("tolerance: 7.5%", " Tolerance : 7.50 %  # de minimis"))
-  expect read_agreement(lines.join("\n")).tolerance == some(7.5)
+  expect read_agreement(lines.join("\n")).tolerance == tolerance_of(7.5)
 }
 
 test "a bad or second tolerance is pointed out" {

@@ -3,8 +3,9 @@ import ./agreement { Agreement, Provision, read_country }
 import ./bill { Entry, Item }
 import ./code { Code }
 import ./exception { Exception }
-import ./money { Money }
+import ./money { Money, Percent }
 import ./rule { Rule, Shift }
+import ./tolerance { Tolerance }
 
 // "" is a missing code.
 pub fn code_of(text: Str) -> Code {
@@ -22,6 +23,10 @@ pub fn exception_of(text: Str) -> Exception {
 
 pub fn shift(length: Size, except: [Str] = []) -> Rule {
   :shift(Shift { length, exceptions: except.map(text => exception_of(text)) })
+}
+
+pub fn tolerance_of(percent: Percent, except: [Str] = []) -> Tolerance {
+  Tolerance { percent, exceptions: Frozen.of(except.map(text => exception_of(text))) }
 }
 
 // "" is a missing code or origin.
