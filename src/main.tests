@@ -548,3 +548,18 @@ test "a second tolerance is a mistake, even if it's the same" with scenarios {
   expect outcome_of([bicycle, "1,Chain,7315.11,CN,15.00"], rule_lines)
     == refusal("rules.txt:4: there is already a tolerance, on line 2")
 }
+
+const shirt = "0,Shirt,6205.20,PT,60.00"
+
+test "a mistake in the tolerance's list is reported with its line" with scenarios {
+  rows = [shirt, "1,Fabric,5208.42,CN,5.50", "1,Buttons,9606.21,CN,0.40"]
+  expect outcome_of(rows, ["members: DE, PT", "62: shift 2", "tolerance: 10% except 63-50"])
+    == refusal("rules.txt:3: the range 63-50 is backwards")
+  expect outcome_of(rows, ["members: DE, PT", "tolerance: 10% except", "62: shift 2"])
+    == refusal(`rules.txt:2: expected a code, as in "except 8714, 4011-4013"`)
+  expect outcome_of(rows, [
+    "members: DE, PT",
+    "62: shift 2",
+    "tolerance: 10% except 50-63 and 9404",
+  ]) == refusal(`rules.txt:3: expected "," or the end of the line`)
+}

@@ -1,7 +1,7 @@
 // Reads a rules file, whose lines look like these:
 //
 //     members: DE, FR, CA
-//     tolerance: 10%
+//     tolerance: 10% except 50-63, 9404
 //     8712: shift 4 and (shift 2 or foreign <= 45%)  # bicycles
 //     8714: shift 4 except 7208.10-7216.99, 4011
 import scan
@@ -17,6 +17,7 @@ import ./tolerance { Tolerance }
 const letters = ascii_set("abcdefghijklmnopqrstuvwxyz")
 const number_chars = ascii_set("0123456789.")
 const code_chars = ascii_set("0123456789. ")
+const tolerance_hint = `expected 0% to 100% with at most 2 decimal places, as in "tolerance: 10%"`
 
 pub fn read_agreement(text: Str) -> Agreement {
   var members = List<Country>(), provisions = Map<Code, Provision>()
@@ -43,7 +44,7 @@ pub fn read_agreement(text: Str) -> Agreement {
         fail Mistake { line, message: "there is already a tolerance, on line {tolerance_line}" }
       }
 
-      tolerance = read_tolerance(body, line)
+      tolerance = read_tolerance(body) catch e { fail Mistake { line, message: e.message } }
       tolerance_line = line
       continue
     }
@@ -90,16 +91,16 @@ fn read_members(text: Str, line: Int) -> List<Country> {
   members
 }
 
-fn read_tolerance(text: Str, line: Int) -> Tolerance {
+fn read_tolerance(text: Str) -> Tolerance {
   var input = scan.new(text)
-  if eat_percent(edit input) is some(percent) and input.skip_to_token() is none {
-    return Tolerance { percent, exceptions: Frozen.of([]) }
+  percent = eat_percent(edit input) else fail input.error(tolerance_hint)
+  exceptions = read_exceptions(edit input)
+  if input.skip_to_token() is not none {
+    if exceptions.is_empty() { fail input.error(tolerance_hint) }
+    fail input.error(`expected "," or the end of the line`)
   }
 
-  fail Mistake {
-    line,
-    message: `expected 0% to 100% with at most 2 decimal places, as in "tolerance: 10%"`,
-  }
+  Tolerance { percent, exceptions: Frozen.of(exceptions) }
 }
 
 fn read_provision(label: Str, body: Str, line: Int) -> Provision {
@@ -164,11 +165,16 @@ fn read_operand(edit input: scan.Scanner) -> Rule {
 
 fn read_shift(edit input: scan.Scanner) -> Shift {
   length = read_length(edit input)
-  if not input.eat_keyword("except", letters) { return Shift { length } }
+  Shift { length, exceptions: read_exceptions(edit input) }
+}
+
+// Reads "except" and its list, if they come next.
+fn read_exceptions(edit input: scan.Scanner) -> List<Exception> {
+  if not input.eat_keyword("except", letters) { return [] }
 
   var exceptions: List<Exception> = [read_exception(edit input)]
   while input.eat_token(",") { exceptions.push(read_exception(edit input)) }
-  Shift { length, exceptions }
+  exceptions
 }
 
 fn read_exception(edit input: scan.Scanner) -> Exception {

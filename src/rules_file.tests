@@ -155,3 +155,26 @@ test "a bad or second tolerance is pointed out" {
   expect mistake("tolerance: 0%\nmembers: DE\ntolerance: 0%")
     == "3: there is already a tolerance, on line 1"
 }
+
+test "the tolerance's list runs to the line's end or a comment" {
+  line = each(
+    "tolerance: 10% except 50-63, 9404.90",
+    "Tolerance: 10 % EXCEPT 50 - 63,9404 90  # textiles, 64",
+  )
+  expect read_agreement("members: DE\n{line}\n87: shift 4").tolerance
+    == tolerance_of(10, except: ["50-63", "9404.90"])
+}
+
+test "the tolerance's list has the same mistakes as a shift's" {
+  list = each("", ",", "50,", "50,,63", "50-", "-63", "901", "50 63", "63-50", "50-6309", "# 50")
+  message = mistake("members: DE\ntolerance: 10% except {list}")
+  expect message.starts_with("2: ") and message == rule_mistake("shift 4 except {list}")
+}
+
+test "the tolerance's list follows its share, and ends the only tolerance line" {
+  rest = each(" and 9404", " or 9404", ")", "-64", " except 94", "; 94", "%")
+  expect mistake("tolerance: 10% except 50-63{rest}") == `1: expected "," or the end of the line`
+  expect mistake("tolerance: except 50-63").starts_with("1: expected 0% to 100%")
+  expect mistake("tolerance: 10% except 50\ntolerance: 10% except 63")
+    == "2: there is already a tolerance, on line 1"
+}
