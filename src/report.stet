@@ -10,6 +10,7 @@ import ./judgment { Judgment }
 import ./money { Money, amount_text, percent_text, share_text }
 import ./needs { Need, needs_of }
 import ./rule { Good, Rule, Shift }
+import ./tolerance { Tolerance }
 
 // A code of two digits can have hundreds of rules under it, which would bury the rest of the
 // report.
@@ -199,14 +200,25 @@ fn shift_reasons(parts: [Judgment], good: Good, shift: Shift) -> List<Text> {
     return ["Every part is originating, or differs in the {digits_text(shift)}{ending}."]
   }
 
-  if good.tolerance is some(tolerance) {
-    cost = cost_text(good.least_breaking_cost(shift), good.most_breaking_cost(shift), good.price)
-    reasons.push(
-      "Parts that break the shift cost {cost}. The tolerance is {percent_text(tolerance.percent)}."
-    )
-  }
+  if good.tolerance is some(tolerance) { reasons += tolerance_reasons(tolerance, good, shift) }
 
   reasons
+}
+
+fn tolerance_reasons(tolerance: Tolerance, good: Good, shift: Shift) -> List<Text> {
+  if tolerance.exceptions.first_where(entry => entry.covers(good.code) == :yes) is some(sure) {
+    return ["The tolerance doesn't apply to goods under {sure.text()}."]
+  }
+
+  cost = cost_text(good.least_breaking_cost(shift), good.most_breaking_cost(shift), good.price)
+  percent = percent_text(tolerance.percent)
+  reason = "Parts that break the shift cost {cost}. The tolerance is {percent}."
+  possible = tolerance.exceptions.first_where(entry => entry.covers(good.code) == :unknown)
+    else return [reason]
+  [
+    reason,
+    "The tolerance may not apply, since {good.code.text()} may fall under {possible.text()}.",
+  ]
 }
 
 // Why a code does or may break a shift: the first reason that's sure, or else the first that's

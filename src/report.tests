@@ -289,3 +289,33 @@ test "each rule that a short code could have is tried with the tolerance" {
 
     """)
 }
+
+test "the first entry that surely takes in an assembly is named, and not one that only may" {
+  rows = ["0,Shirt,6205,DE,60", "1,Collar,6217.90,CN,3"]
+  expect report_for(rows, ["62: shift 2", "tolerance: 10% except 6205.20, 50-63, 62"])
+    .contains("2 digits.\n      The tolerance doesn't apply to goods under 50-63.\n\nVerdict")
+}
+
+test "each rule that a short code could have says whether the tolerance applies" {
+  rows = ["0,Shirt,62,DE,60", "1,Collar,6217.90,CN,3"]
+  rules = ["62: shift 2", "6205: shift 2", "6206: shift 2", "tolerance: 10% except 61, 6205, 6201"]
+  expect report_for(rows, rules).ends_with("""
+      Rule for 62 (rules line 2):
+        [open] shift 2
+          Collar (line 3) is non-originating, and has the same first 2 digits.
+          Parts that break the shift cost 3.00, which is 5.00% of the price. The tolerance is 10%.
+          The tolerance may not apply, since 62 may fall under 6205.
+      Rule for 6205 (rules line 3):
+        [not met] shift 2
+          Collar (line 3) is non-originating, and has the same first 2 digits.
+          The tolerance doesn't apply to goods under 6205.
+      Rule for 6206 (rules line 4):
+        [met] shift 2
+          Collar (line 3) is non-originating, and has the same first 2 digits.
+          Parts that break the shift cost 3.00, which is 5.00% of the price. The tolerance is 10%.
+
+    Verdict: Shirt is undetermined.
+      Needed: more digits than 62 in the code of Shirt (line 2)
+
+    """)
+}
