@@ -204,7 +204,10 @@ fn Doubts.add_rule(edit self, good: Good, rule: Rule) {
   if good.meets(rule) != :unknown { return }
 
   match rule {
-    :shift(shift) => @add_shift(good, shift)
+    :shift(shift) => {
+      @add_shift(good, shift)
+      if may_turn_on_listing(good, shift) { @own_code = true }
+    }
     :cap(percent) => @add_cap(good, percent)
     :all_of(rules) | :any_of(rules) => for at, inner in rules {
       invariant @includes(old self)
@@ -242,6 +245,18 @@ fn Doubts.add_shift(edit self, good: Good, shift: Shift) {
       if good.code.digits.size < shift.length { @own_code = true }
     }
   }
+}
+
+// Whether an open shift takes more of the good's own digits, to tell if it has the tolerance. That
+// can't matter if each part that may break the shift would exceed the tolerance alone.
+fn may_turn_on_listing(good: Good, shift: Shift) -> Bool {
+  tolerance = good.tolerance else return false
+  if tolerance.leaves_out(good.code) != :unknown { return false }
+
+  allowed = allowance(good.price, tolerance.percent)
+  good.materials.any(
+    material => material.cost <= allowed and material.passes_shift(good.code, shift) != :yes
+  )
 }
 
 // If the cheap parts in doubt fit under the cap all together, only a part that would break the cap

@@ -1,10 +1,16 @@
 import ./bill { Item }
 import ./judgment { judge }
-import ./samples { agreement_of, item, shift }
+import ./samples { agreement_of, item, shift, tolerance_of }
+import ./tolerance { Tolerance }
 
 // What's needed to judge a bicycle at 100 with these parts.
-fn needs(take parts: List<Item>, rules: [(Str, Rule)], code: Str = "8712.00") -> Text {
-  agreement = agreement_of(rules)
+fn needs(
+  take parts: List<Item>,
+  rules: [(Str, Rule)],
+  code: Str = "8712.00",
+  tolerance: Tolerance? = none,
+) -> Text {
+  agreement = agreement_of(rules, tolerance)
   judgment = judge(item("Bicycle", code, "DE", 100, parts), agreement)
   needs_of(judgment, agreement).map(need => "{need.fact.name} of {need.entry.name}").join(", ")
 }
@@ -128,4 +134,30 @@ test "the exceptions of a rule that's still to be chosen can want digits too" {
   expect needs(parts, rules) == "code of Bicycle, code of Tire"
   expect needs(parts, rules + [("87", :cap(50))]) == "code of Bicycle, code of Tire"
   expect needs(parts, rules, code: "") == "code of Bicycle, code of Tire, code of Chain"
+}
+
+test "an assembly's digits are asked for if the tolerance's list wants them" {
+  tolerance = tolerance_of(10, except: ["8712.00.10"])
+  rules: List<(Str, Rule)> = [("87", shift(2))]
+  expect needs([item("Rim", "8714", "CN", each(0, 10))], rules, tolerance: tolerance)
+    == "code of Bicycle"
+  expect needs([item("Rim", "8714", "", 10)], rules, tolerance: tolerance)
+    == "code of Bicycle, origin of Rim"
+}
+
+test "the tolerance's list asks for no digits where they can't matter" {
+  (rule, cost, entry): (Rule, Money, Str) = each(
+    (shift(2), 10.0001, "50"),  // The rim is too dear to be forgiven.
+    (:cap(5), 10, "50"),
+    (:all_of([shift(4), :cap(5)]), 10, "50"),
+    (shift(2), 10, "87"),  // The bicycle is listed anyway.
+  )
+  tolerance = tolerance_of(10, except: ["8712.00.10", entry])
+  parts: List<Item> = [item("Rim", "8714", "", cost), item("Bell", "8306", "CN", 1)]
+  expect needs(parts, [("87", rule)], tolerance: tolerance) == "origin of Rim"
+}
+
+test "the tolerance's list asks for no digits while there's no rule" {
+  tolerance = tolerance_of(10, except: ["8712.00.10"])
+  expect needs([item("Rim", "8714", "CN", 5)], [], tolerance: tolerance) == "rule of Bicycle"
 }

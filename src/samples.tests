@@ -35,7 +35,7 @@ pub fn item(name: Str, code: Str, origin: Str, cost: Money, take parts: List<Ite
 }
 
 // An agreement whose only member is Germany.
-pub fn agreement_of(rules: [(Str, Rule)]) -> Agreement {
+pub fn agreement_of(rules: [(Str, Rule)], tolerance: Tolerance? = none) -> Agreement {
   provisions = rules.map(((prefix, rule)) => Provision { prefix: code_of(prefix), rule, line: 1 })
-  Agreement(["DE"], Map.of(provisions, provision => (provision.prefix, provision)))
+  Agreement(["DE"], Map.of(provisions, provision => (provision.prefix, provision)), tolerance)
 }
