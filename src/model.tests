@@ -14,7 +14,12 @@ pub type Term = shift(Int, List<Text>) | cap(Int) | both(Term, Term) | either(Te
 // A full code has four digits here. The last field stands for a rule that's missing.
 pub data Row { level: Int, code: Text, origin: Text, cost: Int, meets_missing_rule: Bool = false }
 
-pub data Case { rows: List<Row>, rules: Map<Text, Term>, tolerance: Int? }
+pub data Case {
+  rows: List<Row>,
+  rules: Map<Text, Term>,
+  tolerance: Int?,
+  left_out: List<Text> = [],
+}
 
 // The bills use the first three. The others let a gap be filled with a code that's like no other.
 const full_codes: List<Text> = ["1010", "1020", "2010", "1030", "2020", "3010"]
@@ -28,6 +33,9 @@ const entries: List<Text> = [
 
 // Only the cases from this seed on have exceptions or a tolerance.
 pub const plain_case_count = 10_000
+
+// Only those from this seed on have a tolerance that leaves out some goods.
+pub const first_case_with_list = 2 * plain_case_count
 
 pub fn parts_of(rows: [Row], parent: Int) -> List<Int> {
   var parts = List<Int>()
@@ -62,6 +70,14 @@ pub fn is_met(term: Term, good: Row, foreign: [Row], tolerance: Int?) -> Bool {
   }
 }
 
+pub fn listing_of(good: Row, case: Case) -> Text? {
+  case.left_out.first_where(entry => falls_under(good.code, entry))
+}
+
+pub fn tolerance_for(good: Row, case: Case) -> Int? {
+  if listing_of(good, case) is none { case.tolerance } else { none }
+}
+
 pub fn foreign_parts(rows: [Row], at: Int, case: Case) -> List<Row> {
   parts_of(rows, at).filter(part => not qualifies(rows, part, case)).map(part => rows[part])
 }
@@ -75,7 +91,7 @@ pub fn qualifies(rows: [Row], at: Int, case: Case) -> Bool {
 
   term =
     (case.rules.get(row.code) else case.rules.get(row.code[..2])) else return row.meets_missing_rule
-  is_met(term, row, foreign, case.tolerance)
+  is_met(term, row, foreign, tolerance_for(row, case))
 }
 
 pub fn fillings_of(rows: [Row]) -> List<List<Row>> {
@@ -157,7 +173,12 @@ pub fn random_case(seed: Int) -> Case {
     for _ in 0..3 { term = with_exceptions(term, edit rng) }
   }
 
-  Case { rows, rules, tolerance: if rng.below(3) == 0 { none } else { 10 * rng.below(6) } }
+  if seed < first_case_with_list {
+    return Case { rows, rules, tolerance: if rng.below(3) == 0 { none } else { 10 * rng.below(6) } }
+  }
+
+  left_out = List.filled_by(1 + rng.below(2), _ => entries[rng.below(entries.size)])
+  Case { rows, rules, tolerance: 10 * rng.below(11), left_out }
 }
 
 pub fn term_text(term: Term) -> Text {
@@ -185,7 +206,8 @@ pub fn read_case(case: Case) -> (Item, Agreement) {
   rows = case.rows.map(row => "{row.level},part,{row.code},{row.origin},{written_cost(row.cost)}\n")
   rules = case.rules.map((prefix, term) => "{prefix}: {term_text(term)}\n")
   product = read_bill("level,name,code,origin,cost\n" + rows.join(""))
-  tolerance = if case.tolerance is some(percent) { "tolerance: {percent}%" } else { "" }
+  list = if case.left_out.is_empty() { "" } else { " except {case.left_out.join(", ")}" }
+  tolerance = if case.tolerance is some(percent) { "tolerance: {percent}%{list}" } else { "" }
   agreement = read_agreement("members: DE\n" + rules.join("") + tolerance)
   (product, agreement)
 }
@@ -253,22 +275,19 @@ fn learned(need: Need, filling: [Row]) -> Text {
   }
 }
 
-const case_count = 2 * plain_case_count
+fn exact_verdict(case: Case) -> Answer {
+  outcomes = fillings_of(case.rows).map(filling => qualifies(filling, 0, case))
+  if not outcomes.has(false) { :yes } else if outcomes.has(true) { :unknown } else { :no }
+}
+
+const case_count = 3 * plain_case_count
 
 test "a verdict is definite just when every way of filling the gaps agrees" {
   set_time_limit(120s)
   var counts = Map<Answer, Int>()
   for seed in 0..case_count {
     case = random_case(seed)
-    outcomes = fillings_of(case.rows).map(filling => qualifies(filling, 0, case))
-    exact: Answer = if not outcomes.has(false) {
-      :yes
-    } else if outcomes.has(true) {
-      :unknown
-    } else {
-      :no
-    }
-
+    exact = exact_verdict(case)
     verdict = program_answer(case).0
     counts.increment(verdict)
 
@@ -334,7 +353,7 @@ test "a larger tolerance never makes a verdict worse, and an exception never mak
   for seed in 0..case_count {
     case = random_case(seed)
     var lenient = copy case, strict = copy case
-    lenient.tolerance = (case.tolerance else 0) + 10 * rng.below(6)
+    lenient.tolerance = min((case.tolerance else 0) + 10 * rng.below(6), 100)
     for _, edit term in strict.rules { term = with_exceptions(term, edit rng) }
 
     ranks = [strict, case, lenient].map(variant => rank(program_answer(variant).0))
@@ -344,4 +363,56 @@ test "a larger tolerance never makes a verdict worse, and an exception never mak
   }
 
   expect helped > 200 and hurt > 200
+}
+
+test "adding to the tolerance's list never makes a verdict better" {
+  set_time_limit(120s)
+  var rng = random.new(1), hurt = 0
+  for seed in plain_case_count..case_count {
+    case = random_case(seed)
+    var strict = copy case
+    strict.left_out.insert(rng.below(case.left_out.size + 1), entries[rng.below(entries.size)])
+
+    ranks = [strict, case].map(variant => rank(program_answer(variant).0))
+    expect (seed, ranks) == (seed, ranks.sorted())
+    if ranks[0] < ranks[1] { hurt += 1 }
+  }
+
+  expect hurt > 200
+}
+
+test "a list of all goods gives the verdict and the needs of no tolerance" {
+  set_time_limit(120s)
+  for seed in first_case_with_list..case_count {
+    case = random_case(seed)
+    expect (seed, program_answer(Case { ..case, left_out: ["00-99"] }))
+      == (seed, program_answer(Case { ..case, tolerance: none }))
+  }
+}
+
+fn product_code_matters(case: Case) -> Bool {
+  codes = full_codes.filter(code => code.starts_with(case.rows[0].code))
+  fillings_of(case.rows).any(rows => codes.any(code => {
+    var recoded = copy rows
+    recoded[0].code = code
+    qualifies(recoded, 0, case) != qualifies(rows, 0, case)
+  }))
+}
+
+test "digits that only the tolerance's list looks at are asked for just when they matter" {
+  set_time_limit(120s)
+  var asked = 0
+  for seed in first_case_with_list..case_count {
+    var case = random_case(seed)
+    if not has_full_assembly_codes(case.rows) { continue }
+
+    case.rows[0].code.truncate(2)
+    case.rules = Map.of_pairs([("10", :shift(2, [])), ("20", :shift(2, ["1020"]))])
+    (verdict, needs) = program_answer(case)
+    is_asked = needs.any(need => need.fact == :code and need.entry.line == 2)
+    expect (seed, verdict, is_asked) == (seed, exact_verdict(case), product_code_matters(case))
+    if is_asked { asked += 1 }
+  }
+
+  expect asked > 200
 }

@@ -2,8 +2,9 @@
 import ./answer { Answer }
 import ./judgment { judge }
 import ./model {
-  Case, Row, Term, breaks, falls_under, fillings_of, foreign_parts, has_full_assembly_codes, is_met,
-  parts_of, plain_case_count, qualifies, random_case, read_case, term_text, written_cost,
+  Case, Row, Term, breaks, falls_under, fillings_of, first_case_with_list, foreign_parts,
+  has_full_assembly_codes, is_met, listing_of, parts_of, plain_case_count, qualifies, random_case,
+  read_case, term_text, tolerance_for, written_cost,
 }
 import ./needs { needs_of }
 import ./report { report }
@@ -85,8 +86,9 @@ fn Solved.table_line(self, at: Int) -> Text {
 }
 
 fn Solved.term_lines(self, at: Int, term: Term) -> List<Text> {
+  tolerance = tolerance_for(@case.rows[at], @case)
   outcomes =
-    @fillings.map(rows => is_met(term, rows[at], foreign_parts(rows, at, @case), @case.tolerance))
+    @fillings.map(rows => is_met(term, rows[at], foreign_parts(rows, at, @case), tolerance))
   outcome = choose(consensus(outcomes), "[met]", "[not met]", "[open]")
   match term {
     :shift(length, exceptions) =>
@@ -128,6 +130,10 @@ fn Solved.shift_lines(self, at: Int, length: Int, exceptions: [Text]) -> List<Te
   }
 
   percent = @case.tolerance else return lines
+  if listing_of(@case.rows[at], @case) is some(entry) {
+    return lines + ["The tolerance doesn't apply to goods under {entry}.\n"]
+  }
+
   cost = @cost_of(at, part => breaks(part, @case.rows[at], length, exceptions))
   lines + ["Parts that break the shift cost {cost}. The tolerance is {percent}%.\n"]
 }
@@ -147,7 +153,7 @@ fn Solved.cost_of(self, at: Int, counts: fn(Row) -> Bool) -> Text {
 test "every status, amount and share in a report is the model's" {
   set_time_limit(120s)
   var ranges = 0
-  first_seed = each(0, plain_case_count)
+  first_seed = each(0, plain_case_count, first_case_with_list)
   for seed in first_seed..first_seed + 5000 {
     case = random_case(seed)
 
