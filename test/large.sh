@@ -68,3 +68,10 @@ expect_report forgiven.csv 0 'Unit qualifies and is absorbed' 10000
 # With no codes of their own, the subassemblies could have any of those rules.
 sed 's/^1,Unit,[0-9]*/1,Unit,/' wide.csv > uncoded.csv
 expect_report uncoded.csv 3 'Needed: the code of Unit' 10000
+
+# The tolerance leaves out 500 codes. The 834 subassemblies that have one aren't forgiven.
+list=$(awk 'BEGIN { for (n = 0; n < 500; n++) printf "%s%d", n ? ", " : "", 840001 + 12 * n }')
+sed "s/^tolerance: 9%/& except $list/" rules.txt > listed.txt
+mv listed.txt rules.txt
+expect_report forgiven.csv 0 "The tolerance doesn't apply to goods under" 834
+expect_report forgiven.csv 0 'Unit qualifies and is absorbed' 9166
