@@ -13,5 +13,7 @@ pub data Tolerance {
 
 // Whether the good that's being made is on the list. Its parts' codes play no part in this.
 pub fn Tolerance.leaves_out(self, good_code: Code) -> Answer {
+  if @exceptions.is_empty() { return :no }
+
   any_of(@exceptions.map(exception => exception.covers(good_code)))
 }
