@@ -1,7 +1,7 @@
 // One entry in a shift's list of exceptions, such as 8714 or 4011-4013.
 import ./answer { Answer }
 import ./code { Code }
-import ./meaning { Part, allows, falls_under, leading_number }
+import ./meaning { Part, allows, falls_under, leading_number, may_fall_under, must_fall_under }
 
 // Both ends are included. An entry that's written as one code has that code at both ends.
 pub data Exception { low: Code, high: Code, is_range: Bool }
@@ -22,6 +22,11 @@ pub fn Exception.covers(self, code: Code) -> Answer {
   }
 
   claim if code.digits.size >= @low.digits.size { result != :unknown } by {
+    zeros_and_nines_are_the_bounds(code, code.digits, @low.digits.size)
+  }
+
+  claim (result != :no) == may_fall_under(code.digits, self)
+  claim (result == :yes) == must_fall_under(code.digits, self) by {
     zeros_and_nines_are_the_bounds(code, code.digits, @low.digits.size)
   }
 

@@ -5,7 +5,7 @@ import ./bill { Item }
 import ./judgment { Judgment, is_judgment_of }
 import ./meaning {
   Complete, compares_at_most, facts_of, fills_in, governs, is_met, is_too_short_to_choose,
-  may_govern, qualifies, reads_at_most,
+  list_wants_digits, may_govern, qualifies, reads_at_most,
 }
 import ./needs { Need }
 
@@ -25,7 +25,8 @@ pub spec fn is_own_gap(need: Need, item: Judgment, agreement: Agreement) -> Bool
     :rule => item.parts.size > 0 and has_no_rule(code, agreement)
     :code => item.parts.size > 0
       and (is_too_short_to_choose(code, agreement)
-        or is_too_short_to_compare(code.size, code, agreement))
+        or is_too_short_to_compare(code.size, code, agreement)
+        or is_too_short_for_list(code, agreement))
   }
 }
 
@@ -59,6 +60,14 @@ pub spec fn is_too_short_to_compare(size: Int, assembly_code: [u8], agreement: A
 pub spec fn is_too_short_to_read(size: Int, assembly_code: [u8], agreement: Agreement) -> Bool {
   size == 0 or any provision in agreement.provisions {
     may_govern(provision, assembly_code, agreement) and not reads_at_most(provision.rule, size)
+  }
+}
+
+// Whether an assembly's rule has a shift, and its code can't tell if that has the tolerance.
+pub spec fn is_too_short_for_list(code: [u8], agreement: Agreement) -> Bool {
+  any provision in agreement.provisions {
+    governs(provision, code, agreement)
+      and list_wants_digits(provision.rule, code, agreement.tolerance)
   }
 }
 

@@ -206,6 +206,7 @@ pub spec fn has_usable_rule(assembly: Item, agreement: Agreement) -> Bool {
   not is_too_short_to_choose(code, agreement) and any provision in agreement.provisions {
     governs(provision, code, agreement)
       and compares_at_most(provision.rule, code.size)
+      and not list_wants_digits(provision.rule, code, agreement.tolerance)
       and every part in assembly.parts {
         reads_at_most(provision.rule, part.entry.code.digits.size)
       }
@@ -217,6 +218,38 @@ pub spec fn is_too_short_to_choose(code: [u8], agreement: Agreement) -> Bool {
   code.size == 0 or any provision in agreement.provisions {
     code.is_prefix_of(provision.prefix.digits) and code != provision.prefix.digits
   }
+}
+
+// Whether a good's code is too short to tell if the tolerance applies to its rule.
+pub spec fn list_wants_digits(rule: Rule, code: [u8], tolerance: Tolerance?) -> Bool {
+  has_shift(rule) and tolerance is some(given) and only_may_be_listed(code, given)
+}
+
+pub spec fn has_shift(rule: Rule) -> Bool {
+  match rule {
+    :shift(_) => true
+    :cap(_) => false
+    :all_of(rules) | :any_of(rules) => any inner in rules { has_shift(inner) }
+  }
+}
+
+// Each entry is weighed on its own.
+pub spec fn only_may_be_listed(code: [u8], tolerance: Tolerance) -> Bool {
+  (any exception in tolerance.exceptions { may_fall_under(code, exception) })
+    and every exception in tolerance.exceptions { not must_fall_under(code, exception) }
+}
+
+// The ways of finishing a code run from adding zeros to adding nines.
+pub spec fn may_fall_under(code: [u8], exception: Exception) -> Bool {
+  length = exception.low.digits.size
+  leading_number(exception.low.digits, length, '0') <= leading_number(code, length, '9')
+    and leading_number(code, length, '0') <= leading_number(exception.high.digits, length, '0')
+}
+
+pub spec fn must_fall_under(code: [u8], exception: Exception) -> Bool {
+  length = exception.low.digits.size
+  leading_number(exception.low.digits, length, '0') <= leading_number(code, length, '0')
+    and leading_number(code, length, '9') <= leading_number(exception.high.digits, length, '0')
 }
 
 pub spec fn compares_at_most(rule: Rule, length: Int) -> Bool {

@@ -4,14 +4,14 @@ part sufficiency
 import ./agreement { Agreement }
 import ./bill { Entry, Item }
 import ./gaps {
-  are_enough, differ_in, differ_in_own, has_no_rule, is_open_gap, is_too_short_to_compare,
-  is_too_short_to_read,
+  are_enough, differ_in, differ_in_own, has_no_rule, is_open_gap, is_too_short_for_list,
+  is_too_short_to_compare, is_too_short_to_read,
 }
 import ./judgment { Judgment, is_judgment_of }
 import ./meaning {
-  Complete, Facts, Part, a_covered_code_is_governed, allows, breaks, compares_at_most, facts_of,
-  fills_in, foreign_cost, governs, is_met, is_too_short_to_choose, may_govern,
-  originating_parts_meet_any_rule, qualifies, reads_at_most,
+  Complete, Facts, Part, a_covered_code_is_governed, allows, breaking_cost, breaks,
+  compares_at_most, facts_of, fills_in, foreign_cost, governs, is_met, is_too_short_to_choose,
+  list_wants_digits, may_govern, originating_parts_meet_any_rule, qualifies, reads_at_most,
 }
 import ./money { Money, Percent, allowance }
 import ./rule { Good, Material, Rule, Shift, are_exceptions_settled, failed_cost }
@@ -39,7 +39,9 @@ spec fn Doubts.asks_nothing(self, good: Good) -> Bool {
 spec fn Doubts.adds_only_gaps(self, before: Doubts, good: Good, rule: Rule) -> Bool {
   @own_rule == before.own_rule
     and (if @own_code {
-      before.own_code or not compares_at_most(rule, good.code.digits.size)
+      before.own_code
+        or not compares_at_most(rule, good.code.digits.size)
+        or list_wants_digits(rule, good.code.digits, good.tolerance)
     })
     and every at, material in good.materials {
       if @part_codes.has(at) and not before.part_codes.has(at) {
@@ -111,7 +113,9 @@ fn doubts_of(judgment: Judgment, agreement: Agreement) -> Doubts {
   claim if result.own_code or result.own_rule { judgment.parts.size > 0 }
   claim if result.own_rule { has_no_rule(code, agreement) }
   claim if result.own_code {
-    is_too_short_to_choose(code, agreement) or is_too_short_to_compare(code.size, code, agreement)
+    is_too_short_to_choose(code, agreement)
+      or is_too_short_to_compare(code.size, code, agreement)
+      or is_too_short_for_list(code, agreement)
   }
 
   claim every at, material in judgment.good.materials {
@@ -158,12 +162,18 @@ fn doubts_of(judgment: Judgment, agreement: Agreement) -> Doubts {
 
 // A rule that isn't known yet could ask about any part that may be non-originating.
 fn doubts_under_any_rule(good: Good, agreement: Agreement) -> Doubts {
+  // It takes more of the good's own code to reach one of these rules, so the caller asks for that.
   claim every provision in agreement.provisions {
     if good.code.digits.is_prefix_of(provision.prefix.digits) {
-      result.decide(good, provision.rule)
+      Doubts { ..result, own_code: true }.decide(good, provision.rule)
     }
   } by {
-    any_rule_is_decided(result, good, agreement.longest_shift_below(good.code), provision.rule)
+    any_rule_is_decided(
+      Doubts { ..result, own_code: true },
+      good,
+      agreement.longest_shift_below(good.code),
+      provision.rule,
+    )
   }
 
   claim every at, material in good.materials {
@@ -207,6 +217,7 @@ fn Doubts.add_rule(edit self, good: Good, rule: Rule) {
     :shift(shift) => {
       @add_shift(good, shift)
       if may_turn_on_listing(good, shift) { @own_code = true }
+      proof shift_is_decided(self, good, shift)
     }
     :cap(percent) => @add_cap(good, percent)
     :all_of(rules) | :any_of(rules) => for at, inner in rules {
@@ -226,7 +237,6 @@ fn Doubts.add_rule(edit self, good: Good, rule: Rule) {
 
 fn Doubts.add_shift(edit self, good: Good, shift: Shift) {
   claim @includes(old self) and @cover_shift(good, shift)
-  claim @decide(good, :shift(shift)) by { shift_is_decided(self, good, shift) }
   claim @adds_only_gaps(old self, good, :shift(shift))
   claim if @asks_nothing(good) {
     (old self).asks_nothing(good)

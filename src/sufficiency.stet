@@ -47,8 +47,17 @@ spec fn Doubts.cover_shift(self, good: Good, shift: Shift) -> Bool {
   }
 }
 
+// Whether it will be known if the good has the tolerance, or else that could forgive no part.
+spec fn Doubts.cover_listing(self, good: Good, shift: Shift) -> Bool {
+  tolerance = good.tolerance else return true
+  @own_code or tolerance.leaves_out(good.code) != :unknown or every material in good.materials {
+    material.passes_shift(good.code, shift) == :yes
+      or material.cost.units * 10_000 > good.price.units * tolerance.percent.units
+  }
+}
+
 proof fn shift_is_decided(doubts: Doubts, good: Good, shift: Shift) {
-  require doubts.cover_shift(good, shift)
+  require doubts.cover_shift(good, shift), doubts.cover_listing(good, shift)
   claim doubts.decide(good, :shift(shift))
 
   prove every a: Facts, b: Facts {
@@ -63,9 +72,11 @@ proof fn shift_is_decided(doubts: Doubts, good: Good, shift: Shift) {
   }
 }
 
-// With every origin known, what decides the longest shift and the exceptions decides any rule.
+// With every origin and the good's own code known, what decides the longest shift and the
+// exceptions decides any rule.
 proof fn any_rule_is_decided(doubts: Doubts, good: Good, longest: Size, rule: Rule) {
-  require doubts.cover_shift(good, Shift { length: longest }),
+  require doubts.own_code,
+    doubts.cover_shift(good, Shift { length: longest }),
     doubts.cover_origins_above(good, 0),
     compares_at_most(rule, longest)
   require every at, material in good.materials {

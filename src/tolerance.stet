@@ -2,6 +2,7 @@
 import ./answer { Answer, any_of }
 import ./code { Code }
 import ./exception { Exception }
+import ./meaning { Facts, Part, allows, falls_under, is_listed, only_may_be_listed }
 import ./money { Percent }
 
 pub data Tolerance {
@@ -13,6 +14,18 @@ pub data Tolerance {
 
 // Whether the good that's being made is on the list. Its parts' codes play no part in this.
 pub fn Tolerance.leaves_out(self, good_code: Code) -> Answer {
+  claim never panics
+  claim every facts: Facts {
+    if good_code.digits.is_prefix_of(facts.code) { allows(result, is_listed(facts.code, self)) }
+  } by {
+    spec as_part = Part { code: facts.code, cost: 0, is_originating: false }
+    prove every exception in @exceptions {
+      allows(exception.covers(good_code), falls_under(as_part.code, exception))
+    }
+  }
+
+  claim (result == :unknown) == only_may_be_listed(good_code.digits, self)
+
   if @exceptions.is_empty() { return :no }
 
   any_of(@exceptions.map(exception => exception.covers(good_code)))
