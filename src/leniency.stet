@@ -1,11 +1,13 @@
 // Proves that adding or raising a tolerance never stops a product qualifying, and that adding an
 // exception, to a shift or to the tolerance's list, never makes one qualify. It's about the
-// program's verdict, on bills with gaps too.
+// program's verdict, on bills with gaps too. It also proves that a listed good is forgiven nothing.
 import ./agreement { Agreement }
 import ./bill { Item }
 import ./judgment { Judgment, is_judgment_of, judge }
-import ./meaning { may_govern }
-import ./rule { Good, Rule }
+import ./meaning {
+  Complete, Facts, allows, breaks, facts_of, fills_in, is_listed, is_met, may_govern, qualifies,
+}
+import ./rule { Good, Rule, Shift }
 import ./tolerance { Tolerance }
 
 pub proof fn leniency_never_hurts(product: Item, strict: Agreement, lenient: Agreement) {
@@ -14,6 +16,30 @@ pub proof fn leniency_never_hurts(product: Item, strict: Agreement, lenient: Agr
     judge(product, lenient).originates() == :yes
   } by {
     still_originates(product, judge(product, strict), strict, judge(product, lenient), lenient)
+  }
+}
+
+// If an item is on the list, or turns out to be, a definite verdict is the one that it has with no
+// tolerance. Its subassemblies keep theirs. `judge` claims what this requires, at every level.
+pub proof fn a_listed_item_has_no_tolerance(
+  judgment: Judgment,
+  item: Item,
+  full: Complete,
+  agreement: Agreement,
+) {
+  require is_judgment_of(judgment, item, agreement), fills_in(full, item, agreement)
+  require agreement.tolerance is some(tolerance) and is_listed(full.code, tolerance)
+  claim allows(judgment.originates(), qualifies(Complete { ..full, tolerance: none }))
+
+  listing_removes_the_tolerance(full.rule, facts_of(full))
+}
+
+// Nor is one of its shifts ever called met while a part could break it, however cheap.
+pub proof fn no_part_of_a_listed_good_is_forgiven(good: Good, shift: Shift, facts: Facts) {
+  require good.could_be(facts),
+    good.tolerance is some(tolerance) and is_listed(facts.code, tolerance)
+  claim if good.meets(:shift(shift)) == :yes {
+    every part in facts.parts { not breaks(part, shift, facts.code) }
   }
 }
 
@@ -145,6 +171,19 @@ proof fn still_meets(a: Good, strict: Rule, b: Good, lenient: Rule) {
       if a.surely_meets(rules[at]) { b.surely_meets(others[at]) }
     } by {
       still_meets(a, rules[at], b, others[at])
+    }
+  }
+}
+
+proof fn listing_removes_the_tolerance(rule: Rule, facts: Facts) {
+  require facts.tolerance is some(tolerance) and is_listed(facts.code, tolerance)
+
+  spec without = Facts { ..facts, tolerance: none }
+  claim is_met(rule, facts) == is_met(rule, without)
+
+  if rule is :all_of(rules) | :any_of(rules) {
+    prove every inner in rules { is_met(inner, facts) == is_met(inner, without) } by {
+      listing_removes_the_tolerance(inner, facts)
     }
   }
 }
