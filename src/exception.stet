@@ -21,10 +21,7 @@ pub fn Exception.covers(self, code: Code) -> Answer {
     zeros_and_nines_are_the_bounds(code, part.code, @low.digits.size)
   }
 
-  claim if code.digits.size >= @low.digits.size { result != :unknown } by {
-    zeros_and_nines_are_the_bounds(code, code.digits, @low.digits.size)
-  }
-
+  claim if code.digits.size >= @low.digits.size { result != :unknown }
   claim (result != :no) == may_fall_under(code.digits, self)
   claim (result == :yes) == must_fall_under(code.digits, self) by {
     zeros_and_nines_are_the_bounds(code, code.digits, @low.digits.size)

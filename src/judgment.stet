@@ -152,6 +152,7 @@ pub fn judge(item: Item, agreement: Agreement) -> Judgment {
 
   prove if has_no_gaps(item, agreement) { meets_rule != :unknown }
 
+  // Each direct part adds its cost to just one of the two totals.
   proof costs_add_up(good.materials, parts, item.parts)
   Judgment { entry, parts, good, lookup, is_from_member, meets_rule }
 }

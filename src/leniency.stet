@@ -112,6 +112,7 @@ proof fn still_originates(
   // A part that originated still does, so each rule that was met still is.
   prove is_no_worse(a.good, b.good)
 
+  // Under each agreement, the verdict comes down to the rules that the item could have.
   when_the_rule_is_met(a, strict)
   when_the_rule_is_met(b, lenient)
   if meets_every_possible_rule(a.good, strict) {
