@@ -54,7 +54,7 @@ These placeholders mean just what `?` means, at any level, and are printed as `?
 ## The rules
 
     members: DE, FR, PT, CA
-    tolerance: 10%
+    tolerance: 10% except 50-63, 9404
     8712: shift 4 and foreign <= 45%   # a comment
     8714: shift 4 except 7208.10-7216.99, 4011 or foreign <= 30%
     87: shift 2 or (shift 4 and foreign <= 50%)
@@ -68,6 +68,10 @@ These placeholders mean just what `?` means, at any level, and are printed as `?
 - `tolerance: 10%` may stand anywhere, once. Each shift, at every level, is then met if the parts
   that break it together cost at most 10% of that item's price. They still count in full against
   value rules. Without the line even a free part fails a shift, and `0%` forgives just the free ones.
+- The tolerance's own `except` list is optional, is written as a shift's is, and runs to the line's
+  end or a comment. An assembly whose own code begins with a listed code has no tolerance, whatever
+  its parts' codes are. Each assembly goes by its own code, so a zip inside a jacket keeps the
+  tolerance, and a chair's may forgive a textile cover that fails.
 - `foreign <= 45%` means that non-originating parts cost at most 45% of the item's price.
 - `and` combines rules, and `or` offers alternatives. Mixing them takes parentheses.
 
@@ -82,6 +86,8 @@ These placeholders mean just what `?` means, at any level, and are printed as `?
   under it if only some do. So 7210 falls under 7208.10-7216.99, and 40 may fall under 4011-4013.
 - With a tolerance, a shift is met if all the parts that do or may break it fit, and isn't met if
   those that surely do exceed it. Otherwise it's open.
+- If an assembly's code only may fall under the tolerance's list, a shift is met if it's met with no
+  tolerance, and isn't met if it fails even with it. Otherwise it's open.
 - If an assembly's code is too short to choose a rule, each rule that it could have is tried. It
   gets a verdict if they agree. The report shows up to ten of them, including one with each outcome.
 - If a missing code, origin or rule could change the outcome, the verdict is undetermined.
@@ -99,20 +105,24 @@ printed text. They cover the runs that finish: that there's no crash is only tes
   missing codes, origins and rules turn out to be. There's always a way to fill those in.
 - A bill with nothing missing gets one of those two verdicts. That means that every origin is given,
   each assembly's code is long enough to choose a rule, and it and its parts' codes have the digits
-  which that rule compares. The parts' codes are also as long as its exceptions. Rules for other
-  goods don't matter.
+  which that rule compares. The parts' codes are also as long as its exceptions. If it has a shift,
+  the assembly's code surely falls under an entry of the tolerance's list, or surely under none.
+  Rules and entries for other goods don't matter.
 
 **Exceptions and the tolerance** (src/meaning.stet and src/leniency.stet)
 - The verdicts above take in both. In the definition, the tolerance forgives only shifts, up to its
   exact share. A part counts once against it, and in full against a value rule.
 - Adding or raising a tolerance never stops a product qualifying, and adding an exception never
-  makes one qualify. That holds for bills with gaps too.
+  makes one qualify. Nor does adding to the tolerance's list. That holds for bills with gaps too.
+- An assembly that's on that list, or could turn out to be, never has a shift met while a part could
+  break it. A definite verdict on it, at any level, is the one that it has with no tolerance of its own.
 
 **Needs** (src/needs.stet, against the definitions of missing and enough in src/gaps.stet)
 - Something is listed as needed just when the verdict is undetermined.
 - Each need is really missing: an origin that's left out, a rule for a code that has none, or a code
   that's too short to choose a rule or for one that may apply to compare. A part's code may also be
-  shorter than one of that rule's exceptions.
+  shorter than one of that rule's exceptions, and an assembly's too short to tell whether its shifts
+  have the tolerance.
 - The needs are enough to decide the outcome, under every rule that could apply, shown or not: two
   ways of filling the gaps that agree on them give the same verdict (src/sufficiency.stet). A code is
   taken to be supplied in full. Where no rule covers it, the proof supposes that you also learn
@@ -150,10 +160,11 @@ These are only tested too:
   way, and which reason a part is given.
 - That a bill with gaps still gets a definite verdict when the gaps can't matter, apart from what
   NOTES.md says is weighed separately. Verdicts and needs are compared with a model that tries every
-  way of filling the gaps in 20,000 small bills. It supposes that a missing rule could go either
-  way. Half of them are drawn with exceptions and tolerances, and of those, only the ones whose
-  assemblies have full codes are required to get a definite verdict.
+  way of filling the gaps in 30,000 small bills. It supposes that a missing rule could go either
+  way. Two thirds are drawn with exceptions and tolerances, half of them with a list, and of those,
+  only the ones whose assemblies have full codes are required to get a definite verdict.
+- That the tolerance's list asks for an assembly's digits only where they could change a shift.
 - Every status, amount and share that's printed, including the tolerance's line. These are compared
-  with the same model, on those of 10,000 bills whose assemblies have full codes.
-- A bill of 110,000 rows with 6,000 rules, with and without ten exceptions in each. It takes under a
-  second, though no test times it.
+  with the same model, on those of 15,000 bills whose assemblies have full codes.
+- A bill of 110,000 rows with 6,000 rules, with and without ten exceptions in each, and with 500
+  codes in the tolerance's list. It takes about a second at most, though no test times it.
