@@ -163,7 +163,8 @@ These are only tested too:
   way of filling the gaps in 30,000 small bills. It supposes that a missing rule could go either
   way. Two thirds are drawn with exceptions and tolerances, half of them with a list, and of those,
   only the ones whose assemblies have full codes are required to get a definite verdict.
-- That the tolerance's list asks for an assembly's digits only where they could change a shift.
+- That digits which only the tolerance's list looks at are asked for just when they could change a
+  shift, with each entry weighed on its own.
 - Every status, amount and share that's printed, including the tolerance's line. These are compared
   with the same model, on those of 15,000 bills whose assemblies have full codes.
 - A bill of 110,000 rows with 6,000 rules, with and without ten exceptions in each, and with 500

@@ -9,9 +9,9 @@ import ./gaps {
 }
 import ./judgment { Judgment, is_judgment_of }
 import ./meaning {
-  Complete, Facts, Part, a_covered_code_is_governed, allows, breaking_cost, breaks,
-  compares_at_most, facts_of, fills_in, foreign_cost, governs, is_met, is_too_short_to_choose,
-  list_wants_digits, may_govern, originating_parts_meet_any_rule, qualifies, reads_at_most,
+  Complete, Facts, Part, a_covered_code_is_governed, allows, breaks, compares_at_most, facts_of,
+  fills_in, foreign_cost, governs, is_met, is_too_short_to_choose, list_wants_digits, may_govern,
+  originating_parts_meet_any_rule, qualifies, reads_at_most,
 }
 import ./money { Money, Percent, allowance }
 import ./rule { Good, Material, Rule, Shift, are_exceptions_settled, failed_cost }
