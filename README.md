@@ -103,15 +103,17 @@ printed text. They cover the runs that finish: that there's no crash is only tes
 **Verdicts** (src/judgment.stet, against the definition of qualifying in src/meaning.stet)
 - "Qualifies" and "does not qualify" are right, for the product and each subassembly, whatever the
   missing codes, origins and rules turn out to be. There's always a way to fill those in.
-- A bill with nothing missing gets one of those two verdicts. That means that every origin is given,
-  each assembly's code is long enough to choose a rule, and it and its parts' codes have the digits
-  which that rule compares. The parts' codes are also as long as its exceptions. If it has a shift,
-  the assembly's code surely falls under an entry of the tolerance's list, or surely under none.
-  Rules and entries for other goods don't matter.
+- A bill with nothing missing gets one of those two verdicts. Rules and list entries for other goods
+  don't matter. Nothing is missing if every origin is given, and for each assembly:
+  - Its code chooses one rule.
+  - Its code and its parts' have the digits that the rule compares, and its parts' codes are as long
+    as the rule's exceptions.
+  - If the rule has a shift, the assembly is surely under an entry of the tolerance's list, or surely
+    under none.
 
 **Exceptions and the tolerance** (src/meaning.stet and src/leniency.stet)
-- The verdicts above take in both. In the definition, the tolerance forgives only shifts, up to its
-  exact share. A part counts once against it, and in full against a value rule.
+- The tolerance forgives only shifts, up to its exact share. A part counts once against it, and in
+  full against a value rule.
 - Adding or raising a tolerance never stops a product qualifying, and adding an exception never
   makes one qualify. Nor does adding to the tolerance's list. That holds for bills with gaps too.
 - An assembly that's on that list, or could turn out to be, never has a shift met while a part could
@@ -119,18 +121,16 @@ printed text. They cover the runs that finish: that there's no crash is only tes
 
 **Needs** (src/needs.stet, against the definitions of missing and enough in src/gaps.stet)
 - Something is listed as needed just when the verdict is undetermined.
-- Each need is really missing: an origin that's left out, a rule for a code that has none, or a code
-  that's too short to choose a rule or for one that may apply to compare. A part's code may also be
-  shorter than one of that rule's exceptions, and an assembly's too short to tell whether its shifts
-  have the tolerance.
-- The needs are enough to decide the outcome, under every rule that could apply, shown or not: two
-  ways of filling the gaps that agree on them give the same verdict (src/sufficiency.stet). A code is
-  taken to be supplied in full. Where no rule covers it, the proof supposes that you also learn
-  whether the missing rule is met, since that rule could ask for more.
+- Each need is really missing: an origin or a code that's left out, a rule for a code that has none,
+  or digits that the choice of a rule, a shift, an exception or the tolerance's list may look at.
+- The needs are enough to decide the outcome, under every rule that could apply, shown or not
+  (src/sufficiency.stet). That supposes that you give each code in full. A rule that you still have
+  to write may then ask for more.
 - Some needs may turn out not to matter. That the report prints them all is only tested.
 
 **Absorption** (src/absorption.stet, and of the definition in src/meaning.stet)
 - Two bills get the same verdict if they differ only inside subassemblies that are absorbed in both.
+  If an absorbed subassembly's parent fails, the parent's whole price is still non-originating.
 - A gap inside an absorbed subassembly never leaves the product undetermined, and is never asked for.
 - These are about subassemblies that the program finds to qualify. One whose own code is missing or
   short can stay undetermined although it would qualify under every code.
@@ -138,18 +138,19 @@ printed text. They cover the runs that finish: that there's no crash is only tes
 **Costs** (src/costs.stet, src/money.stet and `cap_reason` in src/report.stet)
 - At each level, the costs that are originating, non-originating and in doubt add up to exactly what
   the direct parts cost.
-- The amounts that a value rule judges, and those that go into its line of the report, are these
-  totals. Its shares are of that assembly's price. Writing them as digits is only tested.
-- What may count against an assembly is at least the cost of all the bought parts in it, at any
-  depth, that may be foreign and aren't absorbed.
+- A value rule is judged on these totals.
+- What may count against a value rule is at least the cost of all the bought parts in the assembly,
+  at any depth, that may be foreign and aren't absorbed. A shift sees only the direct parts' codes.
 - A share is rounded up by less than 0.01%, and is within a cap just when the exact one is.
+- A value rule's line in the report starts from these totals and that assembly's price. That it then
+  prints the right amounts and shares is only tested.
 
 **The rules that are shown** (`positions_to_show` in src/report.stet)
 - Given the outcomes of the rules that were tried, at least one rule with each is chosen. Working out
   those outcomes, choosing ten, their order and printing them are only tested.
 
 **What the readers let through** (src/agreement.stet and src/bill.stet)
-- No code has two different rules.
+- No code has two different rules. That a second one is refused, and not dropped, is only tested.
 - No subassembly costs less than its parts, no assembly costs 0, and its parts' total can't overflow.
 - That a valid file is accepted, and is read as it's written, is only tested.
 
@@ -161,11 +162,12 @@ These are only tested too:
 - That a bill with gaps still gets a definite verdict when the gaps can't matter, apart from what
   NOTES.md says is weighed separately. Verdicts and needs are compared with a model that tries every
   way of filling the gaps in 30,000 small bills. It supposes that a missing rule could go either
-  way. Two thirds are drawn with exceptions and tolerances, half of them with a list, and of those,
-  only the ones whose assemblies have full codes are required to get a definite verdict.
+  way. With exceptions or a tolerance, a definite verdict is required only where the assemblies have
+  full codes.
 - That digits which only the tolerance's list looks at are asked for just when they could change a
   shift, with each entry weighed on its own.
 - Every status, amount and share that's printed, including the tolerance's line. These are compared
   with the same model, on those of 15,000 bills whose assemblies have full codes.
 - A bill of 110,000 rows with 6,000 rules, with and without ten exceptions in each, and with 500
-  codes in the tolerance's list. It takes about a second at most, though no test times it.
+  codes in the tolerance's list. Those take about a second, though no test times them. It can take
+  over a minute if thousands of the subassemblies have no code (see REVIEWS.md).
