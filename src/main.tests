@@ -745,3 +745,15 @@ test "two ditto marks don't swallow a row" with scenarios {
   expect outcome_of(rows, ["members: DE", "87: foreign <= 40%"])
     == refusal("bill.csv:4: a quote isn't closed")
 }
+
+test "an unclosed quote isn't blamed on a later line" with scenarios {
+  rows = [
+    "0,Bicycle,8712,DE,100",
+    `1,"Rim, alloy,8714,CN,5`,
+    "1,Spokes,8714,DE,2",
+    "1,Saddle,8714,DE,8",
+    `1,"Bell, brass",8306,DE,1`,
+  ]
+  expect outcome_of(rows, ["members: DE", "87: foreign <= 40%"])
+    == refusal("bill.csv:3: a quote isn't closed")
+}
