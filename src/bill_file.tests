@@ -96,3 +96,56 @@ test "a part with two codes isn't judged by just the first" {
   expect mistake(header + "0,Bicycle,8712.00,DE,9\n1,Kit,8714.91 8712.00,CN,1")
     .starts_with(`3: the code is "8714.91 8712.00", but`)
 }
+
+type Quoting = plain | quoted | opened | closed | ditto | with_comma | with_doubled_quote
+
+table written(text: Str, quoting: Quoting) -> Text {
+  _ | :plain              => text
+  _ | :quoted             => "\"{text}\""
+  _ | :opened             => "\"{text}"
+  _ | :closed             => "{text}\""
+  _ | :ditto              => "\""
+  _ | :with_comma         => "\"{text}, big\""
+  _ | :with_doubled_quote => "\"{text} 28\"\"\""
+}
+
+type Column = Int where 0 <= it < 5
+
+// A part's line, with quotes in one of its cells.
+data QuotedLine { column: Column, quoting: Quoting, has_cr: Bool }
+
+fn QuotedLine.text(self) -> Text {
+  var cells: List<Text> = ["1", "B", "8714", "CN", "1"]
+  cells[@column] = written(cells[@column], @quoting)
+  cells.join(",") + if @has_cr { "\r\n" } else { "\n" }
+}
+
+// Each line has to become the part that it is alone, up to the first that's a mistake alone.
+test "no line's quotes change how another line is read" (lines: List<QuotedLine>) {
+  start = header + "0,A,,,9\n"
+  bill = start + lines.map(line => line.text()).join("")
+  var entries = List<Entry>()
+  for at, line in lines {
+    alone = start + "\n".repeat(at) + line.text()
+    product = read_bill(alone) catch _ {
+      expect (bill, mistake(bill)) == (bill, mistake(alone))
+      return
+    }
+
+    entries.push(product.parts[0].entry)
+  }
+
+  expect read_bill(bill).parts.map(part => part.entry) == entries
+}
+
+test "a quote that's open at the end of its line is refused there" (later: List<QuotedLine>) {
+  open = QuotedLine {
+    column: each(0..5),
+    quoting: each(:opened, :ditto),
+    has_cr: each(false, true),
+  }
+
+  rest = later.map(line => line.text()).join("")
+  expect mistake(header + "0,A,,,9\n" + open.text() + rest) == "3: a quote isn't closed"
+  expect mistake(open.text() + rest) == "1: a quote isn't closed"
+}
