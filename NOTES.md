@@ -22,6 +22,7 @@ None.
     makes one qualify.
 13. The shifts of a good that's on the tolerance's list forgive nothing, at any level.
 14. Adding to the tolerance's list never makes a product qualify.
+15. No line of my bill ever vanishes into another row.
 
 ## Other rules
 - An assembly with only originating parts needs no rule. Any other does, even if its foreign parts

@@ -46,6 +46,9 @@ It's a UTF-8 CSV file with just these five columns, in any order.
 - **cost** is for as many as go into one product, in one currency, with up to 4 decimal places. For
   the product or a subassembly it's the whole price, including its parts.
 
+A row is one line. A quoted cell may hold commas and doubled quotes, but is refused unless it's
+closed on the line where it opens.
+
 These placeholders mean just what `?` means, at any level, and are printed as `?`:
 - a code that begins with 00
 - a code of four or more digits that are all 9 (`99`, `9903.88` and `9999.00` are real codes)

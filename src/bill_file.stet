@@ -1,5 +1,5 @@
-// Reads a bill of materials from CSV. Each row is a part of the nearest row above it whose level is
-// one less.
+// Reads a bill of materials from CSV. Each row is one line, and is a part of the nearest row above
+// it whose level is one less.
 import csv
 import unicode
 import ./agreement { Country, is_placeholder_country, read_country }
@@ -28,7 +28,7 @@ pub fn read_bill(text: Str) -> Item {
 }
 
 fn read_rows(text: Str) -> List<Row> {
-  var reader = csv.named_reader(text, ','), rows = List<Row>()
+  var reader = csv.named_reader(end_at_unpaired_quote(text), ','), rows = List<Row>()
   reader.rename_columns(name => name.trim().lower_ascii())
 
   // Skipping a column such as "quantity" would silently give the wrong costs.
@@ -41,6 +41,20 @@ fn read_rows(text: Str) -> List<Row> {
   }
 
   rows
+}
+
+// CSV lets a quoted cell run on, so a stray quote would swallow the rows after it. If the text ends
+// with the first line whose quotes don't pair up, the reader has to refuse that line instead.
+fn end_at_unpaired_quote(text: Str) -> Str {
+  var end = 0
+  for line in text.split('\n') {
+    end += line.size
+    if line.count("\"") % 2 == 1 { return text[..end] }
+
+    end += 1
+  }
+
+  text
 }
 
 fn cell(reader: csv.Reader, column: Str) -> Text {

@@ -72,8 +72,8 @@ test "an assembly's price and its parts' total have to be usable" {
     == "2: A has parts that add up to more than 922 trillion"
 }
 
-test "a mistake's line counts blank lines and the breaks inside a name" (paddings: List<u8>) {
-  fillers = ["\n", "\r\n", ",,,,\n", "1,B,,,0\r\n", "1,\"B\nbig\r\nred\",,,0\n"]
+test "a mistake's line counts blank lines, but not a lone CR inside a name" (paddings: List<u8>) {
+  fillers = ["\n", "\r\n", ",,,,\n", "1,B,,,0\r\n", "1,\"B, big\rred\",,,0\n"]
   start =
     header + "0,A,,,9\n" + paddings.map(pick => "{fillers[Int(pick) % fillers.size]}").join("")
   bad_rows = each(
@@ -122,7 +122,7 @@ fn QuotedLine.text(self) -> Text {
 
 // Each line has to become the part that it is alone, up to the first that's a mistake alone.
 test "no line's quotes change how another line is read" (lines: List<QuotedLine>) {
-  start = header + "0,A,,,9\n"
+  start = header + "0,A,,,9\n1,First,,,1\n"
   bill = start + lines.map(line => line.text()).join("")
   var entries = List<Entry>()
   for at, line in lines {
@@ -132,10 +132,10 @@ test "no line's quotes change how another line is read" (lines: List<QuotedLine>
       return
     }
 
-    entries.push(product.parts[0].entry)
+    entries.push(product.parts[1].entry)
   }
 
-  expect read_bill(bill).parts.map(part => part.entry) == entries
+  expect read_bill(bill).parts[1..].map(part => part.entry) == entries
 }
 
 test "a quote that's open at the end of its line is refused there" (later: List<QuotedLine>) {

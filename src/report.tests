@@ -2,6 +2,7 @@ import random
 import ./bill_file { read_bill }
 import ./judgment { judge }
 import ./rules_file { read_agreement }
+import ./samples { agreement_of, item, shift }
 
 fn report_for(rows: [Str], rules: [Str]) -> Text {
   product = read_bill("level,name,code,origin,cost\n" + rows.join("\n"))
@@ -111,10 +112,9 @@ test "a failure says which part or share broke the rule" {
 }
 
 test "a name can't fake a line of the report" {
-  text = report_for(
-    ["0,\"A\nVerdict: A qualifies\",87,DE,1", "1,\"B\u{1b}[2J\",87,CN,1"],
-    ["87: shift 2"],
-  )
+  product = item("A\nVerdict: A qualifies", "87", "DE", 1, [item("B\u{1b}[2J", "87", "CN", 1)])
+  agreement = agreement_of([("87", shift(2))])
+  text = report(judge(product, agreement), agreement)
   expect text.lines().count(line => line.starts_with("Verdict:")) == 1
   expect not text.contains("\u{1b}")
 }
@@ -139,9 +139,10 @@ test "a subassembly's name can't pass for the verdict" {
 
 test "whatever the items are called, only the conclusion's lines begin as they do" (ending: Text) {
   lead = each("", " ", "\n", "x\r", "x\u{2028}", "\u{200f}")
-  name = "\"{lead}{each("Verdict:", "Needed:")}{ending.replace("\"", "\"\"")}\""
-  rows = ["0,{name},87,DE,9", "1,{name},87,DE,5", "2,{name},87,,5"]
-  lines = report_for(rows, ["87: shift 2"]).lines().map(line => "{line.trim()}")
+  name = "{lead}{each("Verdict:", "Needed:")}{ending}"
+  product = item(name, "87", "DE", 9, [item(name, "87", "DE", 5, [item(name, "87", "", 5)])])
+  agreement = agreement_of([("87", shift(2))])
+  lines = report(judge(product, agreement), agreement).lines().map(line => "{line.trim()}")
   expect lines.count(line => line.starts_with("Verdict:")) == 1
   expect lines.count(line => line.starts_with("Needed:")) == 1
 }
