@@ -757,3 +757,16 @@ test "an unclosed quote isn't blamed on a later line" with scenarios {
   expect outcome_of(rows, ["members: DE", "87: foreign <= 40%"])
     == refusal("bill.csv:3: a quote isn't closed")
 }
+
+test "missing commas don't turn the tolerance's list into one code" with scenarios {
+  rule_lines = ["members: DE", "tolerance: 10% except 9404 61 62", "6205: shift 2 except 5208"]
+  expect outcome_of(["0,Shirt,6205.20,DE,60", "1,Fabric,5208,CN,5.50"], rule_lines) == refusal(
+    `rules.txt:2: "9404 61 62" has a space: put commas between codes and dots inside them`
+  )
+}
+
+test "a missing comma doesn't turn a shift's exceptions into one code" with scenarios {
+  rule_lines = ["members: DE", "8714: shift 4", "8712: shift 4 except 4011 87 or foreign <= 10%"]
+  expect outcome_of(["0,Bicycle,8712,DE,100", "1,Tyre,4011.50,CN,20"], rule_lines)
+    == refusal(`rules.txt:3: "4011 87" has a space: put commas between codes and dots inside them`)
+}
