@@ -178,3 +178,28 @@ test "the tolerance's list follows its share, and ends the only tolerance line" 
   expect mistake("tolerance: 10% except 50\ntolerance: 10% except 63")
     == "2: there is already a tolerance, on line 1"
 }
+
+// How many entries the one list in these rules has, or none if they're refused.
+fn entry_count(rules: Str) -> Int? {
+  agreement = read_agreement("members: DE\n{rules}") catch Mistake(_) { return none }
+  if agreement.tolerance is some(tolerance) { return tolerance.exceptions.size }
+
+  :shift(read) = agreement.provisions[0].rule else panic("the list is a shift's")
+  read.exceptions.size
+}
+
+test "a list is accepted just when it has all its commas, and then has all its entries" {
+  start = each("tolerance: 10%", "87: shift 4")
+  entries = ["61", "9404", "871492", "8714.92", "50-63", "4011 - 4013", "7208.10-7216.99"]
+  gaps = [",", " , ", " ", "  ", "\t"]
+  (first_gap, second_gap) = (each(gaps), each(gaps))
+  expected: Int? = if first_gap.has(',') and second_gap.has(',') { 3 } else { none }
+  for first in entries {
+    for second in entries {
+      for third in entries {
+        list = "{first}{first_gap}{second}{second_gap}{third}"
+        expect (list, entry_count("{start} except {list}")) == (list, expected)
+      }
+    }
+  }
+}
