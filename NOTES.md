@@ -23,6 +23,7 @@ None.
 13. The shifts of a good that's on the tolerance's list forgive nothing, at any level.
 14. Adding to the tolerance's list never makes a product qualify.
 15. No line of my bill ever vanishes into another row.
+16. Two codes in a list are never read as one because a space stood for their comma.
 
 ## Other rules
 - An assembly with only originating parts needs no rule. Any other does, even if its foreign parts
@@ -66,8 +67,9 @@ None.
 - Supplying a code can show that its rule is missing, and a new rule can need more digits.
 - A code is refused if its first group, or any but its last, has an odd number of digits, since it
   has probably lost a leading zero in a spreadsheet. Write a nine-digit code as 8712.00.010.
-- A code can have spaces in place of its dots only as in 8714 92 10. Any other spacing, such as
-  `84 85` or `8471 3000`, is refused, since it could be a list of codes. `8714 92` is one code.
+- In a bill or before a rule's colon, a code can have spaces in place of its dots only as in
+  8714 92 10. Any other spacing, such as `84 85` or `8471 3000`, is refused, since it could be a list
+  of codes. `8714 92` is one code there.
 - Only a well-formed code can be a placeholder, so `0` and `999` are refused. A code in the rules is
   never one, so a rule or an exception for `00` or `9999` is accepted.
 - A list of exceptions may repeat or overlap, and a range's ends may be equal, as in `4011-4011`.

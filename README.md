@@ -75,6 +75,8 @@ These placeholders mean just what `?` means, at any level, and are printed as `?
   end or a comment. An assembly whose own code begins with a listed code has no tolerance, whatever
   its parts' codes are. Each assembly goes by its own code, so a zip inside a jacket keeps the
   tolerance, and a chair's may forgive a textile cover that fails.
+- In either kind of list, a space inside a code is refused, even in `8714 92 10`. Put commas between
+  codes and dots inside them. Spaces around a comma or a range's dash are fine.
 - `foreign <= 45%` means that non-originating parts cost at most 45% of the item's price.
 - `and` combines rules, and `or` offers alternatives. Mixing them takes parentheses.
 

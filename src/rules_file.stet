@@ -198,6 +198,11 @@ fn read_excepted_code(edit input: scan.Scanner) -> Code {
     fail input.error(`expected a code, as in "except 8714, 4011-4013"`)
   }
 
+  // A bill may space one code as 4011 87, but here that could as well be two.
+  if text.has(' ') {
+    fail input.error("\"{text}\" has a space: put commas between codes and dots inside them")
+  }
+
   Code.read(text) else fail input.error("expected one code such as 0901.21, not \"{text}\"")
 }
 

@@ -96,7 +96,7 @@ test "no rule is silently lost, whatever ends each line" {
 
 test "a list of exceptions ends at and, or, a parenthesis or the line's end" {
   expect read_rule("shift 4 except 8714, 4011-4013") == shift(4, except: ["8714", "4011-4013"])
-  expect read_rule("shift 4 except 8714 92 or (shift 2 except 40 and (shift 6 except 72-73))")
+  expect read_rule("shift 4 except 8714.92 or (shift 2 except 40 and (shift 6 except 72-73))")
     == :any_of([
       shift(4, except: ["8714.92"]),
       :all_of([shift(2, except: ["40"]), shift(6, except: ["72-73"])]),
@@ -105,7 +105,7 @@ test "a list of exceptions ends at and, or, a parenthesis or the line's end" {
 
 test "exceptions are printed in their written order, however they're spaced" {
   gap = each("", " ", "  ", "\t")
-  text = "shift 4 except 8714 92{gap},{gap}720810{gap}-{gap}7216 99{gap},00,9999-9999,00{gap}"
+  text = "shift 4 except 8714.92{gap},{gap}720810{gap}-{gap}72.16.99{gap},00,9999-9999,00{gap}"
   expect read_rule(text).text() == "shift 4 except 8714.92, 7208.10-7216.99, 00, 9999-9999, 00"
 }
 
@@ -116,7 +116,7 @@ test "an empty list or entry is pointed out" {
 }
 
 test "a bad code or range among the exceptions is pointed out" {
-  code = each("901", "8714.", "84 85", "8712 8714")
+  code = each("901", "8714.")
   expect rule_mistake("shift 4 except {each("", "40, ", "40-")}{code}")
     == "2: expected one code such as 0901.21, not \"{code}\""
   expect rule_mistake("shift 4 except 4013-4011") == "2: the range 4013-4011 is backwards"
@@ -124,6 +124,14 @@ test "a bad code or range among the exceptions is pointed out" {
     == "2: the ends of the range 8714.91-99 must be equally long"
   expect rule_mistake("shift 4 except 40-4013")
     == "2: the ends of the range 40-4013 must be equally long"
+}
+
+test "a space inside a listed code, or inside either end of a range, is pointed out" {
+  start = each("tolerance: 10%", "87: shift 4")
+  code = each("8714 92 10", "8714 92", "8714. 92", "84 85", "8712 8714")
+  list = each("{code}", "40, {code} , 41", "40-{code}", "7208.10 - {code}", "{code}-9404.90")
+  expect mistake("members: DE\n{start} except {list}")
+    == "2: \"{code}\" has a space: put commas between codes and dots inside them"
 }
 
 test "nothing else passes for a list of exceptions" {
@@ -159,7 +167,7 @@ test "a bad or second tolerance is pointed out" {
 test "the tolerance's list runs to the line's end or a comment" {
   line = each(
     "tolerance: 10% except 50-63, 9404.90",
-    "Tolerance: 10 % EXCEPT 50 - 63,9404 90  # textiles, 64",
+    "Tolerance: 10 % EXCEPT 50 - 63,9404.90  # textiles, 64",
   )
   expect read_agreement("members: DE\n{line}\n87: shift 4").tolerance
     == tolerance_of(10, except: ["50-63", "9404.90"])
