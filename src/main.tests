@@ -790,3 +790,13 @@ test "quotes within a line, and spaces outside a list's codes, are accepted" wit
       """,
   }
 }
+
+test "shift 40 is a mistake, and doesn't let a wheel qualify" with scenarios {
+  rows = ["0,Wheel,8714.99,DE,100", "1,Rim,8714.92,CN,50"]
+  hint = `expected how many digits to compare, from 1 to 12, as in "shift 4"`
+  expect outcome_of(rows, ["members: DE", "8714: shift 40"]) == refusal("rules.txt:2: {hint}")
+
+  unused = "91: foreign <= 40% or (shift 2 and shift 13)"
+  expect outcome_of(rows, ["members: DE", "8714: shift 6", "90: shift 12", unused])
+    == refusal("rules.txt:4: {hint}")
+}
