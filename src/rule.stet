@@ -19,7 +19,11 @@ pub type Rules = List<Rule> where it.size > 0
 
 // Non-originating parts' codes differ from the good's in the first `length` digits, and fall under
 // none of the exceptions.
-pub data Shift { length: Size, exceptions: List<Exception> = [] }
+pub data Shift { length: ShiftLength, exceptions: List<Exception> = [] }
+
+pub const max_shift_length = 12
+
+pub type ShiftLength = Int where 1 <= it <= max_shift_length
 
 pub fn Shift.excepts(self, code: Code) -> Answer {
   claim never panics

@@ -4,7 +4,7 @@ import ./bill { Entry, Item }
 import ./code { Code }
 import ./exception { Exception }
 import ./money { Money, Percent }
-import ./rule { Rule, Shift }
+import ./rule { Rule, Shift, ShiftLength }
 import ./tolerance { Tolerance }
 
 // "" is a missing code.
@@ -21,7 +21,7 @@ pub fn exception_of(text: Str) -> Exception {
   Exception { low: code_of(low), high: code_of(high), is_range: true }
 }
 
-pub fn shift(length: Size, except: [Str] = []) -> Rule {
+pub fn shift(length: ShiftLength, except: [Str] = []) -> Rule {
   :shift(Shift { length, exceptions: except.map(text => exception_of(text)) })
 }
 
