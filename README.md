@@ -65,6 +65,7 @@ These placeholders mean just what `?` means, at any level, and are printed as `?
 - `XX` or `ZZ` among the members is a mistake.
 - A rule's line has one code. An item takes the rule with the longest prefix of its code.
 - `shift 4` means that each non-originating part's code differs from the item's in the first 4 digits.
+  A shift compares 1 to 12 digits. Any other number is refused, even in a rule that isn't used.
 - `except` lists codes that a non-originating part's mustn't begin with either. A range is two
   equally long codes, the lower first, and includes both. The list ends at `and`, `or`, `)` or the
   line's end.

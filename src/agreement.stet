@@ -2,7 +2,7 @@
 import ./answer { Answer }
 import ./code { Code }
 import ./meaning { compares_at_most, excepts_at_most, governs, is_too_short_to_choose, may_govern }
-import ./rule { Rule, are_exceptions_settled, long_codes_settle_exceptions }
+import ./rule { Rule, ShiftLength, are_exceptions_settled, long_codes_settle_exceptions }
 import ./tolerance { Tolerance }
 
 // Only two-letter codes are allowed, since "Germany" or "n/a" would pass for a non-member.
@@ -111,15 +111,15 @@ fn Agreement.narrowest_covering(self, code: Code) -> Provision? {
 
 // The most digits that are compared by a rule that further digits of `code` could lead to. A rule
 // that's still to be written counts as comparing one, since any more could only be guessed.
-pub fn Agreement.longest_shift_below(self, code: Code) -> Size {
-  claim result >= 1 and is_compared(result, code.digits, self)
+pub fn Agreement.longest_shift_below(self, code: Code) -> ShiftLength {
+  claim is_compared(result, code.digits, self)
   claim every provision in @provisions {
     if code.digits.is_prefix_of(provision.prefix.digits) {
       compares_at_most(provision.rule, result)
     }
   }
 
-  var longest: Size = 1
+  var longest: ShiftLength = 1
   for at, provision in @provisions {
     invariant every done in @provisions[..at] {
       if done.prefix.starts_with(code) {

@@ -49,6 +49,7 @@ pub fn Rule.longest_shift(self) -> Size {
   }
 
   claim every size in 0..result { not compares_at_most(self, size) }
+  claim result <= max_shift_length
 
   match self {
     :shift(shift) => shift.length

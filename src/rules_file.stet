@@ -11,7 +11,7 @@ import ./code { Code }
 import ./exception { Exception }
 import ./mistake { Mistake }
 import ./money { Percent, read_percent }
-import ./rule { Rule, Shift }
+import ./rule { Rule, Shift, ShiftLength, max_shift_length }
 import ./tolerance { Tolerance }
 
 const letters = ascii_set("abcdefghijklmnopqrstuvwxyz")
@@ -206,14 +206,15 @@ fn read_excepted_code(edit input: scan.Scanner) -> Code {
   Code.read(text) else fail input.error("expected one code such as 0901.21, not \"{text}\"")
 }
 
-fn read_length(edit input: scan.Scanner) -> Size {
+fn read_length(edit input: scan.Scanner) -> ShiftLength {
   if input.eat_word(number_chars).to_int() is some(number)
-      and Size.of(number) is some(length)
-      and length > 0 {
+      and ShiftLength.of(number) is some(length) {
     return length
   }
 
-  fail input.error(`expected how many digits to compare, as in "shift 4"`)
+  fail input.error(
+    "expected how many digits to compare, from 1 to {max_shift_length}, as in \"shift 4\""
+  )
 }
 
 fn read_cap(edit input: scan.Scanner) -> Percent {

@@ -35,13 +35,24 @@ test "a malformed rule is pointed out" {
     == `2: expected a rule such as "shift 4" or "foreign <= 40%"`
   expect rule_mistake(
     each("shift", "shift 0", "shift -1", "shift 4.5", "shift 99999999999999999999")
-  ) == `2: expected how many digits to compare, as in "shift 4"`
+  ) == `2: expected how many digits to compare, from 1 to 12, as in "shift 4"`
   expect rule_mistake("foreign {each("40%", ">= 40%", "<= 0.4", "<= 100.01%", "<= 1.234%")}")
     .starts_with("2: expected a cap from 0% to 100%")
   expect rule_mistake(each("shift 4 unless 8714", "shift 4)"))
     == `2: expected "and", "or" or the end of the line`
   expect rule_mistake("(shift 4") == `2: expected "and", "or" or ")"`
   expect rule_mistake("(".repeat(200)) == "2: the parentheses are nested too deeply"
+}
+
+test "a shift compares 1 to 12 digits, wherever it stands" {
+  length = each(0..=13)
+  rule = each("shift {length}", "foreign <= 40% or (shift 2 and shift {length} except 40)")
+  expect rule_mistake(rule)
+    == if 1 <= length <= 12 {
+      "none"
+    } else {
+      `2: expected how many digits to compare, from 1 to 12, as in "shift 4"`
+    }
 }
 
 test "a malformed file is pointed out" {
