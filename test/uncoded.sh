@@ -44,3 +44,28 @@ for screw in 731815 7318; do
   expect_screws_needed $screw.csv food.txt 0
   cmp out without-food
 done
+
+# No two of these rules are alike, and only the last looks past 7318.15.
+awk 'BEGIN {
+  print "members: DE"
+  for (n = 0; n < 6000; n++) {
+    list = "7208.10-7216.99"
+    for (entry = 0; entry < 9; entry++) list = list ", " (30000000 + 9 * n + entry)
+    print 840000 + n ": shift 4 except " list " or foreign <= 40%"
+  }
+  print "9606: shift 4 except 7318.15.10"
+}' > varied.txt
+
+# The time mustn't grow as parts times rules, however a part's code stands to the exceptions.
+while read -r screw needed why; do
+  echo "$why"
+  bill_with_screws "$screw" > bill.csv
+  expect_screws_needed bill.csv varied.txt "$needed"
+done <<END
+500000+n 0      Every code is different, and none is near an exception.
+7210     0      The code is short, but inside a range.
+7216     0      It begins a range's end, but is wholly inside the range.
+7208     100000 Every rule wants more of it.
+731815   100000 Only the last rule wants more of it.
+300539   100000 Only a few late rules want more of it, though all have exceptions nearby.
+END
