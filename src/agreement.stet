@@ -2,7 +2,7 @@
 import ./answer { Answer }
 import ./code { Code }
 import ./meaning { compares_at_most, excepts_at_most, governs, is_too_short_to_choose, may_govern }
-import ./rule { Rule, ShiftLength, are_exceptions_settled, long_codes_settle_exceptions }
+import ./rule { Rule, ShiftLength, are_exceptions_settled }
 import ./tolerance { Tolerance }
 
 // Only two-letter codes are allowed, since "Germany" or "n/a" would pass for a non-member.
@@ -24,13 +24,12 @@ pub type Agreement {
   pub readonly members: List<Country>,
   pub readonly provisions: List<Provision>,
   pub readonly tolerance: Tolerance?,
-  longest_exception: Size,
+
+  // For a part's code, the positions of the provisions with an exception that leaves it open. This
+  // spares each part of an assembly with no code a search through thousands of rules.
+  leaving_open: Map<Code, List<Int>>,
 }
-  claim every provision in @provisions {
-    every size: Size {
-      if size >= @longest_exception { excepts_at_most(provision.rule, size) }
-    }
-  }
+  claim every at, provision in @provisions { is_indexed(provision.rule, at, @leaving_open) }
 
   // A code has only one rule.
   claim every a in @provisions {
@@ -49,8 +48,36 @@ pub fn Agreement.new(
   claim result.tolerance == tolerance
 
   provisions = by_prefix.values()
-  longest_exception = provisions.map(provision => provision.rule.longest_exception()).max() else 0
-  Agreement { members, provisions, tolerance, longest_exception }
+  leaving_open = index_by_open_code(provisions)
+  Agreement { members, provisions, tolerance, leaving_open }
+}
+
+fn index_by_open_code(provisions: [Provision]) -> Map<Code, List<Int>> {
+  claim every at, provision in provisions { is_indexed(provision.rule, at, result) }
+
+  var index = Map<Code, List<Int>>()
+  for at, provision in provisions {
+    invariant every done in 0..at { is_indexed(provisions[done].rule, done, index) }
+
+    codes = provision.rule.open_codes()
+    for count, code in codes {
+      invariant every done in 0..at { is_indexed(provisions[done].rule, done, index) }
+      invariant every done in codes[..count] { index.get(done) is some(listed) and listed.has(at) }
+
+      edit positions = index.get_or_insert(code, [])
+      if positions.last() != at { positions.push(at) }
+    }
+  }
+
+  index
+}
+
+// Whether the rule at this position is listed under each code that it may want more digits of.
+spec fn is_indexed(rule: Rule, at: Int, index: Map<Code, List<Int>>) -> Bool {
+  every code: Code, good_code: Code {
+    are_exceptions_settled(rule, code, good_code)
+      or (index.get(code) is some(positions) and positions.has(at))
+  }
 }
 
 pub type Lookup =
@@ -145,23 +172,13 @@ pub fn Agreement.has_open_exception_below(self, code: Code, part_code: Code) -> 
     }
   }
 
-  claim result or @has_settled_exceptions_below(code, part_code) by {
-    prove every provision in @provisions {
-      if excepts_at_most(provision.rule, part_code.digits.size) {
-        are_exceptions_settled(provision.rule, part_code, code)
-      }
-    } by {
-      long_codes_settle_exceptions(provision.rule, part_code, code)
-    }
-  }
+  claim result == not @has_settled_exceptions_below(code, part_code)
 
-  // Most codes are long enough, and there may be thousands of rules to search.
-  if part_code.digits.size >= @longest_exception { return false }
-
-  @provisions.any(
-    provision => provision.prefix.starts_with(code)
-      and provision.rule.has_open_exception(part_code, code)
-  )
+  positions = @leaving_open.get(part_code) else return false
+  positions.any(at => {
+    provision = @provisions[at]
+    provision.prefix.starts_with(code) and provision.rule.has_open_exception(part_code, code)
+  })
 }
 
 pub spec fn Agreement.has_settled_exceptions_below(self, code: Code, part_code: Code) -> Bool {

@@ -40,6 +40,17 @@ pub fn Code.is_narrower_than(self, other: Code) -> Bool {
   @digits.size > other.digits.size and @starts_with(other)
 }
 
+// Each shorter code that this one begins with, from the missing one on.
+pub fn Code.broader_codes(self) -> List<Code> {
+  claim every code: Code {
+    if @is_narrower_than(code) { result.has(code) }
+  } by {
+    prove result[code.digits.size] == code
+  }
+
+  List.filled_by(@digits.size, size => Code { digits: copy @digits[..size] })
+}
+
 // Whether two codes differ somewhere in their first `length` digits.
 pub fn Code.differs_from(self, other: Code, length: Size) -> Answer {
   claim every part: Part, assembly: Facts {

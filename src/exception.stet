@@ -31,6 +31,29 @@ pub fn Exception.covers(self, code: Code) -> Answer {
   if code.compare(@low, '0') >= 0 and code.compare(@high, '9') <= 0 { :yes } else { :unknown }
 }
 
+// The codes that only may fall under this entry. Each of them is the start of one of its ends.
+pub fn Exception.open_codes(self) -> List<Code> {
+  claim every code: Code {
+    if @covers(code) == :unknown { result.has(code) }
+  } by {
+    spec length = @low.digits.size
+    spec end = if leading_number(code.digits, length, '0')
+        < leading_number(@low.digits, length, '0') {
+      @low
+    } else {
+      @high
+    }
+
+    a_code_around_a_bound_begins_it(code, end, length)
+    prove end.is_narrower_than(code)
+  }
+
+  var codes = @low.broader_codes()
+  if @high != @low { codes += @high.broader_codes() }
+  codes.retain(code => @covers(code) == :unknown)
+  codes
+}
+
 pub fn Exception.text(self) -> Text {
   if @is_range { "{@low.text()}-{@high.text()}" } else { @low.text() }
 }
@@ -44,4 +67,18 @@ proof fn zeros_and_nines_are_the_bounds(code: Code, full: [u8], length: Int) {
   claim if length <= code.digits.size { least == most }
 
   if length > 0 { zeros_and_nines_are_the_bounds(code, full, length - 1) }
+}
+
+// Only a code that `bound` begins with can be finished so as to fall on either side of it.
+proof fn a_code_around_a_bound_begins_it(code: Code, bound: Code, length: Int) {
+  require 0 <= length <= bound.digits.size
+  require leading_number(code.digits, length, '0')
+    <= leading_number(bound.digits, length, '0')
+    <= leading_number(code.digits, length, '9')
+  claim every at in 0..min(length, code.digits.size) { code.digits[at] == bound.digits[at] }
+  claim if length <= code.digits.size {
+    leading_number(code.digits, length, '0') == leading_number(code.digits, length, '9')
+  }
+
+  if length > 0 { a_code_around_a_bound_begins_it(code, bound, length - 1) }
 }

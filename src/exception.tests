@@ -21,6 +21,15 @@ test "a short code falls under an entry only if every way of finishing it does" 
   expect covers("01-99", "") == :unknown
 }
 
+test "an entry leaves open just the codes that could fall on either side of an end" {
+  (entry, open): (Str, List<Text>) = each(
+    ("7318", ["", "7", "73", "731"]),
+    ("7208.10-7316.99", ["", "7", "72", "720", "7208", "73", "731"]),
+    ("00-99", []),
+  )
+  expect Set.of(exception_of(entry).open_codes().map(code => code.text())) == Set.of(open)
+}
+
 test "a code can be too long for a number" {
   start = "87".repeat(20)
   expect covers("{start}10-{start}20", "{start}15") == :yes

@@ -36,6 +36,14 @@ pub fn Shift.excepts(self, code: Code) -> Answer {
   any_of(@exceptions.map(exception => exception.covers(code)))
 }
 
+fn Shift.open_codes(self) -> List<Code> {
+  claim every code: Code {
+    if @excepts(code) == :unknown { result.has(code) }
+  }
+
+  @exceptions.flat_map(exception => exception.open_codes())
+}
+
 // Whether a non-originating part may have this code.
 pub fn Shift.admits(self, code: Code, good_code: Code) -> Answer {
   differs = code.differs_from(good_code, @length)
@@ -67,17 +75,16 @@ pub fn Rule.longest_shift(self) -> Size {
   }
 }
 
-// The most digits that one of this rule's exceptions has.
-pub fn Rule.longest_exception(self) -> Size {
-  claim every size: Size {
-    if size >= result { excepts_at_most(self, size) }
+// The parts' codes that one of this rule's exceptions leaves open. They may repeat.
+pub fn Rule.open_codes(self) -> List<Code> {
+  claim every code: Code, good_code: Code {
+    result.has(code) or are_exceptions_settled(self, code, good_code)
   }
 
   match self {
-    :shift(shift) => shift.exceptions.map(exception => exception.low.digits.size).max() else 0
-    :cap(_) => 0
-    :all_of(rules) | :any_of(rules) =>
-      rules.map(rule => rule.longest_exception()).max() else panic("there is a rule")
+    :shift(shift) => shift.open_codes()
+    :cap(_) => []
+    :all_of(rules) | :any_of(rules) => rules.map(rule => rule.open_codes()).flatten()
   }
 }
 
@@ -99,17 +106,6 @@ pub spec fn are_exceptions_settled(rule: Rule, code: Code, good_code: Code) -> B
     :cap(_) => true
     :all_of(rules) | :any_of(rules) => every inner in rules {
       are_exceptions_settled(inner, code, good_code)
-    }
-  }
-}
-
-pub proof fn long_codes_settle_exceptions(rule: Rule, code: Code, good_code: Code) {
-  require excepts_at_most(rule, code.digits.size)
-  claim are_exceptions_settled(rule, code, good_code)
-
-  if rule is :all_of(rules) | :any_of(rules) {
-    prove every inner in rules { are_exceptions_settled(inner, code, good_code) } by {
-      long_codes_settle_exceptions(inner, code, good_code)
     }
   }
 }
