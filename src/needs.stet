@@ -14,7 +14,7 @@ import ./meaning {
   originating_parts_meet_any_rule, qualifies, reads_at_most,
 }
 import ./money { Money, Percent, allowance }
-import ./rule { Good, Material, Rule, Shift, are_exceptions_settled, failed_cost }
+import ./rule { Good, Material, Rule, Shift, ShiftLength, are_exceptions_settled, failed_cost }
 
 pub type Fact = code | origin | rule
 
@@ -168,12 +168,16 @@ fn doubts_under_any_rule(good: Good, agreement: Agreement) -> Doubts {
       Doubts { ..result, own_code: true }.decide(good, provision.rule)
     }
   } by {
-    any_rule_is_decided(
-      Doubts { ..result, own_code: true },
-      good,
-      agreement.longest_shift_below(good.code),
-      provision.rule,
-    )
+    spec asked = Doubts { ..result, own_code: true }
+    spec longest = agreement.longest_shift_below(good.code)
+    prove result.cover_shift(good, Shift { length: longest })
+    prove every at, material in good.materials {
+      material.originates == :yes
+        or result.part_codes.has(at)
+        or are_exceptions_settled(provision.rule, material.code, good.code)
+    }
+
+    any_rule_is_decided(asked, good, longest, provision.rule)
   }
 
   claim every at, material in good.materials {

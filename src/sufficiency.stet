@@ -74,7 +74,7 @@ proof fn shift_is_decided(doubts: Doubts, good: Good, shift: Shift) {
 
 // With every origin and the good's own code known, what decides the longest shift and the
 // exceptions decides any rule.
-proof fn any_rule_is_decided(doubts: Doubts, good: Good, longest: Size, rule: Rule) {
+proof fn any_rule_is_decided(doubts: Doubts, good: Good, longest: ShiftLength, rule: Rule) {
   require doubts.own_code,
     doubts.cover_shift(good, Shift { length: longest }),
     doubts.cover_origins_above(good, 0),
