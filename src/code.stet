@@ -44,8 +44,6 @@ pub fn Code.is_narrower_than(self, other: Code) -> Bool {
 pub fn Code.broader_codes(self) -> List<Code> {
   claim every code: Code {
     if @is_narrower_than(code) { result.has(code) }
-  } by {
-    prove result[code.digits.size] == code
   }
 
   List.filled_by(@digits.size, size => Code { digits: copy @digits[..size] })

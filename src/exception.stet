@@ -45,7 +45,6 @@ pub fn Exception.open_codes(self) -> List<Code> {
     }
 
     a_code_around_a_bound_begins_it(code, end, length)
-    prove end.is_narrower_than(code)
   }
 
   var codes = @low.broader_codes()
