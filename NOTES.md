@@ -1,7 +1,9 @@
 # Notes
 
 ## Open questions
-None.
+- Should a lone CR or U+2028 inside a quoted cell be refused, as it is in the rules? It's accepted as
+  part of the cell, since only LF or CR LF ends a line. But an editor may show it as a line break, and
+  two stray quotes around it would then join what look like two rows.
 
 ## Rules that must always hold
 1. I'm never told "qualifies" or "does not qualify" if a missing code, origin or rule could turn

@@ -102,6 +102,18 @@ It keeps no list of real countries or codes. Countries are compared as written, 
 and `EU` doesn't take in `DE`. A placeholder other than those above passes for a fact, and can give
 a definite verdict.
 
+## Large bills
+A bill of 10,000 subassemblies with ten parts each takes a second or two under 6,000 rules, whether
+the subassemblies have full codes or none. Two kinds of bill are still slow at that size:
+- **Subassemblies whose codes are too short to choose among many rules,** since each rule is tried
+  on each of them. Coded `84`, with a rule for 84 and 500 more in that chapter, they take about 35
+  seconds. With 6,000 they take 5 to 8 minutes, and a long list after the tolerance makes that several
+  times worse. Giving their full codes avoids it.
+- **Subassemblies with no code, if thousands of rules have overlapping exceptions for their parts.**
+  That's where a part's code is too short for one exception, but surely breaks the shift for another
+  reason. Screws coded `7318` take about 80 seconds if all 6,000 rules except both `7318` and
+  `7318.15`. Giving the parts' full codes avoids it.
+
 ## What's proved and what's tested
 The proofs are about every bill and set of rules, once they've been read, and stop short of the
 printed text. They cover the runs that finish: that there's no crash is only tested.
@@ -162,6 +174,8 @@ printed text. They cover the runs that finish: that there's no crash is only tes
 
 These are only tested too:
 - Which codes and origins are placeholders, and that a bill with one gets the same report as with `?`.
+- That no line of a bill is read as part of another row, that a list with a comma missing is
+  refused, and that a shift of any length but 1 to 12 is.
 - The line and the wording of each mistake, the report's text and the exit codes.
 - That a short code only "may" fall under an exception when its further digits really could go either
   way, and which reason a part is given.
@@ -175,5 +189,5 @@ These are only tested too:
 - Every status, amount and share that's printed, including the tolerance's line. These are compared
   with the same model, on those of 15,000 bills whose assemblies have full codes.
 - A bill of 110,000 rows with 6,000 rules, with and without ten exceptions in each, and with 500
-  codes in the tolerance's list. Those take about a second, though no test times them. It can take
-  over a minute if thousands of the subassemblies have no code (see REVIEWS.md).
+  codes in the tolerance's list. Only the runs whose subassemblies have no codes are timed, at 15
+  seconds each (test/uncoded.sh).

@@ -1,4 +1,5 @@
 # Reviews
+Mended since these were written: both bugs, the first review's gaps 1 and 2, and the second's gap 7.
 
 ## 2027-01-06, at 2382981
 One bug, of speed. I found no verdict that breaks the written rules, and no panic.
