@@ -44,7 +44,8 @@ It's a UTF-8 CSV file with just these five columns, in any order.
 - **origin** is a two-letter country, and may be left out in the same way. For the product or a
   subassembly, it's where that is made.
 - **cost** is for as many as go into one product, in one currency, with up to 4 decimal places. For
-  the product or a subassembly it's the whole price, including its parts.
+  the product or a subassembly it's the whole price, including its parts. The product may cost less
+  than its parts, but a subassembly may not. Neither may cost 0.
 
 A row is one line. A quoted cell may hold commas and doubled quotes, but is refused unless it's
 closed on the line where it opens.
@@ -98,9 +99,26 @@ These placeholders mean just what `?` means, at any level, and are printed as `?
   gets a verdict if they agree. The report shows up to ten of them, including one with each outcome.
 - If a missing code, origin or rule could change the outcome, the verdict is undetermined.
 
-It keeps no list of real countries or codes. Countries are compared as written, so `UK` isn't `GB`,
-and `EU` doesn't take in `DE`. A placeholder other than those above passes for a fact, and can give
-a definite verdict.
+## Limits
+The program keeps no list of real countries or codes. Countries are compared as written, so `UK`
+isn't `GB`, and `EU` doesn't take in `DE`. A placeholder other than those above passes for a fact, and
+can give a definite verdict.
+
+These slips can give "qualifies" with no warning:
+- **A padded code,** such as `9999.99.00` or `7208.00`, is taken as a real one. So `7208.00` doesn't
+  fall under the exception `7208.10-7216.99`, although `7208` may.
+- **A nine-digit code that has lost its leading zero** is read as another code, of eight digits.
+- **`1.200` written for 1200** is read as 1.20.
+- **A bill that's sorted by level, or cut off,** is judged as it stands. Sorting gives parts to the
+  wrong subassembly, and a cut loses rows, or the end of the last cost.
+- **A subassembly's price that's mistyped as more than the product's** is accepted, and makes its
+  foreign parts' share look small.
+- **A two-letter word among the members** is read as a country, so "in" makes India a member.
+- **Two stray quotes around a lone CR or U+2028** join what an editor may show as two rows. Neither
+  character ends a line, and both are accepted inside a quoted cell.
+
+A line of the bill that holds only a space is refused, although an empty one is skipped. One very long
+name widens every row of its table in the report.
 
 ## Large bills
 A bill of 10,000 subassemblies with ten parts each takes a second or two under 6,000 rules, whether
