@@ -1,12 +1,12 @@
-import ./samples { code_of, shift }
+import ./samples { agreement_of, code_of, shift }
 
-fn agreement_with(prefixes: [Str]) -> Agreement {
-  provisions = prefixes.map(text => Provision { prefix: code_of(text), rule: shift(4), line: 1 })
-  Agreement(["DE", "FR"], Map.of(provisions, provision => (provision.prefix, provision)))
+// Looks a code up among rules for these prefixes.
+fn look_up_among(prefixes: [Str], code: Str) -> Lookup {
+  agreement_of(prefixes.map(prefix => (prefix, shift(4)))).look_up(code_of(code))
 }
 
 fn chosen_prefix(prefixes: [Str], code: Str) -> Text? {
-  :found(provision) = agreement_with(prefixes).look_up(code_of(code)) else return none
+  :found(provision) = look_up_among(prefixes, code) else return none
   provision.prefix.text()
 }
 
@@ -16,9 +16,10 @@ test "a country is two letters, in either case" {
 }
 
 test "membership is unknown without an origin" {
-  expect agreement_with([]).is_member("FR") == :yes
-  expect agreement_with([]).is_member("CN") == :no
-  expect agreement_with([]).is_member(none) == :unknown
+  agreement = agreement_of([], members: ["DE", "FR"])
+  expect agreement.is_member("FR") == :yes
+  expect agreement.is_member("CN") == :no
+  expect agreement.is_member(none) == :unknown
 }
 
 test "the narrowest rule applies, whatever the order" {
@@ -28,12 +29,12 @@ test "the narrowest rule applies, whatever the order" {
 }
 
 test "a code that no rule covers needs one" {
-  expect agreement_with(["8714"]).look_up(code_of("8712.00")) == :needs_rule
+  expect look_up_among(["8714"], "8712.00") == :needs_rule
 }
 
 test "a short code picks a rule only if more digits couldn't pick another" {
   expect chosen_prefix(["87", "8714.92"], "8712") == "87"
-  expect agreement_with(["87", "8714.92"]).look_up(code_of("8714")) == :several
-  expect agreement_with(["8714.92"]).look_up(code_of("8714")) == :needs_code
-  expect agreement_with([]).look_up(Code.missing()) == :needs_code
+  expect look_up_among(["87", "8714.92"], "8714") == :several
+  expect look_up_among(["8714.92"], "8714") == :needs_code
+  expect look_up_among([], "") == :needs_code
 }

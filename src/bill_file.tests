@@ -1,4 +1,4 @@
-const header = "level,name,code,origin,cost\n"
+import ./samples { bill_header, mistake }
 
 fn outline(item: Item) -> Text {
   if item.parts.is_empty() { return item.entry.name }
@@ -6,14 +6,9 @@ fn outline(item: Item) -> Text {
   "{item.entry.name}({item.parts.map(part => outline(part)).join(" ")})"
 }
 
-fn mistake(text: Str) -> Text {
-  _ = read_bill(text) catch e { return "{e.line else 0}: {e.message}" }
-  "none"
-}
-
 test "rows nest by their levels" {
   rows = "0,A,,,9\n1,B,,,3\n2,C,,,2\n3,D,,,1\n1,E,,,2\n2,F,,,1\n2,G,,,1\n"
-  expect outline(read_bill(header + rows)) == "A(B(C(D)) E(F G))"
+  expect outline(read_bill(bill_header + rows)) == "A(B(C(D)) E(F G))"
 }
 
 test "a spreadsheet's export is read" {
@@ -33,49 +28,55 @@ test "a spreadsheet's export is read" {
 }
 
 test "a header with a column too few or too many is refused" {
-  expect mistake(each("", "level,name,code,cost\n", "level,name,code,origin,cost,quantity\n"))
-    == "1: the columns must be level, name, code, origin, cost"
+  expect mistake(
+    read_bill,
+    each("", "level,name,code,cost\n", "level,name,code,origin,cost,quantity\n"),
+  ) == "1: the columns must be level, name, code, origin, cost"
 }
 
 test "a bad cell is pointed out" {
-  start = header + "0,A,,,9\n"
-  expect mistake(start + "1,B,901.21,,1")
+  start = bill_header + "0,A,,,9\n"
+  expect mistake(read_bill, start + "1,B,901.21,,1")
     == `3: the code is "901.21", but must be one code such as 0901.21, with any leading zero`
-  expect mistake(start + "1,B,,Germany,1")
+  expect mistake(read_bill, start + "1,B,,Germany,1")
     == `3: the origin is "Germany", but must be two letters such as DE`
-  expect mistake(start + "1,B,,,{each("", "-1", "0.00001", "$5", "1e15")}")
+  expect mistake(read_bill, start + "1,B,,,{each("", "-1", "0.00001", "$5", "1e15")}")
     .starts_with("3: the cost is")
-  expect mistake(start + "{each("", "-1", "1.5", "1001")},B,,,1").starts_with("3: the level is")
-  expect mistake(start + "1, ,,,1") == "3: the row has no name"
-  expect mistake(start + "1,\"B,,,1") == "3: a quote isn't closed"
-  expect mistake(start + "1,B,,,1,500.00").starts_with("3: ")
+  expect mistake(read_bill, start + "{each("", "-1", "1.5", "1001")},B,,,1")
+    .starts_with("3: the level is")
+  expect mistake(read_bill, start + "1, ,,,1") == "3: the row has no name"
+  expect mistake(read_bill, start + "1,\"B,,,1") == "3: a quote isn't closed"
+  expect mistake(read_bill, start + "1,B,,,1,500.00").starts_with("3: ")
 }
 
 test "a bill is one product with parts" {
-  expect mistake(header) == "0: the bill has no product"
-  expect mistake(header + "0,A,,,9") == "2: A has no parts"
-  expect mistake(header + "1,A,,,9") == "2: the first row must be the product, at level 0"
-  expect mistake(header + "0,A,,,9\n2,B,,,1") == "3: level 2 can't come right after level 0"
-  expect mistake(header + "0,A,,,9\n1,B,,,1\n0,C,,,1")
+  expect mistake(read_bill, bill_header) == "0: the bill has no product"
+  expect mistake(read_bill, bill_header + "0,A,,,9") == "2: A has no parts"
+  expect mistake(read_bill, bill_header + "1,A,,,9")
+    == "2: the first row must be the product, at level 0"
+  expect mistake(read_bill, bill_header + "0,A,,,9\n2,B,,,1")
+    == "3: level 2 can't come right after level 0"
+  expect mistake(read_bill, bill_header + "0,A,,,9\n1,B,,,1\n0,C,,,1")
     == "4: a bill has only one product, so only one row at level 0"
 }
 
 test "only the product may cost less than its parts" {
-  expect mistake(header + "0,A,,,1\n1,B,,,2\n2,C,,,2") == "none"
-  expect mistake(header + "0,A,,,9\n1,B,,,2\n2,C,,,2.01")
+  expect mistake(read_bill, bill_header + "0,A,,,1\n1,B,,,2\n2,C,,,2") == "none"
+  expect mistake(read_bill, bill_header + "0,A,,,9\n1,B,,,2\n2,C,,,2.01")
     == "3: B costs less than its parts, which add up to 2.01"
 }
 
 test "an assembly's price and its parts' total have to be usable" {
-  expect mistake(header + "0,A,,,0\n1,B,,,0") == "2: A has parts, so it must cost more than 0"
-  expect mistake(header + "0,A,,,1\n1,B,,,9e14\n1,C,,,9e14")
+  expect mistake(read_bill, bill_header + "0,A,,,0\n1,B,,,0")
+    == "2: A has parts, so it must cost more than 0"
+  expect mistake(read_bill, bill_header + "0,A,,,1\n1,B,,,9e14\n1,C,,,9e14")
     == "2: A has parts that add up to more than 922 trillion"
 }
 
 test "a mistake's line counts blank lines, but not a lone CR inside a name" (paddings: List<u8>) {
   fillers = ["\n", "\r\n", ",,,,\n", "1,B,,,0\r\n", "1,\"B, big\rred\",,,0\n"]
   start =
-    header + "0,A,,,9\n" + paddings.map(pick => "{fillers[Int(pick) % fillers.size]}").join("")
+    bill_header + "0,A,,,9\n" + paddings.map(pick => "{fillers[Int(pick) % fillers.size]}").join("")
   bad_rows = each(
     "x,C,,,1",
     "3,C,,,1",
@@ -89,11 +90,11 @@ test "a mistake's line counts blank lines, but not a lone CR inside a name" (pad
     "1,C,,,1\n2,D,,,2",
     "1,C,,,0\n2,D,,,0",
   )
-  expect mistake("{start}{bad_rows}\n1,E,,,1\n").starts_with("{start.count("\n") + 1}: ")
+  expect mistake(read_bill, "{start}{bad_rows}\n1,E,,,1\n").starts_with("{start.count("\n") + 1}: ")
 }
 
 test "a part with two codes isn't judged by just the first" {
-  expect mistake(header + "0,Bicycle,8712.00,DE,9\n1,Kit,8714.91 8712.00,CN,1")
+  expect mistake(read_bill, bill_header + "0,Bicycle,8712.00,DE,9\n1,Kit,8714.91 8712.00,CN,1")
     .starts_with(`3: the code is "8714.91 8712.00", but`)
 }
 
@@ -122,13 +123,13 @@ fn QuotedLine.text(self) -> Text {
 
 // Each line has to become the part that it is alone, up to the first that's a mistake alone.
 test "no line's quotes change how another line is read" (lines: List<QuotedLine>) {
-  start = header + "0,A,,,9\n1,First,,,1\n"
+  start = bill_header + "0,A,,,9\n1,First,,,1\n"
   bill = start + lines.map(line => line.text()).join("")
   var entries = List<Entry>()
   for at, line in lines {
     alone = start + "\n".repeat(at) + line.text()
     product = read_bill(alone) catch _ {
-      expect (bill, mistake(bill)) == (bill, mistake(alone))
+      expect (bill, mistake(read_bill, bill)) == (bill, mistake(read_bill, alone))
       return
     }
 
@@ -146,6 +147,7 @@ test "a quote that's open at the end of its line is refused there" (later: List<
   }
 
   rest = later.map(line => line.text()).join("")
-  expect mistake(header + "0,A,,,9\n" + open.text() + rest) == "3: a quote isn't closed"
-  expect mistake(open.text() + rest) == "1: a quote isn't closed"
+  expect mistake(read_bill, bill_header + "0,A,,,9\n" + open.text() + rest)
+    == "3: a quote isn't closed"
+  expect mistake(read_bill, open.text() + rest) == "1: a quote isn't closed"
 }

@@ -1,10 +1,11 @@
 // These tests run the real main on a simulated machine.
 import server/scenarios { CommandResult, run_command, write_file }
+import ./samples { bill_header }
 
 const rules = "members: DE, FR\n8712: shift 2 or (shift 4 and foreign <= 40%)\n"
 
 fn bill_with_frame_from(origin: Str) -> Text {
-  "level,name,code,origin,cost\n0,Bicycle,8712.00,DE,100\n1,Frame,8714.91,{origin},45\n2,Tube,7304,FR,5\n"
+  "{bill_header}0,Bicycle,8712.00,DE,100\n1,Frame,8714.91,{origin},45\n2,Tube,7304,FR,5\n"
 }
 
 fn with_tool(bill: Str, scene: fn()) {
@@ -46,7 +47,7 @@ test "a byte that isn't UTF-8 is reported with its line, in either file" with sc
     write_file("rules.txt", concat(["members: DE\r\n# caf", latin1_e_acute]))
     expect run_command("bill.csv rules.txt") == refusal("rules.txt:2: this line isn't UTF-8 text")
 
-    start = "level,name,code,origin,cost\n0,Vélo,8712,DE,9\n1,P"
+    start = "{bill_header}0,Vélo,8712,DE,9\n1,P"
     write_file("bill.csv", concat([start, latin1_e_acute, "dale,8714,FR,1\n"]))
     expect run_command("bill.csv rules.txt") == refusal("bill.csv:3: this line isn't UTF-8 text")
   })
@@ -84,7 +85,7 @@ test "a damaged file gives a report or a mistake, and no crash" (
 // Runs the command on a bill with these rows, and a rules file with these lines.
 fn outcome_of(rows: [Str], rule_lines: [Str]) -> CommandResult {
   var outcome = CommandResult {}
-  with_tool("level,name,code,origin,cost\n{rows.join("\n")}\n", () => {
+  with_tool("{bill_header}{rows.join("\n")}\n", () => {
     write_file("rules.txt", "{rule_lines.join("\n")}\n")
     outcome = run_command("bill.csv rules.txt")
   })

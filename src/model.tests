@@ -8,6 +8,7 @@ import ./bill_file { read_bill }
 import ./judgment { judge }
 import ./needs { Need, needs_of }
 import ./rules_file { read_agreement }
+import ./samples { bill_header }
 
 pub type Term = shift(Int, List<Text>) | cap(Int) | both(Term, Term) | either(Term, Term)
 
@@ -205,7 +206,7 @@ pub fn written_cost(cost: Int) -> Text {
 pub fn read_case(case: Case) -> (Item, Agreement) {
   rows = case.rows.map(row => "{row.level},part,{row.code},{row.origin},{written_cost(row.cost)}\n")
   rules = case.rules.map((prefix, term) => "{prefix}: {term_text(term)}\n")
-  product = read_bill("level,name,code,origin,cost\n" + rows.join(""))
+  product = read_bill(bill_header + rows.join(""))
   list = if case.left_out.is_empty() { "" } else { " except {case.left_out.join(", ")}" }
   tolerance = if case.tolerance is some(percent) { "tolerance: {percent}%{list}" } else { "" }
   agreement = read_agreement("members: DE\n" + rules.join("") + tolerance)

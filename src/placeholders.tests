@@ -8,11 +8,12 @@ import ./mistake { Mistake }
 import ./model { Case, random_case, read_case }
 import ./report { report }
 import ./rules_file { read_agreement }
+import ./samples { bill_header }
 
 // How these cells are read in a product, a subassembly and a part.
 fn entries_with(code: Str, origin: Str) -> List<Entry> {
   rows = List.filled_by(3, level => "{level},A,{code},{origin},1\n")
-  product = read_bill("level,name,code,origin,cost\n" + rows.join(""))
+  product = read_bill(bill_header + rows.join(""))
   [product.entry, product.parts[0].entry, product.parts[0].parts[0].entry]
 }
 

@@ -2,10 +2,10 @@ import random
 import ./bill_file { read_bill }
 import ./judgment { judge }
 import ./rules_file { read_agreement }
-import ./samples { agreement_of, item, shift }
+import ./samples { agreement_of, bill_header, item, shift }
 
 fn report_for(rows: [Str], rules: [Str]) -> Text {
-  product = read_bill("level,name,code,origin,cost\n" + rows.join("\n"))
+  product = read_bill(bill_header + rows.join("\n"))
   agreement = read_agreement("members: DE\n" + rules.join("\n"))
   report(judge(product, agreement), agreement)
 }

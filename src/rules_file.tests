@@ -1,11 +1,6 @@
-import ./samples { shift, tolerance_of }
+import ./samples { mistake, shift, tolerance_of }
 
-fn mistake(text: Str) -> Text {
-  _ = read_agreement(text) catch e { return "{e.line else 0}: {e.message}" }
-  "none"
-}
-
-fn rule_mistake(rule: Str) -> Text { mistake("members: DE\n87: {rule}") }
+fn rule_mistake(rule: Str) -> Text { mistake(read_agreement, "members: DE\n87: {rule}") }
 
 test "a file has members, rules, comments and blank lines" {
   agreement = read_agreement(
@@ -56,24 +51,29 @@ test "a shift compares 1 to 12 digits, wherever it stands" {
 }
 
 test "a malformed file is pointed out" {
-  expect mistake("87: shift 4") == `0: no members are listed, as in "members: DE, FR"`
-  expect mistake("members: Germany") == `1: a member must be two letters such as DE, not "germany"`
-  expect mistake("87 shift 4") == `1: expected "members: COUNTRIES" or "CODE: RULE"`
-  expect mistake("901: shift 4") == `1: expected "members" or one code such as 0901.21, not "901"`
-  expect mistake("8712.00: shift 4\n871200: shift 2") == "2: 8712.00 already has a rule, on line 1"
+  expect mistake(read_agreement, "87: shift 4")
+    == `0: no members are listed, as in "members: DE, FR"`
+  expect mistake(read_agreement, "members: Germany")
+    == `1: a member must be two letters such as DE, not "germany"`
+  expect mistake(read_agreement, "87 shift 4") == `1: expected "members: COUNTRIES" or "CODE: RULE"`
+  expect mistake(read_agreement, "901: shift 4")
+    == `1: expected "members" or one code such as 0901.21, not "901"`
+  expect mistake(read_agreement, "8712.00: shift 4\n871200: shift 2")
+    == "2: 8712.00 already has a rule, on line 1"
 }
 
 test "a comment can't hide a rule that an editor shows on the next line" {
-  expect mistake("members: DE\n87: foreign <= 50%  # vehicles\r8712: shift 4\n")
+  expect mistake(read_agreement, "members: DE\n87: foreign <= 50%  # vehicles\r8712: shift 4\n")
     == "2: this line has a line break in it that isn't LF or CR LF"
-  expect mistake("members: DE\r\r\n87: shift 4  # vehicles\r") == "none"
+  expect mistake(read_agreement, "members: DE\r\r\n87: shift 4  # vehicles\r") == "none"
 }
 
 test "a mistake's line counts blank lines and comments" (paddings: List<u8>) {
   fillers = ["\n", " \r\n", "# 87: no rule\n", "members: FR\r\n"]
   start = "87: shift 2\n" + paddings.map(pick => "{fillers[Int(pick) % fillers.size]}").join("")
   bad_line = each("shift 4", "members: D", "9: shift 4", "90: shift", "87: shift 4")
-  expect mistake("{start}{bad_line}\nmembers: DE\n").starts_with("{start.count("\n") + 1}: ")
+  expect mistake(read_agreement, "{start}{bad_line}\nmembers: DE\n")
+    .starts_with("{start.count("\n") + 1}: ")
 }
 
 test "parentheses nest 99 deep, and no deeper" {
@@ -83,13 +83,15 @@ test "parentheses nest 99 deep, and no deeper" {
 }
 
 test "a rule for two codes isn't taken as a rule for one longer code" {
-  expect mistake("members: DE\n87: foreign <= 50%\n8714 8712: shift 2")
+  expect mistake(read_agreement, "members: DE\n87: foreign <= 50%\n8714 8712: shift 2")
     == `3: expected "members" or one code such as 0901.21, not "8714 8712"`
 }
 
 test "a comment can't hide a rule behind a line separator" {
-  expect mistake("members: DE\n87: foreign <= 50%  # vehicles\u{2028}8712: shift 2\n")
-    == "2: this line has a line break in it that isn't LF or CR LF"
+  expect mistake(
+    read_agreement,
+    "members: DE\n87: foreign <= 50%  # vehicles\u{2028}8712: shift 2\n",
+  ) == "2: this line has a line break in it that isn't LF or CR LF"
 }
 
 // These are all of Unicode's mandatory line breaks.
@@ -141,7 +143,7 @@ test "a space inside a listed code, or inside either end of a range, is pointed 
   start = each("tolerance: 10%", "87: shift 4")
   code = each("8714 92 10", "8714 92", "8714. 92", "84 85", "8712 8714")
   list = each("{code}", "40, {code} , 41", "40-{code}", "7208.10 - {code}", "{code}-9404.90")
-  expect mistake("members: DE\n{start} except {list}")
+  expect mistake(read_agreement, "members: DE\n{start} except {list}")
     == "2: \"{code}\" has a space: put commas between codes and dots inside them"
 }
 
@@ -169,9 +171,9 @@ test "the tolerance may stand anywhere, and is written as a cap is" {
 
 test "a bad or second tolerance is pointed out" {
   percent = each("", "10", "%", "-1%", "100.01%", "1.234%", "7,5%", "<= 10%", "10% or 5%", "10%%")
-  expect mistake("members: DE\ntolerance: {percent}")
+  expect mistake(read_agreement, "members: DE\ntolerance: {percent}")
     == `2: expected 0% to 100% with at most 2 decimal places, as in "tolerance: 10%"`
-  expect mistake("tolerance: 0%\nmembers: DE\ntolerance: 0%")
+  expect mistake(read_agreement, "tolerance: 0%\nmembers: DE\ntolerance: 0%")
     == "3: there is already a tolerance, on line 1"
 }
 
@@ -186,15 +188,16 @@ test "the tolerance's list runs to the line's end or a comment" {
 
 test "the tolerance's list has the same mistakes as a shift's" {
   list = each("", ",", "50,", "50,,63", "50-", "-63", "901", "50 63", "63-50", "50-6309", "# 50")
-  message = mistake("members: DE\ntolerance: 10% except {list}")
+  message = mistake(read_agreement, "members: DE\ntolerance: 10% except {list}")
   expect message.starts_with("2: ") and message == rule_mistake("shift 4 except {list}")
 }
 
 test "the tolerance's list follows its share, and ends the only tolerance line" {
   rest = each(" and 9404", " or 9404", ")", "-64", " except 94", "; 94", "%")
-  expect mistake("tolerance: 10% except 50-63{rest}") == `1: expected "," or the end of the line`
-  expect mistake("tolerance: except 50-63").starts_with("1: expected 0% to 100%")
-  expect mistake("tolerance: 10% except 50\ntolerance: 10% except 63")
+  expect mistake(read_agreement, "tolerance: 10% except 50-63{rest}")
+    == `1: expected "," or the end of the line`
+  expect mistake(read_agreement, "tolerance: except 50-63").starts_with("1: expected 0% to 100%")
+  expect mistake(read_agreement, "tolerance: 10% except 50\ntolerance: 10% except 63")
     == "2: there is already a tolerance, on line 1"
 }
 

@@ -1,11 +1,14 @@
-// Short ways for tests to write values.
-import ./agreement { Agreement, Provision, read_country }
+// Short ways for tests to write values and files, and to read a mistake.
+import ./agreement { Agreement, Country, Provision, read_country }
 import ./bill { Entry, Item }
 import ./code { Code }
 import ./exception { Exception }
+import ./mistake { Mistake }
 import ./money { Money, Percent }
 import ./rule { Rule, Shift, ShiftLength }
 import ./tolerance { Tolerance }
+
+pub const bill_header = "level,name,code,origin,cost\n"
 
 // "" is a missing code.
 pub fn code_of(text: Str) -> Code {
@@ -34,8 +37,17 @@ pub fn item(name: Str, code: Str, origin: Str, cost: Money, take parts: List<Ite
   Item(Entry { line: 1, name, code: code_of(code), origin: read_country(origin), cost }, parts)
 }
 
-// An agreement whose only member is Germany.
-pub fn agreement_of(rules: [(Str, Rule)], tolerance: Tolerance? = none) -> Agreement {
+pub fn agreement_of(
+  rules: [(Str, Rule)],
+  tolerance: Tolerance? = none,
+  take members: List<Country> = ["DE"],
+) -> Agreement {
   provisions = rules.map(((prefix, rule)) => Provision { prefix: code_of(prefix), rule, line: 1 })
-  Agreement(["DE"], Map.of(provisions, provision => (provision.prefix, provision)), tolerance)
+  Agreement(members, Map.of(provisions, provision => (provision.prefix, provision)), tolerance)
+}
+
+// The mistake that a reader finds, as "LINE: MESSAGE" with 0 for no line, or else "none".
+pub fn mistake<T: Owned>(read: fn(Str) -> T fails Mistake, text: Str) -> Text {
+  _ = read(text) catch e { return "{e.line else 0}: {e.message}" }
+  "none"
 }
