@@ -1,18 +1,39 @@
-// These tests run the real main on a simulated machine.
+// Runs the real main on a simulated machine, to test its command line, its files and its exit
+// codes. The tests in command/ use the same helpers to check whole reports and refusals, a topic to
+// a file.
 import server/scenarios { CommandResult, run_command, write_file }
 import ./samples { bill_header }
 
-const rules = "members: DE, FR\n8712: shift 2 or (shift 4 and foreign <= 40%)\n"
+pub const bicycle = "0,Bicycle,8712.00,DE,400.00"
+pub const shirt = "0,Shirt,6205.20,PT,60.00"
 
-fn bill_with_frame_from(origin: Str) -> Text {
+pub const bicycle_rules = "members: DE, FR\n8712: shift 2 or (shift 4 and foreign <= 40%)\n"
+
+pub fn bill_with_frame_from(origin: Str) -> Text {
   "{bill_header}0,Bicycle,8712.00,DE,100\n1,Frame,8714.91,{origin},45\n2,Tube,7304,FR,5\n"
 }
 
 fn with_tool(bill: Str, scene: fn()) {
-  scenarios.run(main, autostart: false, files: [("bill.csv", bill), ("rules.txt", rules)], scene)
+  scenarios.run(
+    main,
+    autostart: false,
+    files: [("bill.csv", bill), ("rules.txt", bicycle_rules)],
+    scene,
+  )
 }
 
-fn refusal(message: Str) -> CommandResult {
+// Runs the command on a bill with these rows, and a rules file with these lines.
+pub fn outcome_of(rows: [Str], rule_lines: [Str]) -> CommandResult {
+  var outcome = CommandResult {}
+  with_tool("{bill_header}{rows.join("\n")}\n", () => {
+    write_file("rules.txt", "{rule_lines.join("\n")}\n")
+    outcome = run_command("bill.csv rules.txt")
+  })
+
+  outcome
+}
+
+pub fn refusal(message: Str) -> CommandResult {
   CommandResult { exit_code: 2, stderr: "origin-check: {message}\n" }
 }
 
@@ -26,6 +47,14 @@ test "each verdict has its own exit code" with scenarios {
     outcome = run_command("bill.csv rules.txt")
     expect outcome.exit_code == code and outcome.stderr == ""
     expect outcome.stdout.ends_with("\nVerdict: Bicycle {ending}")
+  })
+}
+
+test "a wrong command line is an error, and not a verdict" with scenarios {
+  with_tool(bill_with_frame_from("FR"), () => {
+    expect run_command("bill.csv absent") == refusal("absent: no such file or folder")
+    expect run_command("bill.csv").exit_code == 2
+    expect run_command("--help").stdout.contains("BILL RULES")
   })
 }
 
@@ -52,48 +81,6 @@ test "a byte that isn't UTF-8 is reported with its line, in either file" with sc
     expect run_command("bill.csv rules.txt") == refusal("bill.csv:3: this line isn't UTF-8 text")
   })
 }
-
-test "a wrong command line is an error, and not a verdict" with scenarios {
-  with_tool(bill_with_frame_from("FR"), () => {
-    expect run_command("bill.csv absent") == refusal("absent: no such file or folder")
-    expect run_command("bill.csv").exit_code == 2
-    expect run_command("--help").stdout.contains("BILL RULES")
-  })
-}
-
-// Changes one character, or cuts the text off there.
-fn damaged(text: Str, position: u16, replacement: Char?) -> Text {
-  at = Int(position) % text.size
-  if replacement is some(char) { "{text[..at]}{char}{text[at + 1..]}" } else { text[..at] }
-}
-
-test "a damaged file gives a report or a mistake, and no crash" (
-  is_bill_damaged: Bool,
-  position: u16,
-  replacement: Char?,
-) {
-  var bill_text = bill_with_frame_from("CN")
-  var rules_text: Text =
-    each(rules, "members: DE\ntolerance: 7.5%\n87: shift 4 except 8714.91, 40-73\n")
-  edit text = if is_bill_damaged { bill_text } else { rules_text }
-  text = damaged(text, position, replacement)
-  product = read_bill(bill_text) catch Mistake(_) { return }
-  agreement = read_agreement(rules_text) catch Mistake(_) { return }
-  expect report(judge(product, agreement), agreement).contains("\nVerdict: ")
-}
-
-// Runs the command on a bill with these rows, and a rules file with these lines.
-fn outcome_of(rows: [Str], rule_lines: [Str]) -> CommandResult {
-  var outcome = CommandResult {}
-  with_tool("{bill_header}{rows.join("\n")}\n", () => {
-    write_file("rules.txt", "{rule_lines.join("\n")}\n")
-    outcome = run_command("bill.csv rules.txt")
-  })
-
-  outcome
-}
-
-const bicycle = "0,Bicycle,8712.00,DE,400.00"
 
 test "a kit coded 0000.00 hasn't been classified" with scenarios {
   expect outcome_of([bicycle, "1,Kit,0000.00,CN,300.00"], ["members: DE, FR", "8712: shift 4"])
@@ -197,12 +184,6 @@ test "a product coded all nines doesn't take the rule for chapter 99" with scena
 
       """,
   }
-}
-
-test "a placeholder can't be a member" with scenarios {
-  rows = [bicycle, "1,Frame,8714.91,XX,130.00"]
-  expect outcome_of(rows, ["members: DE, FR", "members: xx", "8712: shift 4"])
-    == refusal(`rules.txt:2: "xx" stands for an unknown country, so it can't be a member`)
 }
 
 // A rules file that begins with the same cap for 8712 and for nine codes under 8712.00.
@@ -349,12 +330,6 @@ test "a bicycle on a foreign frame falls under an exception" with scenarios {
 
       """,
   }
-}
-
-test "a backwards range is a mistake, even in a rule that isn't used" with scenarios {
-  rule_lines = ["members: DE, FR", "8712: shift 4 except 8714", "8714: shift 4 except 4013-4011"]
-  expect outcome_of([bicycle, "1,Chain,7315.11,CN,15.00"], rule_lines)
-    == refusal("rules.txt:3: the range 4013-4011 is backwards")
 }
 
 test "a wheel that's within the tolerance is absorbed" with scenarios {
@@ -544,27 +519,6 @@ test "an open shift names what's missing, with the digits that an exception want
   }
 }
 
-test "a second tolerance is a mistake, even if it's the same" with scenarios {
-  rule_lines = ["members: DE, FR", "tolerance: 10%", "8712: shift 4", "tolerance: 10%"]
-  expect outcome_of([bicycle, "1,Chain,7315.11,CN,15.00"], rule_lines)
-    == refusal("rules.txt:4: there is already a tolerance, on line 2")
-}
-
-const shirt = "0,Shirt,6205.20,PT,60.00"
-
-test "a mistake in the tolerance's list is reported with its line" with scenarios {
-  rows = [shirt, "1,Fabric,5208.42,CN,5.50", "1,Buttons,9606.21,CN,0.40"]
-  expect outcome_of(rows, ["members: DE, PT", "62: shift 2", "tolerance: 10% except 63-50"])
-    == refusal("rules.txt:3: the range 63-50 is backwards")
-  expect outcome_of(rows, ["members: DE, PT", "tolerance: 10% except", "62: shift 2"])
-    == refusal(`rules.txt:2: expected a code, as in "except 8714, 4011-4013"`)
-  expect outcome_of(rows, [
-    "members: DE, PT",
-    "62: shift 2",
-    "tolerance: 10% except 50-63 and 9404",
-  ]) == refusal(`rules.txt:3: expected "," or the end of the line`)
-}
-
 test "a shirt on the tolerance's list isn't forgiven its fabric" with scenarios {
   rows = [shirt, "1,Fabric,5208.42,CN,5.50", "1,Buttons,9606.21,CN,0.40"]
   rule_lines = [
@@ -730,48 +684,6 @@ test "a listed good's shift is open for a cheap part in doubt" with scenarios {
   }
 }
 
-test "two stray quotes don't swallow a row" with scenarios {
-  rows = ["0,Bicycle,8712,DE,100", `1,"Aero rim,8712,CN,50`, `1,Tyre 28",8714,DE,30`]
-  expect outcome_of(rows, ["members: DE", "8712: shift 4 and foreign <= 40%"])
-    == refusal("bill.csv:3: a quote isn't closed")
-}
-
-test "two ditto marks don't swallow a row" with scenarios {
-  rows = [
-    "0,Bicycle,8712,DE,100\r",
-    "1,Rim,8714,DE,5\r",
-    "1,\",8714,CN,50\r",
-    "1,\",8714,DE,30\r",
-  ]
-  expect outcome_of(rows, ["members: DE", "87: foreign <= 40%"])
-    == refusal("bill.csv:4: a quote isn't closed")
-}
-
-test "an unclosed quote isn't blamed on a later line" with scenarios {
-  rows = [
-    "0,Bicycle,8712,DE,100",
-    `1,"Rim, alloy,8714,CN,5`,
-    "1,Spokes,8714,DE,2",
-    "1,Saddle,8714,DE,8",
-    `1,"Bell, brass",8306,DE,1`,
-  ]
-  expect outcome_of(rows, ["members: DE", "87: foreign <= 40%"])
-    == refusal("bill.csv:3: a quote isn't closed")
-}
-
-test "missing commas don't turn the tolerance's list into one code" with scenarios {
-  rule_lines = ["members: DE", "tolerance: 10% except 9404 61 62", "6205: shift 2 except 5208"]
-  expect outcome_of(["0,Shirt,6205.20,DE,60", "1,Fabric,5208,CN,5.50"], rule_lines) == refusal(
-    `rules.txt:2: "9404 61 62" has a space: put commas between codes and dots inside them`
-  )
-}
-
-test "a missing comma doesn't turn a shift's exceptions into one code" with scenarios {
-  rule_lines = ["members: DE", "8714: shift 4", "8712: shift 4 except 4011 87 or foreign <= 10%"]
-  expect outcome_of(["0,Bicycle,8712,DE,100", "1,Tyre,4011.50,CN,20"], rule_lines)
-    == refusal(`rules.txt:3: "4011 87" has a space: put commas between codes and dots inside them`)
-}
-
 test "quotes within a line, and spaces outside a list's codes, are accepted" with scenarios {
   rows = ["0,Wheel,8714 99 10,DE,100", `1,"Rim 28"", alloy",8714 92 10,CN,50`]
   rule_lines = ["members: DE", "8714 99: shift 12 except 4011 - 4013 , 8714.92.10"]
@@ -790,14 +702,4 @@ test "quotes within a line, and spaces outside a list's codes, are accepted" wit
 
       """,
   }
-}
-
-test "shift 40 is a mistake, and doesn't let a wheel qualify" with scenarios {
-  rows = ["0,Wheel,8714.99,DE,100", "1,Rim,8714.92,CN,50"]
-  hint = `expected how many digits to compare, from 1 to 12, as in "shift 4"`
-  expect outcome_of(rows, ["members: DE", "8714: shift 40"]) == refusal("rules.txt:2: {hint}")
-
-  unused = "91: foreign <= 40% or (shift 2 and shift 13)"
-  expect outcome_of(rows, ["members: DE", "8714: shift 6", "90: shift 12", unused])
-    == refusal("rules.txt:4: {hint}")
 }
