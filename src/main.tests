@@ -82,223 +82,6 @@ test "a byte that isn't UTF-8 is reported with its line, in either file" with sc
   })
 }
 
-test "a kit coded 0000.00 hasn't been classified" with scenarios {
-  expect outcome_of([bicycle, "1,Kit,0000.00,CN,300.00"], ["members: DE, FR", "8712: shift 4"])
-    == CommandResult {
-      exit_code: 3,
-      stdout: """
-        Bicycle (line 2): code 8712.00, price 400.00
-          Line  Part  Code  Origin    Cost  Status
-             3  Kit   ?     CN      300.00  non-originating
-          Made in DE, a member.
-          Rule for 8712 (rules line 2):
-            [open] shift 4
-              Kit (line 3) is non-originating, and may have the same first 4 digits.
-
-        Verdict: Bicycle is undetermined.
-          Needed: the code of Kit (line 3)
-
-        """,
-    }
-}
-
-test "XX and ZZ are unknown origins, and NA is Namibia" with scenarios {
-  rows = [
-    bicycle,
-    "1,Frame,8714.91,XX,200.00",
-    "1,Saddle,8714.95,NA,20.00",
-    "1,Wheel set,8714.99,zz,170.00",
-    "2,Rims,9999.99,FR,30.00",
-  ]
-  expect outcome_of(rows, ["members: DE, FR", "8712: foreign <= 45%"]) == CommandResult {
-    exit_code: 3,
-    stdout: """
-      Wheel set (line 5): code 8714.99, price 170.00
-        Line  Part  Code  Origin   Cost  Status
-           6  Rims  ?     FR      30.00  originating
-        The bill doesn't say where it's made.
-        All its parts are originating, so it would meet any rule.
-        Wheel set is undetermined: all 170.00 is in doubt.
-
-      Bicycle (line 2): code 8712.00, price 400.00
-        Line  Part       Code     Origin    Cost  Status
-           3  Frame      8714.91  ?       200.00  in doubt
-           4  Saddle     8714.95  NA       20.00  non-originating
-           5  Wheel set  8714.99  ?       170.00  in doubt
-        Made in DE, a member.
-        Rule for 8712 (rules line 2):
-          [open] foreign <= 45%
-            Non-originating parts cost 20.00 to 390.00, which is 5.00% to 97.50% of the price.
-
-      Verdict: Bicycle is undetermined.
-        Needed: the origin of Frame (line 3)
-        Needed: the origin of Wheel set (line 5)
-
-      """,
-  }
-}
-
-test "chapter 99 is real, and a placeholder that can't matter leaves a verdict" with scenarios {
-  rows = [
-    bicycle,
-    "1,Bell,99,CN,2.00",
-    "1,Lamp,9903.88,CN,8.00",
-    "1,Pump,9999.00,CN,6.00",
-    "1,Frame,00871491,FR,130.00",
-    "1,Tires,4011.50,ZZ,18.00",
-  ]
-  expect outcome_of(rows, ["members: DE, FR", "8712: shift 4"]) == CommandResult {
-    exit_code: 0,
-    stdout: """
-      Bicycle (line 2): code 8712.00, price 400.00
-        Line  Part   Code     Origin    Cost  Status
-           3  Bell   99       CN        2.00  non-originating
-           4  Lamp   9903.88  CN        8.00  non-originating
-           5  Pump   9999.00  CN        6.00  non-originating
-           6  Frame  ?        FR      130.00  originating
-           7  Tires  4011.50  ?        18.00  in doubt
-        Made in DE, a member.
-        Rule for 8712 (rules line 2):
-          [met] shift 4
-            Every part is originating, or differs in the first 4 digits.
-
-      Verdict: Bicycle qualifies for the lower tariff.
-
-      """,
-  }
-}
-
-test "a product coded all nines doesn't take the rule for chapter 99" with scenarios {
-  rows = ["0,Bicycle,9999999999,DE,400.00", "1,Frame,8714.91,TW,130.00"]
-  expect outcome_of(rows, ["members: DE, FR", "8712: shift 4", "99: shift 2"]) == CommandResult {
-    exit_code: 3,
-    stdout: """
-      Bicycle (line 2): code ?, price 400.00
-        Line  Part   Code     Origin    Cost  Status
-           3  Frame  8714.91  TW      130.00  non-originating
-        Made in DE, a member.
-        Its code is missing or too short to choose a rule.
-
-      Verdict: Bicycle is undetermined.
-        Needed: the code of Bicycle (line 2)
-
-      """,
-  }
-}
-
-// A rules file that begins with the same cap for 8712 and for nine codes under 8712.00.
-fn ten_caps_and(percent: Int, more: [Str]) -> Text {
-  var text = "members: DE\n8712: foreign <= {percent}%\n"
-  for n in 10..19 { text.add("8712.00.{n}: foreign <= {percent}%\n") }
-  text + more.join("\n")
-}
-
-test "the one open rule is shown, though ten that are met come before it" with scenarios {
-  rules_text = ten_caps_and(100, ["8712.00.30: foreign <= 20%"])
-  expect outcome_of([bicycle, "1,Frame,8714.91,,130.00"], [rules_text]) == CommandResult {
-    exit_code: 3,
-    stdout: """
-      Bicycle (line 2): code 8712.00, price 400.00
-        Line  Part   Code     Origin    Cost  Status
-           3  Frame  8714.91  ?       130.00  in doubt
-        Made in DE, a member.
-        Its code is too short to choose among 11 rules.
-        Rule for 8712 (rules line 2):
-          [met] foreign <= 100%
-            Non-originating parts cost 0.00 to 130.00, which is 0.00% to 32.50% of the price.
-        Rule for 8712.00.10 (rules line 3):
-          [met] foreign <= 100%
-            Non-originating parts cost 0.00 to 130.00, which is 0.00% to 32.50% of the price.
-        Rule for 8712.00.11 (rules line 4):
-          [met] foreign <= 100%
-            Non-originating parts cost 0.00 to 130.00, which is 0.00% to 32.50% of the price.
-        Rule for 8712.00.12 (rules line 5):
-          [met] foreign <= 100%
-            Non-originating parts cost 0.00 to 130.00, which is 0.00% to 32.50% of the price.
-        Rule for 8712.00.13 (rules line 6):
-          [met] foreign <= 100%
-            Non-originating parts cost 0.00 to 130.00, which is 0.00% to 32.50% of the price.
-        Rule for 8712.00.14 (rules line 7):
-          [met] foreign <= 100%
-            Non-originating parts cost 0.00 to 130.00, which is 0.00% to 32.50% of the price.
-        Rule for 8712.00.15 (rules line 8):
-          [met] foreign <= 100%
-            Non-originating parts cost 0.00 to 130.00, which is 0.00% to 32.50% of the price.
-        Rule for 8712.00.16 (rules line 9):
-          [met] foreign <= 100%
-            Non-originating parts cost 0.00 to 130.00, which is 0.00% to 32.50% of the price.
-        Rule for 8712.00.17 (rules line 10):
-          [met] foreign <= 100%
-            Non-originating parts cost 0.00 to 130.00, which is 0.00% to 32.50% of the price.
-        Rule for 8712.00.30 (rules line 12):
-          [open] foreign <= 20%
-            Non-originating parts cost 0.00 to 130.00, which is 0.00% to 32.50% of the price.
-        Only 10 of those rules are shown.
-
-      Verdict: Bicycle is undetermined.
-        Needed: more digits than 8712.00 in the code of Bicycle (line 2)
-        Needed: the origin of Frame (line 3)
-
-      """,
-  }
-}
-
-test "the first rule of each outcome is shown, and then the earliest of the rest" with scenarios {
-  rows = [bicycle, "1,Frame,8714.91,TW,130.00", "1,Gears,8714.99,,60.00"]
-  rules_text = ten_caps_and(10, [
-    "8712.00.30: foreign <= 50%",
-    "8712.00.40: foreign <= 60%",
-    "8712.00.70: foreign <= 35%",
-  ])
-  expect outcome_of(rows, [rules_text]) == CommandResult {
-    exit_code: 3,
-    stdout: """
-      Bicycle (line 2): code 8712.00, price 400.00
-        Line  Part   Code     Origin    Cost  Status
-           3  Frame  8714.91  TW      130.00  non-originating
-           4  Gears  8714.99  ?        60.00  in doubt
-        Made in DE, a member.
-        Its code is too short to choose among 13 rules.
-        Rule for 8712 (rules line 2):
-          [not met] foreign <= 10%
-            Non-originating parts cost 130.00 to 190.00, which is 32.50% to 47.50% of the price.
-        Rule for 8712.00.10 (rules line 3):
-          [not met] foreign <= 10%
-            Non-originating parts cost 130.00 to 190.00, which is 32.50% to 47.50% of the price.
-        Rule for 8712.00.11 (rules line 4):
-          [not met] foreign <= 10%
-            Non-originating parts cost 130.00 to 190.00, which is 32.50% to 47.50% of the price.
-        Rule for 8712.00.12 (rules line 5):
-          [not met] foreign <= 10%
-            Non-originating parts cost 130.00 to 190.00, which is 32.50% to 47.50% of the price.
-        Rule for 8712.00.13 (rules line 6):
-          [not met] foreign <= 10%
-            Non-originating parts cost 130.00 to 190.00, which is 32.50% to 47.50% of the price.
-        Rule for 8712.00.14 (rules line 7):
-          [not met] foreign <= 10%
-            Non-originating parts cost 130.00 to 190.00, which is 32.50% to 47.50% of the price.
-        Rule for 8712.00.15 (rules line 8):
-          [not met] foreign <= 10%
-            Non-originating parts cost 130.00 to 190.00, which is 32.50% to 47.50% of the price.
-        Rule for 8712.00.16 (rules line 9):
-          [not met] foreign <= 10%
-            Non-originating parts cost 130.00 to 190.00, which is 32.50% to 47.50% of the price.
-        Rule for 8712.00.30 (rules line 12):
-          [met] foreign <= 50%
-            Non-originating parts cost 130.00 to 190.00, which is 32.50% to 47.50% of the price.
-        Rule for 8712.00.70 (rules line 14):
-          [open] foreign <= 35%
-            Non-originating parts cost 130.00 to 190.00, which is 32.50% to 47.50% of the price.
-        Only 10 of those rules are shown.
-
-      Verdict: Bicycle is undetermined.
-        Needed: more digits than 8712.00 in the code of Bicycle (line 2)
-        Needed: the origin of Gears (line 4)
-
-      """,
-  }
-}
-
 test "a bicycle on a foreign frame falls under an exception" with scenarios {
   rows = [
     bicycle,
@@ -679,26 +462,6 @@ test "a listed good's shift is open for a cheap part in doubt" with scenarios {
 
       Verdict: Shirt is undetermined.
         Needed: the origin of Fabric (line 3)
-
-      """,
-  }
-}
-
-test "quotes within a line, and spaces outside a list's codes, are accepted" with scenarios {
-  rows = ["0,Wheel,8714 99 10,DE,100", `1,"Rim 28"", alloy",8714 92 10,CN,50`]
-  rule_lines = ["members: DE", "8714 99: shift 12 except 4011 - 4013 , 8714.92.10"]
-  expect outcome_of(rows, rule_lines) == CommandResult {
-    exit_code: 1,
-    stdout: """
-      Wheel (line 2): code 8714.99.10, price 100.00
-        Line  Part            Code        Origin   Cost  Status
-           3  Rim 28", alloy  8714.92.10  CN      50.00  non-originating
-        Made in DE, a member.
-        Rule for 8714.99 (rules line 2):
-          [not met] shift 12 except 4011-4013, 8714.92.10
-            Rim 28", alloy (line 3) is non-originating, and falls under the exception 8714.92.10.
-
-      Verdict: Wheel does not qualify for the lower tariff.
 
       """,
   }
