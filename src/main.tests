@@ -1,6 +1,5 @@
-// Runs the real main on a simulated machine, to test its command line, its files and its exit
-// codes. The tests in command/ use the same helpers to check whole reports and refusals, a topic to
-// a file.
+// Runs the real main on a simulated machine, to test its command line, files and exit codes. The
+// tests in command/ use these helpers to check whole reports and refusals, with a file per topic.
 import server/scenarios { CommandResult, run_command, write_file }
 import ./samples { bill_header }
 
@@ -22,15 +21,19 @@ fn with_tool(bill: Str, scene: fn()) {
   )
 }
 
-// Runs the command on a bill with these rows, and a rules file with these lines.
-pub fn outcome_of(rows: [Str], rule_lines: [Str]) -> CommandResult {
+pub fn outcome_of_files(bill: Str, rules: Str) -> CommandResult {
   var outcome = CommandResult {}
-  with_tool("{bill_header}{rows.join("\n")}\n", () => {
-    write_file("rules.txt", "{rule_lines.join("\n")}\n")
+  with_tool(bill, () => {
+    write_file("rules.txt", rules)
     outcome = run_command("bill.csv rules.txt")
   })
 
   outcome
+}
+
+// Runs the command on a bill with these rows, and a rules file with these lines.
+pub fn outcome_of(rows: [Str], rule_lines: [Str]) -> CommandResult {
+  outcome_of_files("{bill_header}{rows.join("\n")}\n", "{rule_lines.join("\n")}\n")
 }
 
 pub fn refusal(message: Str) -> CommandResult {

@@ -30,3 +30,13 @@ test "an unclosed quote isn't blamed on a later line" with scenarios {
   expect outcome_of(rows, ["members: DE", "87: foreign <= 40%"])
     == refusal("bill.csv:3: a quote isn't closed")
 }
+
+test "a subassembly can't cost less than its parts" with scenarios {
+  rows = [
+    "0,Bicycle,8712.00,DE,100", "1,Wheel,8714.99,DE,50", "2,Rim,8714.92,CN,30",
+    "2,Hub,8714.93,DE,20.0001",
+  ]
+  rule_lines = ["members: DE", "87: shift 4"]
+  expect outcome_of(rows, rule_lines)
+    == refusal("bill.csv:3: Wheel costs less than its parts, which add up to 50.0001")
+}

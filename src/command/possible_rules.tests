@@ -114,3 +114,29 @@ test "the first rule of each outcome is shown, and then the earliest of the rest
       """,
   }
 }
+
+test "with no code for the assembly, any rule's exception may want a part's digits" with scenarios {
+  rows = ["0,Frame,,DE,100", "1,Sheet,7208,CN,20", "1,Strip,7210,CN,10", "1,Screw,7318,CN,1"]
+  rule_lines = [
+    "members: DE",
+    "8714: shift 4 except 7208.10-7216.99, 7318",
+    "2106: shift 4 except 1701.99.10",
+  ]
+  expect outcome_of(rows, rule_lines) == CommandResult {
+    exit_code: 3,
+    stdout: """
+      Frame (line 2): code ?, price 100.00
+        Line  Part   Code  Origin   Cost  Status
+           3  Sheet  7208  CN      20.00  non-originating
+           4  Strip  7210  CN      10.00  non-originating
+           5  Screw  7318  CN       1.00  non-originating
+        Made in DE, a member.
+        Its code is missing or too short to choose a rule.
+
+      Verdict: Frame is undetermined.
+        Needed: the code of Frame (line 2)
+        Needed: more digits than 7208 in the code of Sheet (line 3)
+
+      """,
+  }
+}

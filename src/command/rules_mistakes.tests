@@ -1,6 +1,20 @@
-// Rules that the command refuses: members first, then shifts, and then the tolerance.
+// Rules that the command refuses: the file as a whole, and then its members, shifts and tolerance.
 import server/scenarios
 import ../main { bicycle, outcome_of, refusal, shirt }
+
+test "only the first mistake is reported" with scenarios {
+  rows = ["0,Bicycle,8712.00,DE,100", "1,Rim,8714.92,CN,30"]
+  rule_lines = ["members: DE", "8712: shift 2 or shift 4 and foreign <= 40%", "tolerance: ten"]
+  expect outcome_of(rows, rule_lines)
+    == refusal(`rules.txt:2: use parentheses to mix "and" with "or"`)
+}
+
+test "a code can't have a second rule, however it's spelled" with scenarios {
+  rows = ["0,Bicycle,8712.00,DE,100", "1,Rim,8714.92,CN,30"]
+  rule_lines = ["members: DE", "8712.00: shift 4", "", "# again", "871200: shift 4"]
+  expect outcome_of(rows, rule_lines)
+    == refusal("rules.txt:5: 8712.00 already has a rule, on line 2")
+}
 
 test "a placeholder can't be a member" with scenarios {
   rows = [bicycle, "1,Frame,8714.91,XX,130.00"]

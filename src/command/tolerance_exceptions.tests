@@ -166,3 +166,30 @@ test "a listed good's shift is open for a cheap part in doubt" with scenarios {
       """,
   }
 }
+
+test "a shirt that only may fall under an exception is asked for more digits" with scenarios {
+  rows = ["0,Shirt,6205,PT,60", "1,Fabric,5208.42,CN,3"]
+  rule_lines = [
+    "members: PT",
+    "tolerance: 10% except 61, 6205.20, 6205.30",
+    "62: shift 2 except 5208",
+  ]
+  expect outcome_of(rows, rule_lines) == CommandResult {
+    exit_code: 3,
+    stdout: """
+      Shirt (line 2): code 6205, price 60.00
+        Line  Part    Code     Origin  Cost  Status
+           3  Fabric  5208.42  CN      3.00  non-originating
+        Made in PT, a member.
+        Rule for 62 (rules line 3):
+          [open] shift 2 except 5208
+            Fabric (line 3) is non-originating, and falls under the exception 5208.
+            Parts that break the shift cost 3.00, which is 5.00% of the price. The tolerance is 10%.
+            The tolerance may not apply, since 6205 may fall under 6205.20.
+
+      Verdict: Shirt is undetermined.
+        Needed: more digits than 6205 in the code of Shirt (line 2)
+
+      """,
+  }
+}
