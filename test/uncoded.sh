@@ -2,6 +2,7 @@
 # Times the built program, $PROGRAM, on 6,000 rules and a bill of 110,000 rows whose subassemblies
 # have no codes, so that each could have any of those rules.
 set -eu
+. "$(dirname "$0")/large_rules.sh"
 
 # Each run takes about a second. This counts processor time, so a busy machine doesn't matter.
 ulimit -t 15
@@ -29,17 +30,13 @@ bill_with_screws() {
   }'
 }
 
-awk 'BEGIN {
-  print "members: DE"
-  for (n = 0; n < 9; n++) list = list (7200 + n) ".10-" (7200 + n) ".50, "
-  for (n = 0; n < 6000; n++) print 840000 + n ": shift 4 except " list "7318"
-}' > rules.txt
-{ cat rules.txt; echo '2106: shift 4 except 1701.99.10'; } > food.txt
+rules_with_ten_exceptions > exceptions.txt
+{ cat exceptions.txt; echo '2106: shift 4 except 1701.99.10'; } > food.txt
 
 # A rule for food changes neither the report nor the time, and nor do the screws' last digits.
 for screw in 731815 7318; do
   bill_with_screws $screw > $screw.csv
-  expect_screws_needed $screw.csv rules.txt 0
+  expect_screws_needed $screw.csv exceptions.txt 0
   mv out without-food
   expect_screws_needed $screw.csv food.txt 0
   cmp out without-food
@@ -50,7 +47,7 @@ awk 'BEGIN {
   print "members: DE"
   for (n = 0; n < 6000; n++) {
     list = "7208.10-7216.99"
-    for (entry = 0; entry < 9; entry++) list = list ", " (30000000 + 9 * n + entry)
+    for (at = 0; at < 9; at++) list = list ", " (30000000 + 9 * n + at)
     print 840000 + n ": shift 4 except " list " or foreign <= 40%"
   }
   print "9606: shift 4 except 7318.15.10"
