@@ -5,7 +5,9 @@ import ./bill_file { read_bill }
 import ./code { Code }
 import ./judgment { judge }
 import ./mistake { Mistake }
-import ./model { Case, random_case, read_case }
+import ./model/drawing { random_case }
+import ./model/model { Case }
+import ./model/program { read_case }
 import ./report { report }
 import ./rules_file { read_agreement }
 import ./samples { bill_header }

@@ -1,25 +1,24 @@
 // Compares the statuses, amounts and shares that the report prints with the slow model's.
-import ./answer { Answer }
-import ./judgment { judge }
+import ../answer { Answer }
+import ../judgment { judge }
+import ../needs { needs_of }
+import ../report { report }
+import ./drawing { first_case_with_list, plain_case_count, random_case }
 import ./model {
-  Case, Row, Term, breaks, falls_under, fillings_of, first_case_with_list, foreign_parts,
-  has_full_assembly_codes, is_met, listing_of, parts_of, plain_case_count, qualifies, random_case,
-  read_case, term_text, tolerance_for, written_cost,
+  Case, Row, Term, breaks, falls_under, fillings_of, foreign_parts, has_full_assembly_codes, is_met,
+  listing_of, parts_of, qualifies, tolerance_for,
 }
-import ./needs { needs_of }
-import ./report { report }
+import ./program { answer_for, read_case, term_text, written_cost }
 
 // A case, every way of filling its gaps, and whether each row originates in all of them or none.
 type Solved { case: Case, fillings: List<List<Row>>, statuses: List<Answer> }
 
-fn consensus(outcomes: [Bool]) -> Answer {
-  if not outcomes.has(false) { :yes } else if outcomes.has(true) { :unknown } else { :no }
-}
-
 fn solve(case: Case) -> Solved {
   fillings = fillings_of(case.rows)
-  statuses =
-    List.filled_by(case.rows.size, at => consensus(fillings.map(rows => qualifies(rows, at, case))))
+  statuses = List.filled_by(
+    case.rows.size,
+    at => answer_for(fillings.map(rows => qualifies(rows, at, case))),
+  )
   Solved { case, fillings, statuses }
 }
 
@@ -89,7 +88,7 @@ fn Solved.term_lines(self, at: Int, term: Term) -> List<Text> {
   tolerance = tolerance_for(@case.rows[at], @case)
   outcomes =
     @fillings.map(rows => is_met(term, rows[at], foreign_parts(rows, at, @case), tolerance))
-  outcome = choose(consensus(outcomes), "[met]", "[not met]", "[open]")
+  outcome = choose(answer_for(outcomes), "[met]", "[not met]", "[open]")
   match term {
     :shift(length, exceptions) =>
       ["{outcome} {term_text(term)}\n"] + @shift_lines(at, length, exceptions)
@@ -115,11 +114,11 @@ fn Solved.shift_lines(self, at: Int, length: Int, exceptions: [Text]) -> List<Te
 
   var lines = List<Text>()
   for part in suspects {
-    is_same = consensus(@fillings.map(rows => breaks(rows[part], rows[at], length, [])))
+    is_same = answer_for(@fillings.map(rows => breaks(rows[part], rows[at], length, [])))
     var reasons = List<(Answer, Text)>()
     reasons.push((is_same, "{choose(is_same, "has", "", "may have")} the same {digits}"))
     for entry in exceptions {
-      falls = consensus(@fillings.map(rows => falls_under(rows[part].code, entry)))
+      falls = answer_for(@fillings.map(rows => falls_under(rows[part].code, entry)))
       reasons.push((falls, "{choose(falls, "falls", "", "may fall")} under the exception {entry}"))
     }
 
@@ -168,7 +167,7 @@ test "every status, amount and share in a report is the model's" {
       "Verdict: part {choose(solved.statuses[0], "qualifies", "does not qualify", "is undetermined")}"
     )
 
-    // The needs themselves are checked in model.tests.
+    // The needs themselves are checked in verdicts.tests.
     for need in needs_of(judgment, agreement) {
       code = case.rows[need.entry.line - 2].code
       wanted = match need.fact {
