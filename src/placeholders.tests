@@ -5,7 +5,7 @@ import ./bill_file { read_bill }
 import ./code { Code }
 import ./judgment { judge }
 import ./mistake { Mistake }
-import ./model/drawing { random_case }
+import ./model/drawing { draws_of, random_case }
 import ./model/model { Case }
 import ./model/program { read_case }
 import ./report { report }
@@ -74,9 +74,9 @@ test "a bill with placeholders gets the same report as with question marks" {
   codes = ["00", "0000.00", "00101020", "0010 10", "9999", "99.99", "9999.9", "9999 99 99 99"]
   origins = ["XX", "xx", "Xx", "ZZ", "zz", " zZ "]
   var rng = random.new(1)
-  for seed in 0..2000 {
-    case = random_case(seed)
-    expect (seed, report_with(case, codes, origins, edit rng))
-      == (seed, report_with(case, ["?"], ["?"], edit rng))
+  for draw in draws_of([:plain], 2000) {
+    case = random_case(draw)
+    expect (draw, report_with(case, codes, origins, edit rng))
+      == (draw, report_with(case, ["?"], ["?"], edit rng))
   }
 }

@@ -2,18 +2,29 @@
 import random
 import ./model { Case, Row, Term, full_codes, parts_of }
 
+// What a case's rules may have. Each kind has seeds of its own, so that it gets different bills.
+pub table Kind         | first_seed: Int {
+  plain                | 0       // No exceptions and no tolerance.
+  shift_exceptions     | 10_000  // Exceptions to shifts, and usually a tolerance.
+  tolerance_exceptions | 20_000  // Exceptions to shifts, and a tolerance that has its own.
+}
+
+// All that it takes to draw a case again, which is why a test that fails prints it.
+pub data Draw { kind: Kind, seed: Int }
+
+pub fn draws_of(kinds: [Kind], count_of_each: Size = 10_000) -> List<Draw> {
+  kinds.flat_map(kind => List.filled_by(count_of_each, n => Draw {
+    kind,
+    seed: kind.first_seed + n,
+  }))
+}
+
 // An entry that has only some of the codes under 10 has 1020 and not 1030, and under 20 it has 2010
 // and not 2020. So one of the full codes breaks every shift that a short code could, and another
 // breaks only those that it must.
 const entries: List<Text> = [
   "10", "20", "1020", "2010", "10-20", "1000-1099", "1010-1020", "1000-2010", "2000-2010",
 ]
-
-// Only the cases from this seed on have exceptions or a tolerance.
-pub const plain_case_count = 10_000
-
-// Only those from this seed on have a tolerance that leaves out some goods.
-pub const first_case_with_list = 2 * plain_case_count
 
 pub fn random_exception(edit rng: random.Rng) -> Text { entries[rng.below(entries.size)] }
 
@@ -37,8 +48,9 @@ pub fn with_exceptions(term: Term, edit rng: random.Rng) -> Term {
   }
 }
 
-pub fn random_case(seed: Int) -> Case {
-  var rng = random.new(u64(seed)), rows = List<Row>(), rules = Map<Text, Term>()
+// Draws a valid bill, with up to four gaps.
+fn random_rows(edit rng: random.Rng) -> List<Row> {
+  var rows = List<Row>()
   for at in 0..2 + rng.below(6) {
     level = if at == 0 { 0 } else { 1 + rng.below(rows[at - 1].level + 1) }
     rows.push(Row { level, code: full_codes[rng.below(3)], origin: "DE", cost: rng.below(5) })
@@ -60,6 +72,11 @@ pub fn random_case(seed: Int) -> Case {
     }
   }
 
+  rows
+}
+
+fn random_plain_case(edit rng: random.Rng) -> Case {
+  var rows = random_rows(edit rng), rules = Map<Text, Term>()
   for prefix in ["10", "1010", "1020", "20"] {
     if rng.below(3) > 0 { rules[prefix] = random_term(edit rng, 2) }
   }
@@ -69,16 +86,30 @@ pub fn random_case(seed: Int) -> Case {
   scale = scales[rng.below(scales.size)]
   for edit row in rows { row.cost *= scale }
 
-  if seed < plain_case_count { return Case { rows, rules, tolerance: none } }
+  Case { rows, rules, tolerance: none }
+}
 
-  for _, edit term in rules {
+fn add_shift_exceptions(edit case: Case, edit rng: random.Rng) {
+  for _, edit term in case.rules {
     for _ in 0..3 { term = with_exceptions(term, edit rng) }
   }
+}
 
-  if seed < first_case_with_list {
-    return Case { rows, rules, tolerance: if rng.below(3) == 0 { none } else { 10 * rng.below(6) } }
+pub fn random_case(draw: Draw) -> Case {
+  var rng = random.new(u64(draw.seed))
+  var case = random_plain_case(edit rng)
+  match draw.kind {
+    :plain => {}
+    :shift_exceptions => {
+      add_shift_exceptions(edit case, edit rng)
+      if rng.below(3) > 0 { case.tolerance = 10 * rng.below(6) }
+    }
+    :tolerance_exceptions => {
+      add_shift_exceptions(edit case, edit rng)
+      case.left_out = List.filled_by(1 + rng.below(2), _ => random_exception(edit rng))
+      case.tolerance = 10 * rng.below(11)
+    }
   }
 
-  left_out = List.filled_by(1 + rng.below(2), _ => random_exception(edit rng))
-  Case { rows, rules, tolerance: 10 * rng.below(11), left_out }
+  case
 }

@@ -3,7 +3,7 @@ import ../answer { Answer }
 import ../judgment { judge }
 import ../needs { needs_of }
 import ../report { report }
-import ./drawing { first_case_with_list, plain_case_count, random_case }
+import ./drawing { Kind, draws_of, random_case }
 import ./model {
   Case, Row, Term, breaks, falls_under, fillings_of, foreign_parts, has_full_assembly_codes, is_met,
   listing_of, parts_of, qualifies, tolerance_for,
@@ -152,9 +152,8 @@ fn Solved.cost_of(self, at: Int, counts: fn(Row) -> Bool) -> Text {
 test "every status, amount and share in a report is the model's" {
   set_time_limit(120s)
   var ranges = 0
-  first_seed = each(0, plain_case_count, first_case_with_list)
-  for seed in first_seed..first_seed + 5000 {
-    case = random_case(seed)
+  for draw in draws_of([each(Kind.all)], 5000) {
+    case = random_case(draw)
 
     // These lines are for an assembly with one rule. report.tests has those with several.
     if not has_full_assembly_codes(case.rows) { continue }
@@ -183,9 +182,9 @@ test "every status, amount and share in a report is the model's" {
       .lines()
       .filter(line => not line.is_blank())
       .map(line => "{line.words().list().join(" ")}\n")
-    expect (seed, lines.size) == (seed, expected.size)
+    expect (draw, lines.size) == (draw, expected.size)
     for at, line in lines {
-      expect (seed, line.first_bytes(expected[at].size)) == (seed, expected[at][..])
+      expect (draw, line.first_bytes(expected[at].size)) == (draw, expected[at][..])
     }
 
     ranges += lines.count(line => line.contains("% to "))

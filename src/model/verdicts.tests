@@ -3,9 +3,7 @@
 import random
 import ../answer { Answer }
 import ../needs { Need }
-import ./drawing {
-  first_case_with_list, plain_case_count, random_case, random_exception, with_exceptions,
-}
+import ./drawing { Kind, draws_of, random_case, random_exception, with_exceptions }
 import ./model {
   Case, Row, Term, fillings_of, full_codes, has_full_assembly_codes, parts_of, qualifies,
 }
@@ -64,8 +62,6 @@ fn exact_verdict(case: Case) -> Answer {
   answer_for(fillings_of(case.rows).map(filling => qualifies(filling, 0, case)))
 }
 
-const case_count = 3 * plain_case_count
-
 table rank(verdict: Answer) -> Int {
   :no      => 0
   :unknown => 1
@@ -83,9 +79,10 @@ fn product_code_matters(case: Case) -> Bool {
 
 test "a verdict is definite just when every way of filling the gaps agrees" {
   set_time_limit(120s)
+  draws = draws_of(Kind.all)
   var counts = Map<Answer, Int>()
-  for seed in 0..case_count {
-    case = random_case(seed)
+  for draw in draws {
+    case = random_case(draw)
     exact = exact_verdict(case)
     verdict = program_answer(case).0
     counts.increment(verdict)
@@ -93,17 +90,17 @@ test "a verdict is definite just when every way of filling the gaps agrees" {
     // With exceptions or a tolerance, an assembly's missing digits can also help one part just when
     // they hurt another, and the parts are weighed separately.
     is_weighed_exactly = not has_digits_with_two_effects(case)
-      and (seed < plain_case_count or has_full_assembly_codes(case.rows))
-    if verdict != :unknown or is_weighed_exactly { expect (seed, verdict) == (seed, exact) }
+      and (draw.kind == :plain or has_full_assembly_codes(case.rows))
+    if verdict != :unknown or is_weighed_exactly { expect (draw, verdict) == (draw, exact) }
   }
 
-  expect Answer.all.all(verdict => (counts.get(verdict) else 0) > case_count / 10)
+  expect Answer.all.all(verdict => (counts.get(verdict) else 0) > draws.size / 10)
 }
 
 test "the facts that are asked for are missing, and decide the outcome" {
   set_time_limit(120s)
-  for seed in 0..case_count {
-    case = random_case(seed)
+  for draw in draws_of(Kind.all) {
+    case = random_case(draw)
     (verdict, needs) = program_answer(case)
     expect needs.is_empty() == (verdict != :unknown)
 
@@ -120,37 +117,37 @@ test "the facts that are asked for are missing, and decide the outcome" {
     for filling in fillings_of(case.rows) {
       outcome = qualifies(filling, 0, case)
       earlier = outcomes.get_or_insert(needs.map(need => learned(need, filling)), outcome)
-      expect (seed, outcome) == (seed, earlier)
+      expect (draw, outcome) == (draw, earlier)
     }
   }
 }
 
 test "a rule for other goods changes neither the verdict nor the needs" {
   set_time_limit(120s)
-  for seed in 0..case_count {
-    case = random_case(seed)
+  for draw in draws_of(Kind.all) {
+    case = random_case(draw)
 
     // An assembly with no code could be any goods.
     if case.rows.any(row => row.code == "") { continue }
 
     var wider = copy case
     wider.rules["4010"] =
-      :shift(8, if seed < plain_case_count { [] } else { ["1010.10", "2010.10-2020.10"] })
-    expect (seed, program_answer(wider)) == (seed, program_answer(case))
+      :shift(8, if draw.kind == :plain { [] } else { ["1010.10", "2010.10-2020.10"] })
+    expect (draw, program_answer(wider)) == (draw, program_answer(case))
   }
 }
 
 test "a larger tolerance never makes a verdict worse, and an exception never makes it better" {
   set_time_limit(120s)
   var rng = random.new(1), helped = 0, hurt = 0
-  for seed in 0..case_count {
-    case = random_case(seed)
+  for draw in draws_of(Kind.all) {
+    case = random_case(draw)
     var lenient = copy case, strict = copy case
     lenient.tolerance = min((case.tolerance else 0) + 10 * rng.below(6), 100)
     for _, edit term in strict.rules { term = with_exceptions(term, edit rng) }
 
     ranks = [strict, case, lenient].map(variant => rank(program_answer(variant).0))
-    expect (seed, ranks) == (seed, ranks.sorted())
+    expect (draw, ranks) == (draw, ranks.sorted())
     if ranks[0] < ranks[1] { hurt += 1 }
     if ranks[1] < ranks[2] { helped += 1 }
   }
@@ -161,13 +158,13 @@ test "a larger tolerance never makes a verdict worse, and an exception never mak
 test "adding to the tolerance's list never makes a verdict better" {
   set_time_limit(120s)
   var rng = random.new(1), hurt = 0
-  for seed in plain_case_count..case_count {
-    case = random_case(seed)
+  for draw in draws_of([:shift_exceptions, :tolerance_exceptions]) {
+    case = random_case(draw)
     var strict = copy case
     strict.left_out.insert(rng.below(case.left_out.size + 1), random_exception(edit rng))
 
     ranks = [strict, case].map(variant => rank(program_answer(variant).0))
-    expect (seed, ranks) == (seed, ranks.sorted())
+    expect (draw, ranks) == (draw, ranks.sorted())
     if ranks[0] < ranks[1] { hurt += 1 }
   }
 
@@ -176,25 +173,25 @@ test "adding to the tolerance's list never makes a verdict better" {
 
 test "a list of all goods gives the verdict and the needs of no tolerance" {
   set_time_limit(120s)
-  for seed in first_case_with_list..case_count {
-    case = random_case(seed)
-    expect (seed, program_answer(Case { ..case, left_out: ["00-99"] }))
-      == (seed, program_answer(Case { ..case, tolerance: none }))
+  for draw in draws_of([:tolerance_exceptions]) {
+    case = random_case(draw)
+    expect (draw, program_answer(Case { ..case, left_out: ["00-99"] }))
+      == (draw, program_answer(Case { ..case, tolerance: none }))
   }
 }
 
 test "digits that only the tolerance's list looks at are asked for just when they matter" {
   set_time_limit(120s)
   var asked = 0
-  for seed in first_case_with_list..case_count {
-    var case = random_case(seed)
+  for draw in draws_of([:tolerance_exceptions]) {
+    var case = random_case(draw)
     if not has_full_assembly_codes(case.rows) { continue }
 
     case.rows[0].code.truncate(2)
     case.rules = Map.of_pairs([("10", :shift(2, [])), ("20", :shift(2, ["1020"]))])
     (verdict, needs) = program_answer(case)
     is_asked = needs.any(need => need.fact == :code and need.entry.line == 2)
-    expect (seed, verdict, is_asked) == (seed, exact_verdict(case), product_code_matters(case))
+    expect (draw, verdict, is_asked) == (draw, exact_verdict(case), product_code_matters(case))
     if is_asked { asked += 1 }
   }
 
