@@ -5,7 +5,7 @@ import ./agreement { Agreement }
 import ./bill { Item }
 import ./judgment { Judgment, is_judgment_of, judge }
 import ./meaning {
-  Complete, Facts, allows, breaks, facts_of, fills_in, is_listed, is_met, may_govern, qualifies,
+  Complete, Facts, allows, breaks, facts_of, fills_in, is_excepted, is_met, may_govern, qualifies,
 }
 import ./rule { Good, Rule, Shift }
 import ./tolerance { Tolerance }
@@ -28,7 +28,7 @@ pub proof fn a_listed_item_has_no_tolerance(
   agreement: Agreement,
 ) {
   require is_judgment_of(judgment, item, agreement), fills_in(full, item, agreement)
-  require agreement.tolerance is some(tolerance) and is_listed(full.code, tolerance)
+  require agreement.tolerance is some(tolerance) and is_excepted(full.code, tolerance.exceptions)
   claim allows(judgment.originates(), qualifies(Complete { ..full, tolerance: none }))
 
   listing_removes_the_tolerance(full.rule, facts_of(full))
@@ -37,7 +37,7 @@ pub proof fn a_listed_item_has_no_tolerance(
 // Nor is one of its shifts ever called met while a part could break it, however cheap.
 pub proof fn no_part_of_a_listed_good_is_forgiven(good: Good, shift: Shift, facts: Facts) {
   require good.could_be(facts),
-    good.tolerance is some(tolerance) and is_listed(facts.code, tolerance)
+    good.tolerance is some(tolerance) and is_excepted(facts.code, tolerance.exceptions)
   claim if good.meets(:shift(shift)) == :yes {
     every part in facts.parts { not breaks(part, shift, facts.code) }
   }
@@ -59,14 +59,14 @@ pub spec fn forgives_no_more(strict: Tolerance?, lenient: Tolerance?) -> Bool {
   low = strict else return true
   lenient is some(high)
     and low.percent <= high.percent
-    and every exception in high.exceptions { low.exceptions.has(exception) }
+    and every exception in high.exceptions.items { low.exceptions.items.has(exception) }
 }
 
 pub spec fn only_adds_exceptions(strict: Rule, lenient: Rule) -> Bool {
   match strict {
     :shift(more) => lenient is :shift(fewer)
       and more.length == fewer.length
-      and every exception in fewer.exceptions { more.exceptions.has(exception) }
+      and every exception in fewer.exceptions.items { more.exceptions.items.has(exception) }
     :cap(percent) => lenient is :cap(same) and same == percent
     :all_of(rules) => lenient is :all_of(others)
       and rules.size == others.size
@@ -177,7 +177,7 @@ proof fn still_meets(a: Good, strict: Rule, b: Good, lenient: Rule) {
 }
 
 proof fn listing_removes_the_tolerance(rule: Rule, facts: Facts) {
-  require facts.tolerance is some(tolerance) and is_listed(facts.code, tolerance)
+  require facts.tolerance is some(tolerance) and is_excepted(facts.code, tolerance.exceptions)
 
   spec without = Facts { ..facts, tolerance: none }
   claim is_met(rule, facts) == is_met(rule, without)

@@ -4,6 +4,7 @@ import ./agreement { Agreement, Provision }
 import ./answer { Answer }
 import ./bill { Item }
 import ./exception { Exception }
+import ./exception_list { ExceptionList }
 import ./money { Percent }
 import ./rule { Rule, Shift }
 import ./tolerance { Tolerance }
@@ -50,11 +51,7 @@ pub spec fn is_met(rule: Rule, facts: Facts) -> Bool {
 // A good whose own code is on the tolerance's list is judged as if there were no tolerance.
 pub spec fn tolerance_for(code: [u8], tolerance: Tolerance?) -> Percent? {
   given = tolerance else return none
-  if is_listed(code, given) { none } else { given.percent }
-}
-
-pub spec fn is_listed(code: [u8], tolerance: Tolerance) -> Bool {
-  any exception in tolerance.exceptions { falls_under(code, exception) }
+  if is_excepted(code, given.exceptions) { none } else { given.percent }
 }
 
 // This is why a bought part, or an assembly of originating parts, needs no rule.
@@ -71,7 +68,8 @@ pub proof fn originating_parts_meet_any_rule(rule: Rule, facts: Facts) {
 
 pub spec fn breaks(part: Part, shift: Shift, assembly_code: [u8]) -> Bool {
   not part.is_originating
-    and (not differ(part.code, assembly_code, shift.length) or is_excepted(part.code, shift))
+    and (not differ(part.code, assembly_code, shift.length)
+      or is_excepted(part.code, shift.exceptions))
 }
 
 // A part counts once, however many reasons it has.
@@ -85,8 +83,8 @@ pub proof fn no_more_breaks_than_is_foreign(parts: [Part], shift: Shift, assembl
   claim breaking_cost(parts, shift, assembly_code) <= foreign_cost(parts)
 }
 
-pub spec fn is_excepted(code: [u8], shift: Shift) -> Bool {
-  any exception in shift.exceptions { falls_under(code, exception) }
+pub spec fn is_excepted(code: [u8], list: ExceptionList) -> Bool {
+  any exception in list.items { falls_under(code, exception) }
 }
 
 pub spec fn falls_under(code: [u8], exception: Exception) -> Bool {
@@ -222,7 +220,7 @@ pub spec fn is_too_short_to_choose(code: [u8], agreement: Agreement) -> Bool {
 
 // Whether a good's code is too short to tell if the tolerance applies to its rule.
 pub spec fn list_wants_digits(rule: Rule, code: [u8], tolerance: Tolerance?) -> Bool {
-  has_shift(rule) and tolerance is some(given) and only_may_be_listed(code, given)
+  has_shift(rule) and tolerance is some(given) and only_may_be_excepted(code, given.exceptions)
 }
 
 pub spec fn has_shift(rule: Rule) -> Bool {
@@ -234,9 +232,9 @@ pub spec fn has_shift(rule: Rule) -> Bool {
 }
 
 // Each entry is weighed on its own.
-pub spec fn only_may_be_listed(code: [u8], tolerance: Tolerance) -> Bool {
-  (any exception in tolerance.exceptions { may_fall_under(code, exception) })
-    and every exception in tolerance.exceptions { not must_fall_under(code, exception) }
+pub spec fn only_may_be_excepted(code: [u8], list: ExceptionList) -> Bool {
+  (any exception in list.items { may_fall_under(code, exception) })
+    and every exception in list.items { not must_fall_under(code, exception) }
 }
 
 // The ways of finishing a code run from adding zeros to adding nines.
@@ -268,7 +266,9 @@ pub spec fn reads_at_most(rule: Rule, length: Int) -> Bool {
 
 pub spec fn excepts_at_most(rule: Rule, length: Int) -> Bool {
   match rule {
-    :shift(shift) => every exception in shift.exceptions { exception.low.digits.size <= length }
+    :shift(shift) => every exception in shift.exceptions.items {
+      exception.low.digits.size <= length
+    }
     :cap(_) => true
     :all_of(rules) | :any_of(rules) => every inner in rules { excepts_at_most(inner, length) }
   }

@@ -253,7 +253,7 @@ fn Doubts.add_shift(edit self, good: Good, shift: Shift) {
 
     // No further digits could clear a code that surely breaks the shift for one reason.
     if shift.admits(material.code, good.code) == :no { continue }
-    if shift.excepts(material.code) == :unknown { @part_codes.add(at) }
+    if shift.exceptions.covers(material.code) == :unknown { @part_codes.add(at) }
     if material.code.differs_from(good.code, shift.length) == :unknown {
       if material.code.digits.size < shift.length { @part_codes.add(at) }
       if good.code.digits.size < shift.length { @own_code = true }
@@ -265,7 +265,7 @@ fn Doubts.add_shift(edit self, good: Good, shift: Shift) {
 // can't matter if each part that may break the shift would exceed the tolerance alone.
 fn may_turn_on_listing(good: Good, shift: Shift) -> Bool {
   tolerance = good.tolerance else return false
-  if tolerance.leaves_out(good.code) != :unknown { return false }
+  if tolerance.exceptions.covers(good.code) != :unknown { return false }
 
   allowed = allowance(good.price, tolerance.percent)
   good.materials.any(

@@ -206,19 +206,19 @@ fn shift_reasons(parts: [Judgment], good: Good, shift: Shift) -> List<Text> {
 }
 
 fn tolerance_reasons(tolerance: Tolerance, good: Good, shift: Shift) -> List<Text> {
-  if tolerance.exceptions.first_where(entry => entry.covers(good.code) == :yes) is some(sure) {
-    return ["The tolerance doesn't apply to goods under {sure.text()}."]
+  match tolerance.exceptions.best_match(good.code) {
+    :sure(exception) => ["The tolerance doesn't apply to goods under {exception.text()}."]
+    :possible(exception) => [
+      breaking_cost_text(tolerance, good, shift),
+      "The tolerance may not apply, since {good.code.text()} may fall under {exception.text()}.",
+    ]
+    :nothing => [breaking_cost_text(tolerance, good, shift)]
   }
+}
 
+fn breaking_cost_text(tolerance: Tolerance, good: Good, shift: Shift) -> Text {
   cost = cost_text(good.least_breaking_cost(shift), good.most_breaking_cost(shift), good.price)
-  percent = percent_text(tolerance.percent)
-  reason = "Parts that break the shift cost {cost}. The tolerance is {percent}."
-  possible = tolerance.exceptions.first_where(entry => entry.covers(good.code) == :unknown)
-    else return [reason]
-  [
-    reason,
-    "The tolerance may not apply, since {good.code.text()} may fall under {possible.text()}.",
-  ]
+  "Parts that break the shift cost {cost}. The tolerance is {percent_text(tolerance.percent)}."
 }
 
 // Why a code does or may break a shift: the first reason that's sure, or else the first that's
@@ -226,15 +226,13 @@ fn tolerance_reasons(tolerance: Tolerance, good: Good, shift: Shift) -> List<Tex
 fn breach_text(code: Code, good_code: Code, shift: Shift) -> Text {
   differs = code.differs_from(good_code, shift.length)
   if differs == :no { return "has the same {digits_text(shift)}" }
-  if shift.exceptions.first_where(exception => exception.covers(code) == :yes) is some(sure) {
-    return "falls under the exception {sure.text()}"
+
+  match shift.exceptions.best_match(code) {
+    :sure(exception) => "falls under the exception {exception.text()}"
+    _ if differs == :unknown => "may have the same {digits_text(shift)}"
+    :possible(exception) => "may fall under the exception {exception.text()}"
+    :nothing => panic("the code may break the shift")
   }
-
-  if differs == :unknown { return "may have the same {digits_text(shift)}" }
-
-  possible = shift.exceptions.first_where(exception => exception.covers(code) == :unknown)
-    else panic("the code may break the shift")
-  "may fall under the exception {possible.text()}"
 }
 
 fn digits_text(shift: Shift) -> Text {

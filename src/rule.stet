@@ -1,7 +1,7 @@
 // Origin rules, and whether a good meets one.
 import ./answer { Answer, all_of, any_of, both, consensus, either, opposite }
 import ./code { Code }
-import ./exception { Exception }
+import ./exception_list { ExceptionList }
 import ./meaning {
   Facts, Part, allows, breaks, compares_at_most, differ, excepts_at_most, is_excepted, is_met,
   list_wants_digits, reads_at_most,
@@ -19,35 +19,20 @@ pub type Rules = List<Rule> where it.size > 0
 
 // Non-originating parts' codes differ from the good's in the first `length` digits, and fall under
 // none of the exceptions.
-pub data Shift { length: ShiftLength, exceptions: List<Exception> = [] }
+pub data Shift { length: ShiftLength, exceptions: ExceptionList = ExceptionList.of([]) }
 
 pub const max_shift_length = 12
 
 pub type ShiftLength = Int where 1 <= it <= max_shift_length
 
-pub fn Shift.excepts(self, code: Code) -> Answer {
-  claim never panics
-  claim every part: Part {
-    if code.digits.is_prefix_of(part.code) { allows(result, is_excepted(part.code, self)) }
-  }
-
-  claim if excepts_at_most(:shift(self), code.digits.size) { result != :unknown }
-
-  any_of(@exceptions.map(exception => exception.covers(code)))
-}
-
-fn Shift.open_codes(self) -> List<Code> {
-  claim every code: Code {
-    if @excepts(code) == :unknown { result.has(code) }
-  }
-
-  @exceptions.flat_map(exception => exception.open_codes())
-}
-
 // Whether a non-originating part may have this code.
 pub fn Shift.admits(self, code: Code, good_code: Code) -> Answer {
   differs = code.differs_from(good_code, @length)
-  if @exceptions.is_empty() { differs } else { both(differs, opposite(@excepts(code))) }
+
+  // This only saves time. Most shifts have no exceptions, and a part may be tried under thousands.
+  if @exceptions.is_empty() { return differs }
+
+  both(differs, opposite(@exceptions.covers(code)))
 }
 
 // The most digits that this rule compares with the good's own.
@@ -82,7 +67,7 @@ pub fn Rule.open_codes(self) -> List<Code> {
   }
 
   match self {
-    :shift(shift) => shift.open_codes()
+    :shift(shift) => shift.exceptions.open_codes()
     :cap(_) => []
     :all_of(rules) | :any_of(rules) => rules.map(rule => rule.open_codes()).flatten()
   }
@@ -94,7 +79,8 @@ pub fn Rule.has_open_exception(self, code: Code, good_code: Code) -> Bool {
   claim if result { not excepts_at_most(self, code.digits.size) }
 
   match self {
-    :shift(shift) => shift.excepts(code) == :unknown and shift.admits(code, good_code) == :unknown
+    :shift(shift) =>
+      shift.exceptions.covers(code) == :unknown and shift.admits(code, good_code) == :unknown
     :cap(_) => false
     :all_of(rules) | :any_of(rules) => rules.any(rule => rule.has_open_exception(code, good_code))
   }
@@ -102,7 +88,8 @@ pub fn Rule.has_open_exception(self, code: Code, good_code: Code) -> Bool {
 
 pub spec fn are_exceptions_settled(rule: Rule, code: Code, good_code: Code) -> Bool {
   match rule {
-    :shift(shift) => shift.excepts(code) != :unknown or shift.admits(code, good_code) != :unknown
+    :shift(shift) =>
+      shift.exceptions.covers(code) != :unknown or shift.admits(code, good_code) != :unknown
     :cap(_) => true
     :all_of(rules) | :any_of(rules) => every inner in rules {
       are_exceptions_settled(inner, code, good_code)
@@ -114,8 +101,7 @@ pub spec fn are_exceptions_settled(rule: Rule, code: Code, good_code: Code) -> B
 pub fn Rule.text(self) -> Text {
   match self {
     :shift(shift) if shift.exceptions.is_empty() => "shift {shift.length}"
-    :shift(shift) =>
-      "shift {shift.length} except {shift.exceptions.map(exception => exception.text()).join(", ")}"
+    :shift(shift) => "shift {shift.length} except {shift.exceptions.text()}"
     :cap(percent) => "foreign <= {percent_text(percent)}"
     :all_of(rules) => rules.map(rule => rule.operand_text()).join(" and ")
     :any_of(rules) => rules.map(rule => rule.operand_text()).join(" or ")
@@ -224,7 +210,7 @@ pub spec fn suspect_cost(materials: [Material], good_code: Code, shift: Shift) -
 // The share that's forgiven, whatever the good's further digits are.
 pub spec fn Good.sure_tolerance(self) -> Percent? {
   tolerance = @tolerance else return none
-  if tolerance.leaves_out(@code) == :no { tolerance.percent } else { none }
+  if tolerance.exceptions.covers(@code) == :no { tolerance.percent } else { none }
 }
 
 // Whether a rule is met with every doubt held against the good.
@@ -266,7 +252,7 @@ fn Good.meets_shift(self, shift: Shift) -> Answer {
   claim (result == :yes) == @surely_meets(:shift(shift))
 
   tolerance = @tolerance else return @meets_shift_strictly(shift)
-  match tolerance.leaves_out(@code) {
+  match tolerance.exceptions.covers(@code) {
     :yes => @meets_shift_strictly(shift)
     :no => @meets_shift_within(shift, tolerance.percent)
     :unknown =>

@@ -9,6 +9,7 @@ import unicode
 import ./agreement { Agreement, Country, Provision, is_placeholder_country, read_country }
 import ./code { Code }
 import ./exception { Exception }
+import ./exception_list { ExceptionList }
 import ./mistake { Mistake }
 import ./money { Percent, read_percent }
 import ./rule { Rule, Shift, ShiftLength, max_shift_length }
@@ -100,7 +101,7 @@ fn read_tolerance(text: Str) -> Tolerance {
     fail input.error(`expected "," or the end of the line`)
   }
 
-  Tolerance { percent, exceptions: Frozen.of(exceptions) }
+  Tolerance { percent, exceptions }
 }
 
 fn read_provision(label: Str, body: Str, line: Int) -> Provision {
@@ -169,12 +170,12 @@ fn read_shift(edit input: scan.Scanner) -> Shift {
 }
 
 // Reads "except" and its list, if they come next.
-fn read_exceptions(edit input: scan.Scanner) -> List<Exception> {
-  if not input.eat_keyword("except", letters) { return [] }
+fn read_exceptions(edit input: scan.Scanner) -> ExceptionList {
+  if not input.eat_keyword("except", letters) { return ExceptionList.of([]) }
 
   var exceptions: List<Exception> = [read_exception(edit input)]
   while input.eat_token(",") { exceptions.push(read_exception(edit input)) }
-  exceptions
+  ExceptionList.of(exceptions)
 }
 
 fn read_exception(edit input: scan.Scanner) -> Exception {

@@ -204,10 +204,10 @@ test "the tolerance's list follows its share, and ends the only tolerance line" 
 // How many entries the one list in these rules has, or none if they're refused.
 fn entry_count(rules: Str) -> Int? {
   agreement = read_agreement("members: DE\n{rules}") catch Mistake(_) { return none }
-  if agreement.tolerance is some(tolerance) { return tolerance.exceptions.size }
+  if agreement.tolerance is some(tolerance) { return tolerance.exceptions.items.size }
 
   :shift(read) = agreement.provisions[0].rule else panic("the list is a shift's")
-  read.exceptions.size
+  read.exceptions.items.size
 }
 
 test "a list is accepted just when it has all its commas, and then has all its entries" {

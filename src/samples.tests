@@ -3,6 +3,7 @@ import ./agreement { Agreement, Country, Provision, read_country }
 import ./bill { Entry, Item }
 import ./code { Code }
 import ./exception { Exception }
+import ./exception_list { ExceptionList }
 import ./mistake { Mistake }
 import ./money { Money, Percent }
 import ./rule { Rule, Shift, ShiftLength }
@@ -24,12 +25,16 @@ pub fn exception_of(text: Str) -> Exception {
   Exception { low: code_of(low), high: code_of(high), is_range: true }
 }
 
+pub fn exception_list_of(texts: [Str]) -> ExceptionList {
+  ExceptionList.of(texts.map(text => exception_of(text)))
+}
+
 pub fn shift(length: ShiftLength, except: [Str] = []) -> Rule {
-  :shift(Shift { length, exceptions: except.map(text => exception_of(text)) })
+  :shift(Shift { length, exceptions: exception_list_of(except) })
 }
 
 pub fn tolerance_of(percent: Percent, except: [Str] = []) -> Tolerance {
-  Tolerance { percent, exceptions: Frozen.of(except.map(text => exception_of(text))) }
+  Tolerance { percent, exceptions: exception_list_of(except) }
 }
 
 // "" is a missing code or origin.

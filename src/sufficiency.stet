@@ -37,7 +37,7 @@ spec fn Doubts.cover_shift(self, good: Good, shift: Shift) -> Bool {
     if material.passes_shift(good.code, shift) == :unknown {
       (if material.originates == :unknown { @part_origins.has(at) })
         and (if shift.admits(material.code, good.code) == :unknown {
-          (if shift.excepts(material.code) == :unknown { @part_codes.has(at) })
+          (if shift.exceptions.covers(material.code) == :unknown { @part_codes.has(at) })
             and (if material.code.differs_from(good.code, shift.length) == :unknown {
               (if material.code.digits.size < shift.length { @part_codes.has(at) })
                 and (if good.code.digits.size < shift.length { @own_code })
@@ -50,10 +50,12 @@ spec fn Doubts.cover_shift(self, good: Good, shift: Shift) -> Bool {
 // Whether it will be known if the good has the tolerance, or else that could forgive no part.
 spec fn Doubts.cover_listing(self, good: Good, shift: Shift) -> Bool {
   tolerance = good.tolerance else return true
-  @own_code or tolerance.leaves_out(good.code) != :unknown or every material in good.materials {
-    material.passes_shift(good.code, shift) == :yes
-      or material.cost.units * 10_000 > good.price.units * tolerance.percent.units
-  }
+  @own_code
+    or tolerance.exceptions.covers(good.code) != :unknown
+    or every material in good.materials {
+      material.passes_shift(good.code, shift) == :yes
+        or material.cost.units * 10_000 > good.price.units * tolerance.percent.units
+    }
 }
 
 proof fn shift_is_decided(doubts: Doubts, good: Good, shift: Shift) {
