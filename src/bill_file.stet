@@ -66,7 +66,7 @@ fn bad_cell(reader: csv.Reader, column: Str, expected: Str) -> Mistake {
   Mistake { line: reader.line, message }
 }
 
-fn is_left_out(text: Str) -> Bool { text == "" or text == "?" }
+fn is_blank_or_question_mark(text: Str) -> Bool { text == "" or text == "?" }
 
 fn read_row(reader: csv.Reader) -> Row {
   level = read_level(cell(reader, "level"))
@@ -93,7 +93,7 @@ fn read_level(text: Str) -> Int? {
 
 fn code_in(reader: csv.Reader) -> Code {
   text = cell(reader, "code")
-  if is_left_out(text) { return Code.missing() }
+  if is_blank_or_question_mark(text) { return Code.missing() }
 
   code = Code.read(text)
     else fail bad_cell(reader, "code", "one code such as 0901.21, with any leading zero")
@@ -102,7 +102,7 @@ fn code_in(reader: csv.Reader) -> Code {
 
 fn origin_in(reader: csv.Reader) -> Country? {
   text = cell(reader, "origin")
-  if is_left_out(text) or is_placeholder_country(text) { return none }
+  if is_blank_or_question_mark(text) or is_placeholder_country(text) { return none }
 
   country = read_country(text) else fail bad_cell(reader, "origin", "two letters such as DE")
   country

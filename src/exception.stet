@@ -1,9 +1,9 @@
-// One entry in a shift's list of exceptions, such as 8714 or 4011-4013.
+// One exception to a shift or to the tolerance: a code such as 8714, or a range such as 4011-4013.
 import ./answer { Answer }
 import ./code { Code }
 import ./meaning { Part, allows, falls_under, leading_number, may_fall_under, must_fall_under }
 
-// Both ends are included. An entry that's written as one code has that code at both ends.
+// Both ends are included. An exception that's written as one code has that code at both ends.
 pub data Exception { low: Code, high: Code, is_range: Bool }
   where low.digits.size == high.digits.size
 
@@ -11,8 +11,8 @@ pub fn Exception.single(code: Code) -> Exception {
   Exception { low: code, high: code, is_range: false }
 }
 
-// Whether every way of finishing a code falls under this entry, or none does. The lowest way is to
-// add zeros, and the highest is to add nines.
+// Whether every way of finishing a code falls under this exception, or none does. The lowest way is
+// to add zeros, and the highest is to add nines.
 pub fn Exception.covers(self, code: Code) -> Answer {
   claim never panics
   claim every part: Part {
@@ -31,7 +31,7 @@ pub fn Exception.covers(self, code: Code) -> Answer {
   if code.compare(@low, '0') >= 0 and code.compare(@high, '9') <= 0 { :yes } else { :unknown }
 }
 
-// The codes that only may fall under this entry. Each of them is the start of one of its ends.
+// The codes that only may fall under this exception. Each of them is the start of one of its ends.
 pub fn Exception.open_codes(self) -> List<Code> {
   claim every code: Code {
     if @covers(code) == :unknown { result.has(code) }

@@ -1,8 +1,8 @@
 import ./samples { code_of, exception_of }
 
-fn covers(entry: Str, code: Str) -> Answer { exception_of(entry).covers(code_of(code)) }
+fn covers(exception: Str, code: Str) -> Answer { exception_of(exception).covers(code_of(code)) }
 
-test "a code falls under an entry that it begins with" {
+test "a code falls under an exception that it begins with" {
   expect covers("8714", each("8714", "8714.91", "8714.99.10")) == :yes
   expect covers("8714", each("8712.00", "8715", "86", "0187.14")) == :no
 }
@@ -12,7 +12,7 @@ test "a range includes both its ends" {
   expect covers("4011-4013", each("4010.99", "4014.00", "39", "41")) == :no
 }
 
-test "a short code falls under an entry only if every way of finishing it does" {
+test "a short code falls under an exception only if every way of finishing it does" {
   expect covers("7208.10-7216.99", each("7210", "7216")) == :yes
   expect covers("7208.10-7216.99", each("7208", "72", "")) == :unknown
   expect covers("4011-4013", "40") == :unknown
@@ -21,13 +21,13 @@ test "a short code falls under an entry only if every way of finishing it does" 
   expect covers("01-99", "") == :unknown
 }
 
-test "an entry leaves open just the codes that could fall on either side of an end" {
-  (entry, open): (Str, List<Text>) = each(
+test "an exception leaves open just the codes that could fall on either side of an end" {
+  (exception, open): (Str, List<Text>) = each(
     ("7318", ["", "7", "73", "731"]),
     ("7208.10-7316.99", ["", "7", "72", "720", "7208", "73", "731"]),
     ("00-99", []),
   )
-  expect Set.of(exception_of(entry).open_codes().map(code => code.text())) == Set.of(open)
+  expect Set.of(exception_of(exception).open_codes().map(code => code.text())) == Set.of(open)
 }
 
 test "a code can be too long for a number" {
@@ -40,13 +40,13 @@ fn code_with(size: Int, number: Int) -> Code {
   Code { digits: copy number.zero_pad(3).last_bytes(size).bytes }
 }
 
-test "an entry's answer is what trying every way of finishing the code gives" {
+test "an exception's answer is what trying every way of finishing the code gives" {
   ends = [0, 1, 9, 10, 99, 100, 101, 109, 110, 190, 198, 199, 200, 555, 899, 900, 990, 998, 999]
   size = each(0..=3)
   ways = 10.pow(3 - size)
   for at, low in ends {
     for high in ends[at..] {
-      entry = Exception { low: code_with(3, low), high: code_with(3, high), is_range: true }
+      exception = Exception { low: code_with(3, low), high: code_with(3, high), is_range: true }
       for start in 0..10.pow(size) {
         var inside = 0
         for full in start * ways..(start + 1) * ways {
@@ -54,14 +54,14 @@ test "an entry's answer is what trying every way of finishing the code gives" {
         }
 
         expected: Answer = if inside == ways { :yes } else if inside == 0 { :no } else { :unknown }
-        expect (low, high, start, entry.covers(code_with(size, start)))
+        expect (low, high, start, exception.covers(code_with(size, start)))
           == (low, high, start, expected)
       }
     }
   }
 }
 
-test "an entry is written as tariff schedules write codes" {
+test "an exception is written as tariff schedules write codes" {
   expect exception_of("871492").text() == "8714.92"
   expect exception_of("720810-7216 99").text() == "7208.10-7216.99"
   expect exception_of("4011-4011").text() == "4011-4011"

@@ -5,7 +5,7 @@ import ./bill { Item }
 import ./judgment { Judgment, is_judgment_of }
 import ./meaning {
   Complete, compares_at_most, facts_of, fills_in, governs, is_met, is_too_short_to_choose,
-  list_wants_digits, may_govern, qualifies, reads_at_most,
+  tolerance_wants_digits, may_govern, qualifies, reads_at_most,
 }
 import ./needs { Need }
 
@@ -26,7 +26,7 @@ pub spec fn is_own_gap(need: Need, item: Judgment, agreement: Agreement) -> Bool
     :code => item.parts.size > 0
       and (is_too_short_to_choose(code, agreement)
         or is_too_short_to_compare(code.size, code, agreement)
-        or is_too_short_for_list(code, agreement))
+        or is_too_short_for_tolerance(code, agreement))
   }
 }
 
@@ -64,10 +64,10 @@ pub spec fn is_too_short_to_read(size: Int, assembly_code: [u8], agreement: Agre
 }
 
 // Whether an assembly's rule has a shift, and its code can't tell if that has the tolerance.
-pub spec fn is_too_short_for_list(code: [u8], agreement: Agreement) -> Bool {
+pub spec fn is_too_short_for_tolerance(code: [u8], agreement: Agreement) -> Bool {
   any provision in agreement.provisions {
     governs(provision, code, agreement)
-      and list_wants_digits(provision.rule, code, agreement.tolerance)
+      and tolerance_wants_digits(provision.rule, code, agreement.tolerance)
   }
 }
 

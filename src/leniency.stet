@@ -1,6 +1,7 @@
 // Proves that adding or raising a tolerance never stops a product qualifying, and that adding an
-// exception, to a shift or to the tolerance's list, never makes one qualify. It's about the
-// program's verdict, on bills with gaps too. It also proves that a listed good is forgiven nothing.
+// exception, to a shift or to the tolerance, never makes one qualify. It's about the program's
+// verdict, on bills with gaps too. It also proves that the tolerance forgives nothing for a good
+// that it excepts.
 import ./agreement { Agreement }
 import ./bill { Item }
 import ./judgment { Judgment, is_judgment_of, judge }
@@ -19,9 +20,9 @@ pub proof fn leniency_never_hurts(product: Item, strict: Agreement, lenient: Agr
   }
 }
 
-// If an item is on the list, or turns out to be, a definite verdict is the one that it has with no
-// tolerance. Its subassemblies keep theirs. `judge` claims what this requires, at every level.
-pub proof fn a_listed_item_has_no_tolerance(
+// If the tolerance excepts an item, or turns out to, a definite verdict is the one that it has with
+// no tolerance. Its subassemblies keep theirs. `judge` claims what this requires, at every level.
+pub proof fn an_excepted_item_has_no_tolerance(
   judgment: Judgment,
   item: Item,
   full: Complete,
@@ -31,11 +32,11 @@ pub proof fn a_listed_item_has_no_tolerance(
   require agreement.tolerance is some(tolerance) and is_excepted(full.code, tolerance.exceptions)
   claim allows(judgment.originates(), qualifies(Complete { ..full, tolerance: none }))
 
-  listing_removes_the_tolerance(full.rule, facts_of(full))
+  an_exception_removes_the_tolerance(full.rule, facts_of(full))
 }
 
 // Nor is one of its shifts ever called met while a part could break it, however cheap.
-pub proof fn no_part_of_a_listed_good_is_forgiven(good: Good, shift: Shift, facts: Facts) {
+pub proof fn no_part_of_an_excepted_good_is_forgiven(good: Good, shift: Shift, facts: Facts) {
   require good.could_be(facts),
     good.tolerance is some(tolerance) and is_excepted(facts.code, tolerance.exceptions)
   claim if good.meets(:shift(shift)) == :yes {
@@ -176,7 +177,7 @@ proof fn still_meets(a: Good, strict: Rule, b: Good, lenient: Rule) {
   }
 }
 
-proof fn listing_removes_the_tolerance(rule: Rule, facts: Facts) {
+proof fn an_exception_removes_the_tolerance(rule: Rule, facts: Facts) {
   require facts.tolerance is some(tolerance) and is_excepted(facts.code, tolerance.exceptions)
 
   spec without = Facts { ..facts, tolerance: none }
@@ -184,7 +185,7 @@ proof fn listing_removes_the_tolerance(rule: Rule, facts: Facts) {
 
   if rule is :all_of(rules) | :any_of(rules) {
     prove every inner in rules { is_met(inner, facts) == is_met(inner, without) } by {
-      listing_removes_the_tolerance(inner, facts)
+      an_exception_removes_the_tolerance(inner, facts)
     }
   }
 }

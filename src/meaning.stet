@@ -48,7 +48,7 @@ pub spec fn is_met(rule: Rule, facts: Facts) -> Bool {
   }
 }
 
-// A good whose own code is on the tolerance's list is judged as if there were no tolerance.
+// A good whose own code the tolerance excepts is judged as if there were no tolerance.
 pub spec fn tolerance_for(code: [u8], tolerance: Tolerance?) -> Percent? {
   given = tolerance else return none
   if is_excepted(code, given.exceptions) { none } else { given.percent }
@@ -77,7 +77,8 @@ pub spec fn breaking_cost(parts: [Part], shift: Shift, assembly_code: [u8]) -> I
   parts.sum(part => if breaks(part, shift, assembly_code) { part.cost } else { 0 })
 }
 
-// So repeating an exception, or listing the assembly's own code, can't use the tolerance up twice.
+// So repeating an exception, or excepting the assembly's own code, can't use the tolerance up
+// twice.
 pub proof fn no_more_breaks_than_is_foreign(parts: [Part], shift: Shift, assembly_code: [u8]) {
   require every part in parts { part.cost >= 0 }
   claim breaking_cost(parts, shift, assembly_code) <= foreign_cost(parts)
@@ -204,7 +205,7 @@ pub spec fn has_usable_rule(assembly: Item, agreement: Agreement) -> Bool {
   not is_too_short_to_choose(code, agreement) and any provision in agreement.provisions {
     governs(provision, code, agreement)
       and compares_at_most(provision.rule, code.size)
-      and not list_wants_digits(provision.rule, code, agreement.tolerance)
+      and not tolerance_wants_digits(provision.rule, code, agreement.tolerance)
       and every part in assembly.parts {
         reads_at_most(provision.rule, part.entry.code.digits.size)
       }
@@ -219,7 +220,7 @@ pub spec fn is_too_short_to_choose(code: [u8], agreement: Agreement) -> Bool {
 }
 
 // Whether a good's code is too short to tell if the tolerance applies to its rule.
-pub spec fn list_wants_digits(rule: Rule, code: [u8], tolerance: Tolerance?) -> Bool {
+pub spec fn tolerance_wants_digits(rule: Rule, code: [u8], tolerance: Tolerance?) -> Bool {
   has_shift(rule) and tolerance is some(given) and only_may_be_excepted(code, given.exceptions)
 }
 
@@ -231,7 +232,7 @@ pub spec fn has_shift(rule: Rule) -> Bool {
   }
 }
 
-// Each entry is weighed on its own.
+// Each exception is weighed on its own.
 pub spec fn only_may_be_excepted(code: [u8], list: ExceptionList) -> Bool {
   (any exception in list.items { may_fall_under(code, exception) })
     and every exception in list.items { not must_fall_under(code, exception) }

@@ -4,14 +4,14 @@ part sufficiency
 import ./agreement { Agreement }
 import ./bill { Entry, Item }
 import ./gaps {
-  are_enough, differ_in, differ_in_own, has_no_rule, is_open_gap, is_too_short_for_list,
+  are_enough, differ_in, differ_in_own, has_no_rule, is_open_gap, is_too_short_for_tolerance,
   is_too_short_to_compare, is_too_short_to_read,
 }
 import ./judgment { Judgment, is_judgment_of }
 import ./meaning {
   Complete, Facts, Part, a_covered_code_is_governed, allows, breaks, compares_at_most, facts_of,
-  fills_in, foreign_cost, governs, is_met, is_too_short_to_choose, list_wants_digits, may_govern,
-  originating_parts_meet_any_rule, qualifies, reads_at_most,
+  fills_in, foreign_cost, governs, is_met, is_too_short_to_choose, tolerance_wants_digits,
+  may_govern, originating_parts_meet_any_rule, qualifies, reads_at_most,
 }
 import ./money { Money, Percent, allowance }
 import ./rule { Good, Material, Rule, Shift, ShiftLength, are_exceptions_settled, failed_cost }
@@ -41,7 +41,7 @@ spec fn Doubts.adds_only_gaps(self, before: Doubts, good: Good, rule: Rule) -> B
     and (if @own_code {
       before.own_code
         or not compares_at_most(rule, good.code.digits.size)
-        or list_wants_digits(rule, good.code.digits, good.tolerance)
+        or tolerance_wants_digits(rule, good.code.digits, good.tolerance)
     })
     and every at, material in good.materials {
       if @part_codes.has(at) and not before.part_codes.has(at) {
@@ -115,7 +115,7 @@ fn doubts_of(judgment: Judgment, agreement: Agreement) -> Doubts {
   claim if result.own_code {
     is_too_short_to_choose(code, agreement)
       or is_too_short_to_compare(code.size, code, agreement)
-      or is_too_short_for_list(code, agreement)
+      or is_too_short_for_tolerance(code, agreement)
   }
 
   claim every at, material in judgment.good.materials {
@@ -220,7 +220,7 @@ fn Doubts.add_rule(edit self, good: Good, rule: Rule) {
   match rule {
     :shift(shift) => {
       @add_shift(good, shift)
-      if may_turn_on_listing(good, shift) { @own_code = true }
+      if may_turn_on_tolerance(good, shift) { @own_code = true }
       proof shift_is_decided(self, good, shift)
     }
     :cap(percent) => @add_cap(good, percent)
@@ -263,7 +263,7 @@ fn Doubts.add_shift(edit self, good: Good, shift: Shift) {
 
 // Whether an open shift takes more of the good's own digits, to tell if it has the tolerance. That
 // can't matter if each part that may break the shift would exceed the tolerance alone.
-fn may_turn_on_listing(good: Good, shift: Shift) -> Bool {
+fn may_turn_on_tolerance(good: Good, shift: Shift) -> Bool {
   tolerance = good.tolerance else return false
   if tolerance.exceptions.covers(good.code) != :unknown { return false }
 

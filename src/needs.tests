@@ -136,7 +136,7 @@ test "the exceptions of a rule that's still to be chosen can want digits too" {
   expect needs(parts, rules, code: "") == "code of Bicycle, code of Tire, code of Chain"
 }
 
-test "an assembly's digits are asked for if the tolerance's list wants them" {
+test "an assembly's digits are asked for if the tolerance's exceptions want them" {
   tolerance = tolerance_of(10, except: ["8712.00.10"])
   rules: List<(Str, Rule)> = [("87", shift(2))]
   expect needs([item("Rim", "8714", "CN", each(0, 10))], rules, tolerance: tolerance)
@@ -145,19 +145,19 @@ test "an assembly's digits are asked for if the tolerance's list wants them" {
     == "code of Bicycle, origin of Rim"
 }
 
-test "the tolerance's list asks for no digits where they can't matter" {
-  (rule, cost, entry): (Rule, Money, Str) = each(
+test "the tolerance's exceptions ask for no digits where they can't matter" {
+  (rule, cost, exception): (Rule, Money, Str) = each(
     (shift(2), 10.0001, "50"),  // The rim is too dear to be forgiven.
     (:cap(5), 10, "50"),
     (:all_of([shift(4), :cap(5)]), 10, "50"),
-    (shift(2), 10, "87"),  // The bicycle is listed anyway.
+    (shift(2), 10, "87"),  // The bicycle is excepted anyway.
   )
-  tolerance = tolerance_of(10, except: ["8712.00.10", entry])
+  tolerance = tolerance_of(10, except: ["8712.00.10", exception])
   parts: List<Item> = [item("Rim", "8714", "", cost), item("Bell", "8306", "CN", 1)]
   expect needs(parts, [("87", rule)], tolerance: tolerance) == "origin of Rim"
 }
 
-test "the tolerance's list asks for no digits while there's no rule" {
+test "the tolerance's exceptions ask for no digits while there's no rule" {
   tolerance = tolerance_of(10, except: ["8712.00.10"])
   expect needs([item("Rim", "8714", "CN", 5)], [], tolerance: tolerance) == "rule of Bicycle"
 }

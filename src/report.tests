@@ -291,7 +291,7 @@ test "each rule that a short code could have is tried with the tolerance" {
     """)
 }
 
-test "the first entry that surely takes in an assembly is named, and not one that only may" {
+test "the first exception that surely takes in an assembly is named, and not one that only may" {
   rows = ["0,Shirt,6205,DE,60", "1,Collar,6217.90,CN,3"]
   expect report_for(rows, ["62: shift 2", "tolerance: 10% except 6205.20, 50-63, 62"])
     .contains("2 digits.\n      The tolerance doesn't apply to goods under 50-63.\n\nVerdict")

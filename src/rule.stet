@@ -4,7 +4,7 @@ import ./code { Code }
 import ./exception_list { ExceptionList }
 import ./meaning {
   Facts, Part, allows, breaks, compares_at_most, differ, excepts_at_most, is_excepted, is_met,
-  list_wants_digits, reads_at_most,
+  tolerance_wants_digits, reads_at_most,
 }
 import ./money { Money, Percent, allowance, percent_text }
 import ./tolerance { Tolerance }
@@ -141,7 +141,7 @@ pub spec fn Material.could_be(self, part: Part) -> Bool {
 // Whether every origin is known, and every digit that this rule compares.
 pub spec fn Good.is_known_for(self, rule: Rule) -> Bool {
   compares_at_most(rule, @code.digits.size)
-    and not list_wants_digits(rule, @code.digits, @tolerance)
+    and not tolerance_wants_digits(rule, @code.digits, @tolerance)
     and every material in @materials {
       material.originates != :unknown and reads_at_most(rule, material.code.digits.size)
     }

@@ -92,24 +92,24 @@ test "with a tolerance, a shift is open only if the parts that may break it coul
     == outcome
 }
 
-// A bicycle under a tolerance of 10% with this list.
-fn bicycle_with_list(list: [Str], take materials: List<Material>) -> Good {
-  Good { ..bicycle(materials), tolerance: tolerance_of(10, except: list) }
+// A bicycle under a tolerance of 10% with these exceptions.
+fn bicycle_with_exceptions(exceptions: [Str], take materials: List<Material>) -> Good {
+  Good { ..bicycle(materials), tolerance: tolerance_of(10, except: exceptions) }
 }
 
-test "even a free part fails the shift of a good that's on the tolerance's list" {
-  entry = each("87", "8712.00", "8711-8712", "8712.00.00-8712.00.99")
-  good = bicycle_with_list(["50-63", "8712.00.10", entry], [material("8712.00", 0, :no)])
+test "even a free part fails the shift of a good that the tolerance excepts" {
+  exception = each("87", "8712.00", "8711-8712", "8712.00.00-8712.00.99")
+  good = bicycle_with_exceptions(["50-63", "8712.00.10", exception], [material("8712.00", 0, :no)])
   expect good.meets(shift(4)) == :no
   expect good.meets(:cap(0)) == :yes
 }
 
-test "the tolerance's list isn't about the parts' codes" {
-  good = bicycle_with_list(["50-63"], [material("6304.93", 10, :no)])
+test "the tolerance's exceptions aren't about the parts' codes" {
+  good = bicycle_with_exceptions(["50-63"], [material("6304.93", 10, :no)])
   expect good.meets(shift(4, except: ["6304"])) == :yes
 }
 
-test "if a good only may be listed, a shift is open unless it comes out the same either way" {
+test "if a good only may be excepted, a shift is open unless it comes out the same either way" {
   (cost, originates, outcome): (Money, Answer, Answer) = each(
     (10, :yes, :yes),
     (0, :no, :unknown),
@@ -117,17 +117,17 @@ test "if a good only may be listed, a shift is open unless it comes out the same
     (10, :unknown, :unknown),
     (10.0001, :no, :no),
   )
-  good = bicycle_with_list(["8712.00.10"], [material("8712.00", cost, originates)])
+  good = bicycle_with_exceptions(["8712.00.10"], [material("8712.00", cost, originates)])
   expect good.meets(shift(4)) == outcome
 }
 
-test "each entry of the tolerance's list is weighed on its own" {
+test "each of the tolerance's exceptions is weighed on its own" {
   halves = ["8712.00.00-8712.00.49", "8712.00.50-8712.00.99"]
-  expect bicycle_with_list(halves, [material("8712.00", 5, :no)]).meets(shift(4)) == :unknown
+  expect bicycle_with_exceptions(halves, [material("8712.00", 5, :no)]).meets(shift(4)) == :unknown
 }
 
-test "the digits of a rule that's tried can tell whether a good is listed" {
-  good = bicycle_with_list(["8712.00.10"], [material("8712.00", 5, :no)])
+test "the digits of a rule that's tried can tell whether a good is excepted" {
+  good = bicycle_with_exceptions(["8712.00.10"], [material("8712.00", 5, :no)])
   expect good.under(code_of("8712.00.10")).meets(shift(4)) == :no
   expect good.under(code_of("8712.00.20")).meets(shift(4)) == :yes
 }

@@ -122,7 +122,7 @@ test "exceptions are printed in their written order, however they're spaced" {
   expect read_rule(text).text() == "shift 4 except 8714.92, 7208.10-7216.99, 00, 9999-9999, 00"
 }
 
-test "an empty list or entry is pointed out" {
+test "an empty list or exception is pointed out" {
   list = each("", "or shift 2", ",", "8714,", ", 8714", "87,,40", "87, and shift 2", "87-", "-87")
   expect rule_mistake("shift 4 except {list}")
     == `2: expected a code, as in "except 8714, 4011-4013"`
@@ -139,7 +139,7 @@ test "a bad code or range among the exceptions is pointed out" {
     == "2: the ends of the range 40-4013 must be equally long"
 }
 
-test "a space inside a listed code, or inside either end of a range, is pointed out" {
+test "a space inside an exception's code, or inside either end of a range, is pointed out" {
   start = each("tolerance: 10%", "87: shift 4")
   code = each("8714 92 10", "8714 92", "8714. 92", "84 85", "8712 8714")
   list = each("{code}", "40, {code} , 41", "40-{code}", "7208.10 - {code}", "{code}-9404.90")
@@ -201,8 +201,8 @@ test "the tolerance's list follows its share, and ends the only tolerance line" 
     == "2: there is already a tolerance, on line 1"
 }
 
-// How many entries the one list in these rules has, or none if they're refused.
-fn entry_count(rules: Str) -> Int? {
+// How many exceptions the one list in these rules has, or none if they're refused.
+fn exception_count(rules: Str) -> Int? {
   agreement = read_agreement("members: DE\n{rules}") catch Mistake(_) { return none }
   if agreement.tolerance is some(tolerance) { return tolerance.exceptions.items.size }
 
@@ -210,17 +210,17 @@ fn entry_count(rules: Str) -> Int? {
   read.exceptions.items.size
 }
 
-test "a list is accepted just when it has all its commas, and then has all its entries" {
+test "a list is accepted just when it has all its commas, and then has all its exceptions" {
   start = each("tolerance: 10%", "87: shift 4")
-  entries = ["61", "9404", "871492", "8714.92", "50-63", "4011 - 4013", "7208.10-7216.99"]
+  exceptions = ["61", "9404", "871492", "8714.92", "50-63", "4011 - 4013", "7208.10-7216.99"]
   gaps = [",", " , ", " ", "  ", "\t"]
   (first_gap, second_gap) = (each(gaps), each(gaps))
   expected: Int? = if first_gap.has(',') and second_gap.has(',') { 3 } else { none }
-  for first in entries {
-    for second in entries {
-      for third in entries {
+  for first in exceptions {
+    for second in exceptions {
+      for third in exceptions {
         list = "{first}{first_gap}{second}{second_gap}{third}"
-        expect (list, entry_count("{start} except {list}")) == (list, expected)
+        expect (list, exception_count("{start} except {list}")) == (list, expected)
       }
     }
   }

@@ -48,7 +48,7 @@ spec fn Doubts.cover_shift(self, good: Good, shift: Shift) -> Bool {
 }
 
 // Whether it will be known if the good has the tolerance, or else that could forgive no part.
-spec fn Doubts.cover_listing(self, good: Good, shift: Shift) -> Bool {
+spec fn Doubts.cover_tolerance(self, good: Good, shift: Shift) -> Bool {
   tolerance = good.tolerance else return true
   @own_code
     or tolerance.exceptions.covers(good.code) != :unknown
@@ -59,7 +59,7 @@ spec fn Doubts.cover_listing(self, good: Good, shift: Shift) -> Bool {
 }
 
 proof fn shift_is_decided(doubts: Doubts, good: Good, shift: Shift) {
-  require doubts.cover_shift(good, shift), doubts.cover_listing(good, shift)
+  require doubts.cover_shift(good, shift), doubts.cover_tolerance(good, shift)
   claim doubts.decide(good, :shift(shift))
 
   prove every a: Facts, b: Facts {

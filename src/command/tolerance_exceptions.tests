@@ -2,7 +2,7 @@
 import server/scenarios { CommandResult }
 import ../main { outcome_of, shirt }
 
-test "a shirt on the tolerance's list isn't forgiven its fabric" with scenarios {
+test "a shirt that the tolerance excepts isn't forgiven its fabric" with scenarios {
   rows = [shirt, "1,Fabric,5208.42,CN,5.50", "1,Buttons,9606.21,CN,0.40"]
   rule_lines = [
     "members: DE, PT",
@@ -28,7 +28,7 @@ test "a shirt on the tolerance's list isn't forgiven its fabric" with scenarios 
   }
 }
 
-test "a zip inside a listed jacket keeps the tolerance" with scenarios {
+test "a zip inside an excepted jacket keeps the tolerance" with scenarios {
   rows = [
     "0,Jacket,6201.40,PT,90.00", "1,Zip,9607.11,DE,4.00", "2,Slider,9607.20,CN,0.40",
     "1,Fabric,5407.61,PT,20.00", "1,Buttons,9606.21,CN,0.50",
@@ -68,7 +68,7 @@ test "a zip inside a listed jacket keeps the tolerance" with scenarios {
   }
 }
 
-test "a chair's tolerance may forgive a listed cover that fails" with scenarios {
+test "a chair's tolerance may forgive an excepted cover that fails" with scenarios {
   rows = [
     "0,Chair,9401.61,DE,200.00", "1,Cover,6304.93,PT,20.00", "2,Fabric,5407.61,CN,1.50",
     "1,Frame,9401.91,DE,70.00",
@@ -108,7 +108,7 @@ test "a chair's tolerance may forgive a listed cover that fails" with scenarios 
   }
 }
 
-test "a listed good's free part fails a shift, and its value rule is unchanged" with scenarios {
+test "an excepted good's free part fails a shift, and its value rule is unchanged" with scenarios {
   rows = [shirt, "1,Collar,6217.90,CN,0", "1,Fabric,5208.42,CN,3.00"]
   rule_lines = [
     "members: DE, PT",
@@ -140,7 +140,7 @@ test "a listed good's free part fails a shift, and its value rule is unchanged" 
   }
 }
 
-test "a listed good's shift is open for a cheap part in doubt" with scenarios {
+test "an excepted good's shift is open for a cheap part in doubt" with scenarios {
   rows = [shirt, "1,Fabric,5208.42,?,5.50", "1,Buttons,9606.21,CN,0.40"]
   rule_lines = [
     "members: DE, PT",

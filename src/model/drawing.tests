@@ -19,14 +19,16 @@ pub fn draws_of(kinds: [Kind], count_of_each: Size = 10_000) -> List<Draw> {
   }))
 }
 
-// An entry that has only some of the codes under 10 has 1020 and not 1030, and under 20 it has 2010
-// and not 2020. So one of the full codes breaks every shift that a short code could, and another
-// breaks only those that it must.
-const entries: List<Text> = [
+// An exception that has only some of the codes under 10 has 1020 and not 1030, and under 20 it has
+// 2010 and not 2020. So one of the full codes breaks every shift that a short code could, and
+// another breaks only those that it must.
+const possible_exceptions: List<Text> = [
   "10", "20", "1020", "2010", "10-20", "1000-1099", "1010-1020", "1000-2010", "2000-2010",
 ]
 
-pub fn random_exception(edit rng: random.Rng) -> Text { entries[rng.below(entries.size)] }
+pub fn random_exception(edit rng: random.Rng) -> Text {
+  possible_exceptions[rng.below(possible_exceptions.size)]
+}
 
 fn random_term(edit rng: random.Rng, depth: Int) -> Term {
   match rng.below(if depth == 0 { 2 } else { 4 }) {
@@ -106,7 +108,7 @@ pub fn random_case(draw: Draw) -> Case {
     }
     :tolerance_exceptions => {
       add_shift_exceptions(edit case, edit rng)
-      case.left_out = List.filled_by(1 + rng.below(2), _ => random_exception(edit rng))
+      case.tolerance_exceptions = List.filled_by(1 + rng.below(2), _ => random_exception(edit rng))
       case.tolerance = 10 * rng.below(11)
     }
   }

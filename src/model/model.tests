@@ -10,7 +10,7 @@ pub data Case {
   rows: List<Row>,
   rules: Map<Text, Term>,
   tolerance: Int?,
-  left_out: List<Text> = [],
+  tolerance_exceptions: List<Text> = [],
 }
 
 // The bills use the first three. The others let a gap be filled with a code that's like no other.
@@ -26,14 +26,14 @@ pub fn parts_of(rows: [Row], parent: Int) -> List<Int> {
   parts
 }
 
-pub fn falls_under(code: Str, entry: Str) -> Bool {
-  (low, high) = entry.cut('-')
+pub fn falls_under(code: Str, exception: Str) -> Bool {
+  (low, high) = exception.cut('-')
   low <= code[..low.size] <= (high else low)
 }
 
 pub fn breaks(part: Row, good: Row, length: Int, exceptions: [Text]) -> Bool {
   part.code[..length] == good.code[..length]
-    or exceptions.any(entry => falls_under(part.code, entry))
+    or exceptions.any(exception => falls_under(part.code, exception))
 }
 
 pub fn is_met(term: Term, good: Row, foreign: [Row], tolerance: Int?) -> Bool {
@@ -49,12 +49,12 @@ pub fn is_met(term: Term, good: Row, foreign: [Row], tolerance: Int?) -> Bool {
   }
 }
 
-pub fn listing_of(good: Row, case: Case) -> Text? {
-  case.left_out.first_where(entry => falls_under(good.code, entry))
+pub fn tolerance_exception_for(good: Row, case: Case) -> Text? {
+  case.tolerance_exceptions.first_where(exception => falls_under(good.code, exception))
 }
 
 pub fn tolerance_for(good: Row, case: Case) -> Int? {
-  if listing_of(good, case) is none { case.tolerance } else { none }
+  if tolerance_exception_for(good, case) is none { case.tolerance } else { none }
 }
 
 pub fn foreign_parts(rows: [Row], at: Int, case: Case) -> List<Row> {

@@ -34,7 +34,12 @@ pub fn read_case(case: Case) -> (Item, Agreement) {
   rows = case.rows.map(row => "{row.level},part,{row.code},{row.origin},{written_cost(row.cost)}\n")
   rules = case.rules.map((prefix, term) => "{prefix}: {term_text(term)}\n")
   product = read_bill(bill_header + rows.join(""))
-  list = if case.left_out.is_empty() { "" } else { " except {case.left_out.join(", ")}" }
+  list = if case.tolerance_exceptions.is_empty() {
+    ""
+  } else {
+    " except {case.tolerance_exceptions.join(", ")}"
+  }
+
   tolerance = if case.tolerance is some(percent) { "tolerance: {percent}%{list}" } else { "" }
   agreement = read_agreement("members: DE\n" + rules.join("") + tolerance)
   (product, agreement)

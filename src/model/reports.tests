@@ -6,7 +6,7 @@ import ../report { report }
 import ./drawing { Kind, draws_of, random_case }
 import ./model {
   Case, Row, Term, breaks, falls_under, fillings_of, foreign_parts, has_full_assembly_codes, is_met,
-  listing_of, parts_of, qualifies, tolerance_for,
+  tolerance_exception_for, parts_of, qualifies, tolerance_for,
 }
 import ./program { answer_for, read_case, term_text, written_cost }
 
@@ -117,9 +117,11 @@ fn Solved.shift_lines(self, at: Int, length: Int, exceptions: [Text]) -> List<Te
     is_same = answer_for(@fillings.map(rows => breaks(rows[part], rows[at], length, [])))
     var reasons = List<(Answer, Text)>()
     reasons.push((is_same, "{choose(is_same, "has", "", "may have")} the same {digits}"))
-    for entry in exceptions {
-      falls = answer_for(@fillings.map(rows => falls_under(rows[part].code, entry)))
-      reasons.push((falls, "{choose(falls, "falls", "", "may fall")} under the exception {entry}"))
+    for exception in exceptions {
+      falls = answer_for(@fillings.map(rows => falls_under(rows[part].code, exception)))
+      reasons.push(
+        (falls, "{choose(falls, "falls", "", "may fall")} under the exception {exception}")
+      )
     }
 
     best =
@@ -129,8 +131,8 @@ fn Solved.shift_lines(self, at: Int, length: Int, exceptions: [Text]) -> List<Te
   }
 
   percent = @case.tolerance else return lines
-  if listing_of(@case.rows[at], @case) is some(entry) {
-    return lines + ["The tolerance doesn't apply to goods under {entry}.\n"]
+  if tolerance_exception_for(@case.rows[at], @case) is some(exception) {
+    return lines + ["The tolerance doesn't apply to goods under {exception}.\n"]
   }
 
   cost = @cost_of(at, part => breaks(part, @case.rows[at], length, exceptions))

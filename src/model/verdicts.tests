@@ -155,13 +155,16 @@ test "a larger tolerance never makes a verdict worse, and an exception never mak
   expect helped > 200 and hurt > 200
 }
 
-test "adding to the tolerance's list never makes a verdict better" {
+test "adding an exception to the tolerance never makes a verdict better" {
   set_time_limit(120s)
   var rng = random.new(1), hurt = 0
   for draw in draws_of([:shift_exceptions, :tolerance_exceptions]) {
     case = random_case(draw)
     var strict = copy case
-    strict.left_out.insert(rng.below(case.left_out.size + 1), random_exception(edit rng))
+    strict.tolerance_exceptions.insert(
+      rng.below(case.tolerance_exceptions.size + 1),
+      random_exception(edit rng),
+    )
 
     ranks = [strict, case].map(variant => rank(program_answer(variant).0))
     expect (draw, ranks) == (draw, ranks.sorted())
@@ -171,16 +174,16 @@ test "adding to the tolerance's list never makes a verdict better" {
   expect hurt > 200
 }
 
-test "a list of all goods gives the verdict and the needs of no tolerance" {
+test "excepting all goods gives the verdict and the needs of no tolerance" {
   set_time_limit(120s)
   for draw in draws_of([:tolerance_exceptions]) {
     case = random_case(draw)
-    expect (draw, program_answer(Case { ..case, left_out: ["00-99"] }))
+    expect (draw, program_answer(Case { ..case, tolerance_exceptions: ["00-99"] }))
       == (draw, program_answer(Case { ..case, tolerance: none }))
   }
 }
 
-test "digits that only the tolerance's list looks at are asked for just when they matter" {
+test "digits that only the tolerance's exceptions look at are asked for just when they matter" {
   set_time_limit(120s)
   var asked = 0
   for draw in draws_of([:tolerance_exceptions]) {
