@@ -3,8 +3,8 @@
 import ./agreement { Agreement }
 import ./answer { Answer }
 import ./bill { Item, total_cost }
+import ./good { Material, doubted_cost, failed_cost }
 import ./judgment { Judgment, is_judgment_of }
-import ./rule { Material, doubted_cost, failed_cost }
 
 // The total of the parts that the report lists with one status.
 pub spec fn cost_with(status: Answer, parts: [Judgment]) -> Int {

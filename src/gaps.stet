@@ -5,7 +5,7 @@ import ./bill { Item }
 import ./judgment { Judgment, is_judgment_of }
 import ./meaning {
   Complete, compares_at_most, facts_of, fills_in, governs, is_met, is_too_short_to_choose,
-  tolerance_wants_digits, may_govern, qualifies, reads_at_most,
+  may_govern, qualifies, reads_at_most, tolerance_wants_digits,
 }
 import ./needs { Need }
 

@@ -2,11 +2,11 @@
 import ./agreement { Agreement, Lookup }
 import ./answer { Answer, both, consensus }
 import ./bill { Entry, Item }
+import ./good { Good, Material, doubted_cost }
 import ./meaning {
   Complete, Facts, Part, a_covered_code_is_governed, allows, fills_in, governs, has_no_gaps, is_met,
   may_govern, originating_parts_meet_any_rule, qualifies,
 }
-import ./rule { Good, Material, doubted_cost }
 
 // Whether an item originates, and the facts that led to that answer.
 pub data Judgment {

@@ -4,11 +4,12 @@
 // that it excepts.
 import ./agreement { Agreement }
 import ./bill { Item }
+import ./good { Good }
 import ./judgment { Judgment, is_judgment_of, judge }
 import ./meaning {
   Complete, Facts, allows, breaks, facts_of, fills_in, is_excepted, is_met, may_govern, qualifies,
 }
-import ./rule { Good, Rule, Shift }
+import ./rule { Rule, Shift }
 import ./tolerance { Tolerance }
 
 pub proof fn leniency_never_hurts(product: Item, strict: Agreement, lenient: Agreement) {

@@ -7,14 +7,15 @@ import ./gaps {
   are_enough, differ_in, differ_in_own, has_no_rule, is_open_gap, is_too_short_for_tolerance,
   is_too_short_to_compare, is_too_short_to_read,
 }
+import ./good { Good, Material, failed_cost }
 import ./judgment { Judgment, is_judgment_of }
 import ./meaning {
   Complete, Facts, Part, a_covered_code_is_governed, allows, breaks, compares_at_most, facts_of,
-  fills_in, foreign_cost, governs, is_met, is_too_short_to_choose, tolerance_wants_digits,
-  may_govern, originating_parts_meet_any_rule, qualifies, reads_at_most,
+  fills_in, foreign_cost, governs, is_met, is_too_short_to_choose, may_govern,
+  originating_parts_meet_any_rule, qualifies, reads_at_most, tolerance_wants_digits,
 }
 import ./money { Money, Percent, allowance }
-import ./rule { Good, Material, Rule, Shift, ShiftLength, are_exceptions_settled, failed_cost }
+import ./rule { Rule, Shift, ShiftLength, are_exceptions_settled }
 
 pub type Fact = code | origin | rule
 

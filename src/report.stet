@@ -6,10 +6,11 @@ import ./answer { Answer }
 import ./bill { Entry }
 import ./code { Code }
 import ./costs { cost_with, rule_sees_listed_costs }
+import ./good { Good }
 import ./judgment { Judgment }
 import ./money { Money, amount_text, percent_text, share_text }
 import ./needs { Need, needs_of }
-import ./rule { Good, Rule, Shift }
+import ./rule { Rule, Shift }
 import ./tolerance { Tolerance }
 
 // A code of two digits can have hundreds of rules under it, which would bury the rest of the

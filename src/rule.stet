@@ -1,13 +1,9 @@
-// Origin rules, and whether a good meets one.
-import ./answer { Answer, all_of, any_of, both, consensus, either, opposite }
+// What an origin rule is, and which digits it looks at. good.stet says whether a good meets one.
+import ./answer { Answer, both, opposite }
 import ./code { Code }
 import ./exception_list { ExceptionList }
-import ./meaning {
-  Facts, Part, allows, breaks, compares_at_most, differ, excepts_at_most, is_excepted, is_met,
-  tolerance_wants_digits, reads_at_most,
-}
-import ./money { Money, Percent, allowance, percent_text }
-import ./tolerance { Tolerance }
+import ./meaning { compares_at_most, excepts_at_most }
+import ./money { Percent, percent_text }
 
 pub type Rule =
   | shift(Shift)
@@ -110,169 +106,4 @@ pub fn Rule.text(self) -> Text {
 
 fn Rule.operand_text(self) -> Text {
   if self is :all_of(_) | :any_of(_) { "({@text()})" } else { @text() }
-}
-
-// A direct part of a good, as a rule sees it. What's inside a subassembly is left out on purpose,
-// so that no rule can count it a second time.
-pub data Material { code: Code, cost: Money, originates: Answer }
-
-pub data Good { code: Code, price: Money, materials: List<Material>, tolerance: Tolerance? }
-
-// The good as it is if the rule for `prefix` applies to it, which may tell more of its code.
-pub fn Good.under(self, prefix: Code) -> Good {
-  Good { ..self, code: if prefix.is_narrower_than(@code) { prefix } else { @code } }
-}
-
-// Whether these are the facts that the good could turn out to have.
-pub spec fn Good.could_be(self, facts: Facts) -> Bool {
-  @code.digits.is_prefix_of(facts.code)
-    and facts.price == @price.units
-    and facts.tolerance == @tolerance
-    and facts.parts.size == @materials.size
-    and every at, part in facts.parts { @materials[at].could_be(part) }
-}
-
-pub spec fn Material.could_be(self, part: Part) -> Bool {
-  @code.digits.is_prefix_of(part.code)
-    and part.cost == @cost.units
-    and allows(@originates, part.is_originating)
-}
-
-// Whether every origin is known, and every digit that this rule compares.
-pub spec fn Good.is_known_for(self, rule: Rule) -> Bool {
-  compares_at_most(rule, @code.digits.size)
-    and not tolerance_wants_digits(rule, @code.digits, @tolerance)
-    and every material in @materials {
-      material.originates != :unknown and reads_at_most(rule, material.code.digits.size)
-    }
-}
-
-pub fn Material.passes_shift(self, good_code: Code, shift: Shift) -> Answer {
-  claim never panics
-  claim every part: Part, facts: Facts {
-    if @could_be(part) and good_code.digits.is_prefix_of(facts.code) {
-      allows(result, not breaks(part, shift, facts.code))
-    }
-  }
-
-  either(@originates, shift.admits(@code, good_code))
-}
-
-// The cost of the materials that are known to be non-originating.
-pub fn Good.least_foreign_cost(self) -> Money {
-  claim result.units == failed_cost(@materials)
-
-  @materials.sum(material => if material.originates == :no { material.cost } else { 0 })
-}
-
-// The same, if every material that's in doubt turns out to be non-originating too.
-pub fn Good.most_foreign_cost(self) -> Money {
-  claim result.units == doubted_cost(@materials)
-
-  @materials.sum(material => if material.originates == :yes { 0 } else { material.cost })
-}
-
-// The cost of the materials that surely break a shift.
-pub fn Good.least_breaking_cost(self, shift: Shift) -> Money {
-  @materials.sum(material => if material.passes_shift(@code, shift) == :no {
-    material.cost
-  } else {
-    0
-  })
-}
-
-// The same, with those that may break it.
-pub fn Good.most_breaking_cost(self, shift: Shift) -> Money {
-  @materials.sum(material => if material.passes_shift(@code, shift) == :yes {
-    0
-  } else {
-    material.cost
-  })
-}
-
-pub spec fn failed_cost(materials: [Material]) -> Int {
-  materials.sum(material => if material.originates == :no { material.cost.units } else { 0 })
-}
-
-pub spec fn doubted_cost(materials: [Material]) -> Int {
-  materials.sum(material => if material.originates == :yes { 0 } else { material.cost.units })
-}
-
-// The cost of the materials that do or may break a shift.
-pub spec fn suspect_cost(materials: [Material], good_code: Code, shift: Shift) -> Int {
-  materials.sum(material => if material.passes_shift(good_code, shift) == :yes {
-    0
-  } else {
-    material.cost.units
-  })
-}
-
-// The share that's forgiven, whatever the good's further digits are.
-pub spec fn Good.sure_tolerance(self) -> Percent? {
-  tolerance = @tolerance else return none
-  if tolerance.exceptions.covers(@code) == :no { tolerance.percent } else { none }
-}
-
-// Whether a rule is met with every doubt held against the good.
-pub spec fn Good.surely_meets(self, rule: Rule) -> Bool {
-  match rule {
-    :shift(shift) => match @sure_tolerance() {
-      none => every material in @materials { material.passes_shift(@code, shift) == :yes }
-      some(percent) =>
-        suspect_cost(@materials, @code, shift) * 10_000 <= @price.units * percent.units
-    }
-    :cap(percent) => doubted_cost(@materials) * 10_000 <= @price.units * percent.units
-    :all_of(rules) => every inner in rules { @surely_meets(inner) }
-    :any_of(rules) => any inner in rules { @surely_meets(inner) }
-  }
-}
-
-pub fn Good.meets(self, rule: Rule) -> Answer {
-  claim every facts: Facts {
-    if @could_be(facts) { allows(result, is_met(rule, facts)) }
-  }
-
-  claim if @is_known_for(rule) { result != :unknown }
-  claim (result == :yes) == @surely_meets(rule)
-
-  match rule {
-    :shift(shift) => @meets_shift(shift)
-    :cap(percent) => @meets_cap(percent)
-    :all_of(rules) => all_of(rules.map(inner => @meets(inner)))
-    :any_of(rules) => any_of(rules.map(inner => @meets(inner)))
-  }
-}
-
-fn Good.meets_shift(self, shift: Shift) -> Answer {
-  claim every facts: Facts {
-    if @could_be(facts) { allows(result, is_met(:shift(shift), facts)) }
-  }
-
-  claim if @is_known_for(:shift(shift)) { result != :unknown }
-  claim (result == :yes) == @surely_meets(:shift(shift))
-
-  tolerance = @tolerance else return @meets_shift_strictly(shift)
-  match tolerance.exceptions.covers(@code) {
-    :yes => @meets_shift_strictly(shift)
-    :no => @meets_shift_within(shift, tolerance.percent)
-    :unknown =>
-      consensus([@meets_shift_strictly(shift), @meets_shift_within(shift, tolerance.percent)])
-  }
-}
-
-// With no tolerance, even a free part fails a shift.
-fn Good.meets_shift_strictly(self, shift: Shift) -> Answer {
-  all_of(@materials.map(material => material.passes_shift(@code, shift)))
-}
-
-fn Good.meets_shift_within(self, shift: Shift, percent: Percent) -> Answer {
-  allowed = allowance(@price, percent)
-  if @least_breaking_cost(shift) > allowed { return :no }
-  if @most_breaking_cost(shift) <= allowed { :yes } else { :unknown }
-}
-
-fn Good.meets_cap(self, percent: Percent) -> Answer {
-  allowed = allowance(@price, percent)
-  if @least_foreign_cost() > allowed { return :no }
-  if @most_foreign_cost() <= allowed { :yes } else { :unknown }
 }

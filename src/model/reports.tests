@@ -6,7 +6,7 @@ import ../report { report }
 import ./drawing { Kind, draws_of, random_case }
 import ./model {
   Case, Row, Term, breaks, falls_under, fillings_of, foreign_parts, has_full_assembly_codes, is_met,
-  tolerance_exception_for, parts_of, qualifies, tolerance_for,
+  parts_of, qualifies, tolerance_exception_for, tolerance_for,
 }
 import ./program { answer_for, read_case, term_text, written_cost }
 
