@@ -54,42 +54,40 @@ pub fn Material.passes_shift(self, good_code: Code, shift: Shift) -> Answer {
   either(@originates, shift.admits(@code, good_code))
 }
 
+// What the materials that fail some test cost. The least counts those that surely fail it, and the
+// most adds those that may.
+pub data CostRange { least: Money, most: Money }
+
+fn Good.cost_of_failing(self, passes: fn(Material) -> Answer) -> CostRange {
+  var least: Money = 0, most: Money = 0
+  for material in @materials {
+    answer = passes(material)
+    if answer == :no { least += material.cost }
+    if answer != :yes { most += material.cost }
+  }
+
+  CostRange { least, most }
+}
+
+// What counts against a value rule.
+pub fn Good.foreign_cost(self) -> CostRange {
+  claim result.least.units == failed_cost(@materials)
+  claim result.most.units == doubted_cost(@materials)
+
+  @cost_of_failing(material => material.originates)
+}
+
+// What counts against the tolerance.
+pub fn Good.breaking_cost(self, shift: Shift) -> CostRange {
+  @cost_of_failing(material => material.passes_shift(@code, shift))
+}
+
 // The cost of the materials that are known to be non-originating.
-pub fn Good.least_foreign_cost(self) -> Money {
-  claim result.units == failed_cost(@materials)
-
-  @materials.sum(material => if material.originates == :no { material.cost } else { 0 })
-}
-
-// The same, if every material that's in doubt turns out to be non-originating too.
-pub fn Good.most_foreign_cost(self) -> Money {
-  claim result.units == doubted_cost(@materials)
-
-  @materials.sum(material => if material.originates == :yes { 0 } else { material.cost })
-}
-
-// The cost of the materials that surely break a shift.
-pub fn Good.least_breaking_cost(self, shift: Shift) -> Money {
-  @materials.sum(material => if material.passes_shift(@code, shift) == :no {
-    material.cost
-  } else {
-    0
-  })
-}
-
-// The same, with those that may break it.
-pub fn Good.most_breaking_cost(self, shift: Shift) -> Money {
-  @materials.sum(material => if material.passes_shift(@code, shift) == :yes {
-    0
-  } else {
-    material.cost
-  })
-}
-
 pub spec fn failed_cost(materials: [Material]) -> Int {
   materials.sum(material => if material.originates == :no { material.cost.units } else { 0 })
 }
 
+// The same, if every material that's in doubt turns out to be non-originating too.
 pub spec fn doubted_cost(materials: [Material]) -> Int {
   materials.sum(material => if material.originates == :yes { 0 } else { material.cost.units })
 }
@@ -133,7 +131,7 @@ pub fn Good.meets(self, rule: Rule) -> Answer {
 
   match rule {
     :shift(shift) => @meets_shift(shift)
-    :cap(percent) => @meets_cap(percent)
+    :cap(percent) => @is_within_share(@foreign_cost(), percent)
     :all_of(rules) => all_of(rules.map(inner => @meets(inner)))
     :any_of(rules) => any_of(rules.map(inner => @meets(inner)))
   }
@@ -148,11 +146,14 @@ fn Good.meets_shift(self, shift: Shift) -> Answer {
   claim (result == :yes) == @surely_meets(:shift(shift))
 
   tolerance = @tolerance else return @meets_shift_strictly(shift)
-  match tolerance.exceptions.covers(@code) {
-    :yes => @meets_shift_strictly(shift)
-    :no => @meets_shift_within(shift, tolerance.percent)
-    :unknown =>
-      consensus([@meets_shift_strictly(shift), @meets_shift_within(shift, tolerance.percent)])
+  is_excepted = tolerance.exceptions.covers(@code)
+  if is_excepted == :yes { return @meets_shift_strictly(shift) }
+
+  is_forgiven = @is_within_share(@breaking_cost(shift), tolerance.percent)
+  if is_excepted == :no {
+    is_forgiven
+  } else {
+    consensus([@meets_shift_strictly(shift), is_forgiven])
   }
 }
 
@@ -161,14 +162,9 @@ fn Good.meets_shift_strictly(self, shift: Shift) -> Answer {
   all_of(@materials.map(material => material.passes_shift(@code, shift)))
 }
 
-fn Good.meets_shift_within(self, shift: Shift, percent: Percent) -> Answer {
+// Whether a cost is at most this share of the good's price.
+fn Good.is_within_share(self, cost: CostRange, percent: Percent) -> Answer {
   allowed = allowance(@price, percent)
-  if @least_breaking_cost(shift) > allowed { return :no }
-  if @most_breaking_cost(shift) <= allowed { :yes } else { :unknown }
-}
-
-fn Good.meets_cap(self, percent: Percent) -> Answer {
-  allowed = allowance(@price, percent)
-  if @least_foreign_cost() > allowed { return :no }
-  if @most_foreign_cost() <= allowed { :yes } else { :unknown }
+  if cost.least > allowed { return :no }
+  if cost.most <= allowed { :yes } else { :unknown }
 }

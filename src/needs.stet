@@ -281,7 +281,7 @@ fn Doubts.add_cap(edit self, good: Good, percent: Percent) {
   claim @includes(old self) and @decide(good, :cap(percent))
   claim not @asks_nothing(good)
 
-  room = allowance(good.price, percent) - good.least_foreign_cost()
+  room = allowance(good.price, percent) - good.foreign_cost().least
   cheap =
     good.materials.filter(material => material.originates == :unknown and material.cost <= room)
   harmless_cost = if cheap.sum(material => material.cost) <= room { room } else { 0 }

@@ -6,7 +6,7 @@ import ./answer { Answer }
 import ./bill { Entry }
 import ./code { Code }
 import ./costs { cost_with, rule_sees_listed_costs }
-import ./good { Good }
+import ./good { CostRange, Good }
 import ./judgment { Judgment }
 import ./money { Money, amount_text, percent_text, share_text }
 import ./needs { Need, needs_of }
@@ -218,7 +218,7 @@ fn tolerance_reasons(tolerance: Tolerance, good: Good, shift: Shift) -> List<Tex
 }
 
 fn breaking_cost_text(tolerance: Tolerance, good: Good, shift: Shift) -> Text {
-  cost = cost_text(good.least_breaking_cost(shift), good.most_breaking_cost(shift), good.price)
+  cost = cost_text(good.breaking_cost(shift), good.price)
   "Parts that break the shift cost {cost}. The tolerance is {percent_text(tolerance.percent)}."
 }
 
@@ -248,26 +248,26 @@ fn cap_reason(assembly: Judgment) -> Text {
   claim any least: Money, most: Money {
     least.units == cost_with(:no, assembly.parts)
       and most.units == least.units + cost_with(:unknown, assembly.parts)
-      and result == foreign_cost_text(least, most, assembly.entry.cost)
+      and result == foreign_cost_text(CostRange { least, most }, assembly.entry.cost)
   }
 
   good = assembly.good
   proof rule_sees_listed_costs(good.materials, assembly.parts)
-  foreign_cost_text(good.least_foreign_cost(), good.most_foreign_cost(), good.price)
+  foreign_cost_text(good.foreign_cost(), good.price)
 }
 
-fn foreign_cost_text(least: Money, most: Money, price: Money) -> Text {
-  "Non-originating parts cost {cost_text(least, most, price)}."
+fn foreign_cost_text(cost: CostRange, price: Money) -> Text {
+  "Non-originating parts cost {cost_text(cost, price)}."
 }
 
-fn cost_text(least: Money, most: Money, price: Money) -> Text {
-  var cost = amount_text(least), share = share_text(least, price)
-  if most != least {
-    cost.add(" to {amount_text(most)}")
-    share.add(" to {share_text(most, price)}")
+fn cost_text(cost: CostRange, price: Money) -> Text {
+  var amount = amount_text(cost.least), share = share_text(cost.least, price)
+  if cost.most != cost.least {
+    amount.add(" to {amount_text(cost.most)}")
+    share.add(" to {share_text(cost.most, price)}")
   }
 
-  "{cost}, which is {share} of the price"
+  "{amount}, which is {share} of the price"
 }
 
 fn add_line(edit out: Text, depth: Int, line: Str) { out.add("{"  ".repeat(depth)}{line}\n") }
