@@ -20,52 +20,87 @@ const number_chars = ascii_set("0123456789.")
 const code_chars = ascii_set("0123456789. ")
 const tolerance_hint = `expected 0% to 100% with at most 2 decimal places, as in "tolerance: 10%"`
 
+// What one line of the file says.
+type Statement = members(List<Country>) | tolerance(Tolerance) | rule(Code, Rule)
+
+// What's wrong with a line. Only `read_agreement` turns this into a mistake with a line number.
+type BadLine { message: Text }
+
+type StatedTolerance { tolerance: Tolerance, line: Int }
+
+// What the lines so far have said.
+type Draft {
+  members: List<Country> = [],
+  provisions: Map<Code, Provision> = Map(),
+  stated_tolerance: StatedTolerance? = none,
+}
+  claim every prefix, provision in @provisions { provision.prefix == prefix }
+
 pub fn read_agreement(text: Str) -> Agreement {
-  var members = List<Country>(), provisions = Map<Code, Provision>()
-  var tolerance: Tolerance? = none, tolerance_line = 0
-  for index, whole_line in text.trim_prefix("\u{feff}").lines() {
+  var draft = Draft {}
+  for index, line_text in text.trim_prefix("\u{feff}").lines() {
     line = index + 1
-
-    if has_inner_line_break(whole_line) {
-      fail Mistake { line, message: "this line has a line break in it that isn't LF or CR LF" }
-    }
-
-    content = whole_line.cut('#').0.lower_ascii()
-    if content.is_blank() { continue }
-
-    (label, some(body)) = content.cut(':')
-      else fail Mistake { line, message: `expected "members: COUNTRIES" or "CODE: RULE"` }
-    if label.trim() == "members" {
-      members += read_members(body, line)
-      continue
-    }
-
-    if label.trim() == "tolerance" {
-      if tolerance is not none {
-        fail Mistake { line, message: "there is already a tolerance, on line {tolerance_line}" }
+    {
+      if read_statement(line_text) is some(statement) { draft.add(statement, line) }
+    } catch failure {
+      message: Text = match failure {
+        BadLine(e) => e.message
+        scan.ParseError(e) => e.message
+        TooDeep(_) => "the parentheses are nested too deeply"
       }
 
-      tolerance = read_tolerance(body) catch e { fail Mistake { line, message: e.message } }
-      tolerance_line = line
-      continue
+      fail Mistake { line, message }
     }
-
-    provision = read_provision(label.trim(), body, line)
-    if provisions.get(provision.prefix) is some(earlier) {
-      fail Mistake {
-        line,
-        message: "{earlier.prefix.text()} already has a rule, on line {earlier.line}",
-      }
-    }
-
-    provisions[provision.prefix] = provision
   }
 
-  if members.is_empty() {
+  draft.finish()
+}
+
+// A second tolerance is refused, and so is a second rule for one code.
+fn Draft.add(edit self, take statement: Statement, line: Int) {
+  match take statement {
+    :members(countries) => @members += countries
+    :tolerance(tolerance) => {
+      if @stated_tolerance is some(earlier) {
+        fail BadLine { message: "there is already a tolerance, on line {earlier.line}" }
+      }
+
+      @stated_tolerance = StatedTolerance { tolerance, line }
+    }
+    :rule(prefix, rule) => {
+      if @provisions.get(prefix) is some(earlier) {
+        fail BadLine { message: "{prefix.text()} already has a rule, on line {earlier.line}" }
+      }
+
+      @provisions[prefix] = Provision { prefix, rule, line }
+    }
+  }
+}
+
+fn Draft.finish(self) -> Agreement {
+  if @members.is_empty() {
     fail Mistake { line: none, message: `no members are listed, as in "members: DE, FR"` }
   }
 
-  Agreement(members, provisions, tolerance)
+  Agreement(@members, @provisions, @stated_tolerance?.tolerance)
+}
+
+// Returns none for a line that's blank, or is only a comment.
+fn read_statement(line: Str) -> Statement? {
+  if has_inner_line_break(line) {
+    fail BadLine { message: "this line has a line break in it that isn't LF or CR LF" }
+  }
+
+  content = line.cut('#').0.lower_ascii()
+  if content.is_blank() { return none }
+
+  (label, some(body)) = content.cut(':')
+    else fail BadLine { message: `expected "members: COUNTRIES" or "CODE: RULE"` }
+  match label.trim() {
+    "members" => :members(read_members(body))
+    "tolerance" => :tolerance(read_tolerance(body))
+    code => :rule(read_prefix(code), read_rule(body))
+  }
 }
 
 // An editor may show these as line breaks, so a comment would silently swallow the next rule.
@@ -74,18 +109,15 @@ fn has_inner_line_break(line: Str) -> Bool {
     .any(char => char is '\r' | '\u{b}' | '\u{c}' | '\u{85}' | '\u{2028}' | '\u{2029}')
 }
 
-fn read_members(text: Str, line: Int) -> List<Country> {
+fn read_members(text: Str) -> List<Country> {
   var members = List<Country>()
   for word in text.replace(",", " ").words() {
     if is_placeholder_country(word) {
-      fail Mistake {
-        line,
-        message: "\"{word}\" stands for an unknown country, so it can't be a member",
-      }
+      fail BadLine { message: "\"{word}\" stands for an unknown country, so it can't be a member" }
     }
 
     country = read_country(word)
-      else fail Mistake { line, message: "a member must be two letters such as DE, not \"{word}\"" }
+      else fail BadLine { message: "a member must be two letters such as DE, not \"{word}\"" }
     members.push(country)
   }
 
@@ -104,20 +136,10 @@ fn read_tolerance(text: Str) -> Tolerance {
   Tolerance { percent, exceptions }
 }
 
-fn read_provision(label: Str, body: Str, line: Int) -> Provision {
-  prefix = Code.read(label) else fail Mistake {
-    line,
-    message: "expected \"members\" or one code such as 0901.21, not \"{label}\"",
+fn read_prefix(text: Str) -> Code {
+  Code.read(text) else fail BadLine {
+    message: "expected \"members\" or one code such as 0901.21, not \"{text}\"",
   }
-
-  rule = read_rule(body) catch failure {
-    fail match failure {
-      scan.ParseError(e) => Mistake { line, message: e.message }
-      TooDeep(_) => Mistake { line, message: "the parentheses are nested too deeply" }
-    }
-  }
-
-  Provision { prefix, rule, line }
 }
 
 fn read_rule(text: Str) -> Rule {
