@@ -79,6 +79,9 @@ pub fn Good.foreign_cost(self) -> CostRange {
 
 // What counts against the tolerance.
 pub fn Good.breaking_cost(self, shift: Shift) -> CostRange {
+  claim result.least.units == surely_breaking_cost(@materials, @code, shift)
+  claim result.most.units == suspect_cost(@materials, @code, shift)
+
   @cost_of_failing(material => material.passes_shift(@code, shift))
 }
 
@@ -90,6 +93,15 @@ pub spec fn failed_cost(materials: [Material]) -> Int {
 // The same, if every material that's in doubt turns out to be non-originating too.
 pub spec fn doubted_cost(materials: [Material]) -> Int {
   materials.sum(material => if material.originates == :yes { 0 } else { material.cost.units })
+}
+
+// The cost of the materials that surely break a shift.
+pub spec fn surely_breaking_cost(materials: [Material], good_code: Code, shift: Shift) -> Int {
+  materials.sum(material => if material.passes_shift(good_code, shift) == :no {
+    material.cost.units
+  } else {
+    0
+  })
 }
 
 // The cost of the materials that do or may break a shift.
