@@ -25,7 +25,8 @@ pub proof fn rule_sees_listed_costs(materials: [Material], parts: [Judgment]) {
   if last >= 0 { rule_sees_listed_costs(materials[..last], parts[..last]) }
 }
 
-// Each direct part's cost is in just one of the three totals.
+// Each direct part's cost is in just one of the three totals. With the lemma above, that means that
+// it's either originating or may count against a value rule, and never both.
 pub proof fn no_cost_is_doubled(judgment: Judgment, item: Item, agreement: Agreement) {
   require is_judgment_of(judgment, item, agreement)
   claim cost_with(:yes, judgment.parts)

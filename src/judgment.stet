@@ -2,10 +2,10 @@
 import ./agreement { Agreement, Lookup }
 import ./answer { Answer, both, consensus }
 import ./bill { Entry, Item }
-import ./good { Good, Material, doubted_cost }
+import ./good { Good, Material }
 import ./meaning {
-  Complete, Facts, Part, a_covered_code_is_governed, allows, fills_in, governs, has_no_gaps, is_met,
-  may_govern, originating_parts_meet_any_rule, qualifies,
+  Complete, Facts, a_covered_code_is_governed, allows, facts_of, fills_in, governs, has_no_gaps,
+  is_met, may_govern, originating_parts_meet_any_rule, qualifies,
 }
 
 // Whether an item originates, and the facts that led to that answer.
@@ -85,19 +85,10 @@ pub spec fn Judgment.follows(self, agreement: Agreement) -> Bool {
     }
 }
 
-pub spec fn originating_cost(parts: [Judgment]) -> Int {
-  parts.sum(part => if part.originates() == :yes { part.entry.cost.units } else { 0 })
-}
-
+// costs.stet, absorption.stet and leniency.stet prove more about the result, from these two claims.
 pub fn judge(item: Item, agreement: Agreement) -> Judgment {
-  claim is_sound(result, item, agreement)
-  claim is_decisive(result, item, agreement)
   claim is_judgment_of(result, item, agreement)
   claim result.is_made_under(agreement)
-
-  // No cost is counted twice: each direct part is either absorbed or may count against the item.
-  claim doubted_cost(result.good.materials) + originating_cost(result.parts)
-    == item.parts.sum(part => part.entry.cost.units)
 
   var parts = List<Judgment>()
   for done, part in item.parts {
@@ -130,19 +121,7 @@ pub fn judge(item: Item, agreement: Agreement) -> Judgment {
   prove every full: Complete {
     if fills_in(full, item, agreement) { allows(both(is_from_member, meets_rule), qualifies(full)) }
   } by {
-    spec known = full.parts.map(part => Part {
-      code: part.code,
-      cost: part.cost,
-      is_originating: qualifies(part),
-    })
-
-    spec facts = Facts {
-      code: full.code,
-      price: full.cost,
-      parts: known,
-      tolerance: full.tolerance,
-    }
-
+    spec facts = facts_of(full)
     prove good.could_be(facts)
     a_covered_code_is_governed(full.code, agreement)
     prove if not is_rule_needed { is_met(full.rule, facts) } by {
@@ -152,8 +131,6 @@ pub fn judge(item: Item, agreement: Agreement) -> Judgment {
 
   prove if has_no_gaps(item, agreement) { meets_rule != :unknown }
 
-  // Each direct part adds its cost to just one of the two totals.
-  proof costs_add_up(good.materials, parts, item.parts)
   Judgment { entry, parts, good, lookup, is_from_member, meets_rule }
 }
 
@@ -179,19 +156,4 @@ fn meets_whichever_applies(good: Good, agreement: Agreement) -> Answer {
 
   candidates = agreement.candidates(good.code)
   consensus(candidates.map(provision => good.under(provision.prefix).meets(provision.rule)))
-}
-
-proof fn costs_add_up(materials: [Material], parts: [Judgment], items: [Item]) {
-  require materials.size == parts.size == items.size
-  require every at, part in parts {
-    materials[at] == part.material() and part.entry == items[at].entry
-  }
-
-  claim doubted_cost(materials) + originating_cost(parts)
-    == items.sum(item => item.entry.cost.units)
-
-  last = items.size - 1
-  if last >= 0 {
-    costs_add_up(materials[..last], parts[..last], items[..last])
-  }
 }

@@ -25,14 +25,17 @@ pub spec data Part { code: List<u8>, cost: Int, is_originating: Bool }
 pub spec data Facts { code: List<u8>, price: Int, parts: List<Part>, tolerance: Tolerance? }
 
 pub spec fn qualifies(item: Complete) -> Bool {
+  item.is_from_member and is_met(item.rule, facts_of(item))
+}
+
+pub spec fn facts_of(item: Complete) -> Facts {
   parts = item.parts.map(part => Part {
     code: part.code,
     cost: part.cost,
     is_originating: qualifies(part),
   })
 
-  facts = Facts { code: item.code, price: item.cost, parts, tolerance: item.tolerance }
-  item.is_from_member and is_met(item.rule, facts)
+  Facts { code: item.code, price: item.cost, parts, tolerance: item.tolerance }
 }
 
 pub spec fn is_met(rule: Rule, facts: Facts) -> Bool {
@@ -289,16 +292,6 @@ pub proof fn absorbed_contents_never_count(item: Complete, at: Int, other: Compl
   before = facts_of(item)
   after = facts_of(Complete { ..item, parts: item.parts.with_item_at(at, other) })
   only_foreign_parts_count(item.rule, before, after)
-}
-
-pub spec fn facts_of(item: Complete) -> Facts {
-  parts = item.parts.map(part => Part {
-    code: part.code,
-    cost: part.cost,
-    is_originating: qualifies(part),
-  })
-
-  Facts { code: item.code, price: item.cost, parts, tolerance: item.tolerance }
 }
 
 proof fn only_foreign_parts_count(rule: Rule, a: Facts, b: Facts) {

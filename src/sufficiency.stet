@@ -79,7 +79,6 @@ proof fn shift_is_decided(doubts: Doubts, good: Good, shift: Shift) {
 proof fn any_rule_is_decided(doubts: Doubts, good: Good, longest: ShiftLength, rule: Rule) {
   require doubts.own_code,
     doubts.cover_shift(good, Shift { length: longest }),
-    doubts.cover_origins_above(good, 0),
     compares_at_most(rule, longest)
   require every at, material in good.materials {
     if material.originates == :unknown { doubts.part_origins.has(at) }
@@ -258,7 +257,6 @@ proof fn filling_fits(judgment: Judgment, item: Item, full: Complete, agreement:
   require fills_in(full, item, agreement)
   claim judgment.good.could_be(facts_of(full))
   claim allows(judgment.meets_rule, is_met(full.rule, facts_of(full)))
-  claim qualifies(full) == (full.is_from_member and is_met(full.rule, facts_of(full)))
 
   prove judgment.good.could_be(facts_of(full))
 
