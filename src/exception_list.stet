@@ -3,9 +3,7 @@
 import ./answer { Answer }
 import ./code { Code }
 import ./exception { Exception }
-import ./meaning {
-  Facts, Part, allows, is_excepted, may_fall_under, must_fall_under, only_may_be_excepted,
-}
+import ./meaning { Facts, Part, allows, is_excepted, only_may_be_excepted }
 
 // The items are in their written order. They're frozen so that copying a rule or the tolerance, as
 // is done for each item of a bill, doesn't copy them.
@@ -45,7 +43,8 @@ pub fn ExceptionList.covers(self, code: Code) -> Answer {
     if code.digits.is_prefix_of(part.code) { allows(result, is_excepted(part.code, self)) }
   }
 
-  // This says the same of a good's own code, which the prover doesn't infer from a part's.
+  // The prover needs this repeat for a good's own code. With one claim about every full code, the
+  // proofs of `meets_shift` and `shift_is_decided` aren't found.
   claim every facts: Facts {
     if code.digits.is_prefix_of(facts.code) { allows(result, is_excepted(facts.code, self)) }
   } by {
