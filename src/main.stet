@@ -4,7 +4,7 @@ import io
 import system
 import ./answer { Answer }
 import ./bill_file { read_bill }
-import ./judgment { Judgment, judge }
+import ./judgment { judge }
 import ./mistake { Mistake }
 import ./report { report }
 import ./rules_file { read_agreement }

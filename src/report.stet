@@ -252,6 +252,8 @@ fn cap_reason(assembly: Judgment) -> Text {
   }
 
   good = assembly.good
+
+  // The good's materials have the same totals as the parts in the table.
   proof rule_sees_listed_costs(good.materials, assembly.parts)
   foreign_cost_text(good.foreign_cost(), good.price)
 }
