@@ -5,15 +5,10 @@ import ./code { Code }
 import ./exception { Exception }
 import ./meaning { Facts, Part, allows, is_excepted, only_may_be_excepted }
 
-// The items are in their written order. They're frozen so that copying a rule or the tolerance, as
-// is done for each item of a bill, doesn't copy them.
-pub data ExceptionList { items: Frozen<List<Exception>> }
+// The items are in their written order.
+pub data ExceptionList { items: List<Exception> = [] }
 
 pub type Match = sure(read Exception) | possible(read Exception) | nothing
-
-pub fn ExceptionList.of(take items: List<Exception>) -> ExceptionList {
-  ExceptionList { items: Frozen.of(items) }
-}
 
 pub fn ExceptionList.is_empty(self) -> Bool { @items.is_empty() }
 

@@ -15,7 +15,7 @@ pub type Rules = List<Rule> where it.size > 0
 
 // Non-originating parts' codes differ from the good's in the first `length` digits, and fall under
 // none of the exceptions.
-pub data Shift { length: ShiftLength, exceptions: ExceptionList = ExceptionList.of([]) }
+pub data Shift { length: ShiftLength, exceptions: ExceptionList = ExceptionList {} }
 
 pub const max_shift_length = 12
 

@@ -133,7 +133,7 @@ fn read_tolerance(text: Str) -> Tolerance {
     fail input.error(`expected "," or the end of the line`)
   }
 
-  Tolerance { percent, exceptions }
+  Tolerance { percent, exceptions: Frozen.of(exceptions) }
 }
 
 fn read_prefix(text: Str) -> Code {
@@ -193,11 +193,11 @@ fn read_shift(edit input: scan.Scanner) -> Shift {
 
 // Reads "except" and its list, if they come next.
 fn read_exceptions(edit input: scan.Scanner) -> ExceptionList {
-  if not input.eat_keyword("except", letters) { return ExceptionList.of([]) }
+  if not input.eat_keyword("except", letters) { return ExceptionList {} }
 
   var exceptions: List<Exception> = [read_exception(edit input)]
   while input.eat_token(",") { exceptions.push(read_exception(edit input)) }
-  ExceptionList.of(exceptions)
+  ExceptionList { items: exceptions }
 }
 
 fn read_exception(edit input: scan.Scanner) -> Exception {

@@ -26,7 +26,7 @@ pub fn exception_of(text: Str) -> Exception {
 }
 
 pub fn exception_list_of(texts: [Str]) -> ExceptionList {
-  ExceptionList.of(texts.map(text => exception_of(text)))
+  ExceptionList { items: texts.map(text => exception_of(text)) }
 }
 
 pub fn shift(length: ShiftLength, except: [Str] = []) -> Rule {
@@ -34,7 +34,7 @@ pub fn shift(length: ShiftLength, except: [Str] = []) -> Rule {
 }
 
 pub fn tolerance_of(percent: Percent, except: [Str] = []) -> Tolerance {
-  Tolerance { percent, exceptions: exception_list_of(except) }
+  Tolerance { percent, exceptions: Frozen.of(exception_list_of(except)) }
 }
 
 // "" is a missing code or origin.
