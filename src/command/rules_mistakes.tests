@@ -2,6 +2,8 @@
 import server/scenarios
 import ../main { bicycle, outcome_of, refusal, shirt }
 
+const fabric = "1,Fabric,5208.42,CN,3"
+
 test "only the first mistake is reported" with scenarios {
   rows = ["0,Bicycle,8712.00,DE,100", "1,Rim,8714.92,CN,30"]
   rule_lines = ["members: DE", "8712: shift 2 or shift 4 and foreign <= 40%", "tolerance: ten"]
@@ -14,6 +16,12 @@ test "a code can't have a second rule, however it's spelled" with scenarios {
   rule_lines = ["members: DE", "8712.00: shift 4", "", "# again", "871200: shift 4"]
   expect outcome_of(rows, rule_lines)
     == refusal("rules.txt:5: 8712.00 already has a rule, on line 2")
+}
+
+test "a second rule with a mistake of its own is refused for that mistake" with scenarios {
+  rule_lines = ["members: PT", "62: shift 2", "62: shift 13"]
+  expect outcome_of([shirt, fabric], rule_lines)
+    == refusal(`rules.txt:3: expected how many digits to compare, from 1 to 12, as in "shift 4"`)
 }
 
 test "a placeholder can't be a member" with scenarios {
@@ -48,6 +56,32 @@ test "a second tolerance is a mistake, even if it's the same" with scenarios {
   rule_lines = ["members: DE, FR", "tolerance: 10%", "8712: shift 4", "tolerance: 10%"]
   expect outcome_of([bicycle, "1,Chain,7315.11,CN,15.00"], rule_lines)
     == refusal("rules.txt:4: there is already a tolerance, on line 2")
+}
+
+test "a second tolerance is refused as one, even if it's badly written" with scenarios {
+  rows = [shirt, fabric]
+  for_textiles = ["members: PT", "tolerance: 10%", "tolerance: 5% for 50-63", "62: shift 2"]
+  expect outcome_of(rows, for_textiles)
+    == refusal("rules.txt:3: there is already a tolerance, on line 2")
+
+  empty = ["tolerance: 0%", "members: PT", "62: shift 2", "", "Tolerance:  # to be filled in"]
+  expect outcome_of(rows, empty) == refusal("rules.txt:5: there is already a tolerance, on line 1")
+
+  bad_list = "tolerance: 5% except {each("63-50", "50 63")}"
+  expect outcome_of(rows, ["members: PT", "tolerance: 10% except 9404", "62: shift 2", bad_list])
+    == refusal("rules.txt:4: there is already a tolerance, on line 2")
+}
+
+test "a mistake in the first tolerance is reported before the second one" with scenarios {
+  rule_lines = ["members: PT", "tolerance: 10% except 63-50", "tolerance: 5%", "62: shift 2"]
+  expect outcome_of([shirt, fabric], rule_lines)
+    == refusal("rules.txt:2: the range 63-50 is backwards")
+}
+
+test "a second tolerance with a line break in it is refused for the break" with scenarios {
+  rule_lines = ["members: PT", "tolerance: 10%", "tolerance: 5%{each("\r", "\u{2028}")}62: shift 2"]
+  expect outcome_of([shirt, fabric], rule_lines)
+    == refusal("rules.txt:3: this line has a line break in it that isn't LF or CR LF")
 }
 
 test "a mistake in the tolerance's list is reported with its line" with scenarios {
