@@ -1,5 +1,8 @@
 import ./samples { mistake, shift, tolerance_of }
 
+// Each of these either ends a line, or gets it refused whatever else it says.
+const line_breaks: List<Char> = ['\n', '\r', '\u{b}', '\u{c}', '\u{85}', '\u{2028}', '\u{2029}']
+
 fn rule_mistake(rule: Str) -> Text { mistake(read_agreement, "members: DE\n87: {rule}") }
 
 test "a file has members, rules, comments and blank lines" {
@@ -177,6 +180,13 @@ test "a bad or second tolerance is pointed out" {
     == "3: there is already a tolerance, on line 1"
 }
 
+test "a second tolerance is refused as one, whatever follows its colon" (ending: Text) {
+  start = each("", " 5%", " 5% except ", " 5% except 50-")
+  rest = ending.chars.filter(char => not line_breaks.has(char)).map(char => "{char}").join("")
+  expect mistake(read_agreement, "tolerance: 10%\nmembers: DE\ntolerance:{start}{rest}")
+    == "3: there is already a tolerance, on line 1"
+}
+
 test "the tolerance's list runs to the line's end or a comment" {
   line = each(
     "tolerance: 10% except 50-63, 9404.90",
@@ -224,4 +234,56 @@ test "a list is accepted just when it has all its commas, and then has all its e
       }
     }
   }
+}
+
+// A line can be wrong in three ways at once: in its wording, by a line break, and as a repeat.
+type Subject = members | tolerance | rule
+data SampleLine { subject: Subject, is_well_worded: Bool, has_line_break: Bool }
+
+fn SampleLine.text(self) -> Text {
+  statement = match @subject {
+    :members => if @is_well_worded { "members: FR" } else { "members: France" }
+    :tolerance => if @is_well_worded { "tolerance: 5%" } else { "tolerance: 5% except 63-50" }
+    :rule => if @is_well_worded { "62: shift 2" } else { "62: (shift 2" }
+  }
+
+  if @has_line_break { "{statement}\r# a comment" } else { statement }
+}
+
+// Why a line is refused, if those before it were accepted. `earlier_line` has the same subject.
+fn SampleLine.expected_message(self, earlier_line: Int?) -> Text? {
+  if @has_line_break {
+    return "this line has a line break in it that isn't LF or CR LF"
+  }
+
+  match (@subject, @is_well_worded, earlier_line) {
+    (:members, false, _) => `a member must be two letters such as DE, not "france"`
+    (:tolerance, _, some(line)) => "there is already a tolerance, on line {line}"
+    (:tolerance, false, _) => "the range 63-50 is backwards"
+    (:rule, false, _) => `expected "and", "or" or ")"`
+    (:rule, _, some(line)) => "62 already has a rule, on line {line}"
+    else => none
+  }
+}
+
+fn expected_mistake(lines: [SampleLine]) -> Text {
+  for at, line in lines {
+    earlier_at = lines[..at].find_where(earlier => earlier.subject == line.subject)
+    if line.expected_message(earlier_at.map(index => index + 1)) is some(message) {
+      return "{at + 1}: {message}"
+    }
+  }
+
+  "none"
+}
+
+test "any three lines are refused for the right one of their mistakes" {
+  lines = List.filled_by(3, _ => SampleLine {
+    subject: each(Subject.all),
+    is_well_worded: each(true, false),
+    has_line_break: each(false, true),
+  })
+
+  text = lines.map(line => line.text()).join("\n")
+  expect mistake(read_agreement, "{text}\nmembers: DE") == expected_mistake(lines)
 }
