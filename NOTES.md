@@ -23,6 +23,7 @@ README.md explains the terms that are used here.
     counts in full against its assembly's value rules.
 11. Adding or raising a tolerance never stops a product qualifying. Adding an exception, to a shift
     or to the tolerance, never makes one qualify.
+12. A second tolerance line is refused as a second one, whatever its share or its exceptions say.
 
 ## Other rules
 
@@ -79,9 +80,11 @@ README.md explains the terms that are used here.
   never one, so a rule or an exception for `00` or `9999` is accepted.
 - A list of exceptions may repeat or overlap, and a range's ends may be equal, as in `4011-4011`.
 - A country may be in either case. `members:` may be on several lines.
-- A code can have only one rule. Write alternatives with `or`.
+- A code can have only one rule. Write alternatives with `or`. A second rule that has a mistake of
+  its own is refused for that mistake.
+- The message for a second tolerance names both lines.
 - Lines end with LF or CR LF. Any other line break inside a line of the rules, such as a lone CR or
-  U+2028, is refused.
+  U+2028, is refused. That comes before any other mistake in the line, even a second tolerance.
 - Only the first mistake that's found is reported. It has no line if the bill has no rows, or the
   rules no members.
 - A missing cost is a mistake in the bill, and not a reason for an undetermined verdict.

@@ -20,8 +20,8 @@ const number_chars = ascii_set("0123456789.")
 const code_chars = ascii_set("0123456789. ")
 const tolerance_hint = `expected 0% to 100% with at most 2 decimal places, as in "tolerance: 10%"`
 
-// What one line of the file says.
-type Statement = members(List<Country>) | tolerance(Tolerance) | rule(Code, Rule)
+// What one line of the file says. A tolerance's text is left for `Draft.add` to read.
+type Statement = members(List<Country>) | tolerance(Text) | rule(Code, Rule)
 
 // What's wrong with a line. Only `read_agreement` turns this into a mistake with a line number.
 type BadLine { message: Text }
@@ -56,16 +56,17 @@ pub fn read_agreement(text: Str) -> Agreement {
   draft.finish()
 }
 
-// A second tolerance is refused, and so is a second rule for one code.
+// A second rule for one code is refused, and so is a second tolerance. That's refused before its
+// text is read, since no rewording could mend it.
 fn Draft.add(edit self, take statement: Statement, line: Int) {
   match take statement {
     :members(countries) => @members += countries
-    :tolerance(tolerance) => {
+    :tolerance(text) => {
       if @stated_tolerance is some(earlier) {
         fail BadLine { message: "there is already a tolerance, on line {earlier.line}" }
       }
 
-      @stated_tolerance = StatedTolerance { tolerance, line }
+      @stated_tolerance = StatedTolerance { tolerance: read_tolerance(text), line }
     }
     :rule(prefix, rule) => {
       if @provisions.get(prefix) is some(earlier) {
@@ -98,7 +99,7 @@ fn read_statement(line: Str) -> Statement? {
     else fail BadLine { message: `expected "members: COUNTRIES" or "CODE: RULE"` }
   match label.trim() {
     "members" => :members(read_members(body))
-    "tolerance" => :tolerance(read_tolerance(body))
+    "tolerance" => :tolerance(body)
     code => :rule(read_prefix(code), read_rule(body))
   }
 }
